@@ -1,0 +1,15 @@
+# Notes
+
+## Open questions about the spec
+- **What if a channel resumes between two ticks of its sample clock?** The spec doesn't say. A channel's clock ticks from time 0 at its rate, and a time in the input goes to the nearest tick (the later one, in a tie). That absorbs jitter and rounded timestamps, but can move a sample by up to half a period: 30 s for a channel sampled once a minute.
+- **Can a pause be filled in later?** Taken as no. A channel only grows at its end, so a batch that goes back in time is refused.
+- **Are there times before 0, as before a trigger?** Taken as no.
+
+## Rules that must always hold
+1. A column's minimum, maximum and sum are exactly those of the samples that it covers.
+2. No spike is lost or counted twice: each sample in the range is in exactly one column.
+3. A pause shows as a gap and never as zeros, and recorded zeros never show as a gap.
+4. Appending in batches gives the same answers as importing everything at once.
+5. An import or an append that fails or is cut off leaves the recording as it was, or else complete.
+6. A damaged recording never gives a wrong outline, and `verify` finds the damage.
+7. An outline reads raw samples only at the edges of its columns.
