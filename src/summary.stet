@@ -1,8 +1,5 @@
 // The minimum, maximum and sum of some samples, and what it means for those to be exact.
 
-// A position on a channel's sample clock. Each tick has one sample, or none during a pause.
-pub type Tick = Int where it >= 0
-
 // A stretch with no samples has no Summary, so a pause can't be mistaken for zeros. The bound on
 // the sum holds for any real samples, and keeps those read from a damaged file from overflowing.
 pub data Summary { count: Int, min: Int, max: Int, sum: i128 }

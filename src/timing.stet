@@ -1,0 +1,88 @@
+// Times, sample rates, and the exact conversions between times and a channel's ticks.
+
+const nanos_per_second = 1_000_000_000
+
+// Nanoseconds since the recording's time 0.
+pub type Time = Int where it >= 0
+
+// A position on a channel's sample clock. Each tick has one sample, or none during a pause.
+pub type Tick = Int where it >= 0
+
+type Billionths = Decimal(9)
+
+// Reads a number of seconds, such as 12.5.
+pub fn parse_time(text: Str) -> Time? { Time.of((try Billionths.read(text)).units) }
+
+pub fn time_text(time: Time) -> Text { billionths_text(time) }
+
+fn billionths_text(units: Int) -> Text { Billionths.units(units).text().without_trailing_zeros() }
+
+// A fraction in lowest terms, so tick k is at exactly k * seconds / samples and nothing drifts.
+// Times are whole nanoseconds, so they couldn't tell apart the ticks of a rate above 1 GHz.
+pub data Rate { samples: Int, seconds: Int }
+  where samples >= 1, seconds >= 1, samples <= i128(seconds) * nanos_per_second
+
+// Reads a number of samples per second, such as 25600, 0.5 or 1/60.
+pub fn parse_rate(text: Str) -> Rate? {
+  (samples, seconds) = match text.cut('/') {
+    (above, some(below)) => (try above.parse_digits(10), try below.parse_digits(10))
+    (decimal, none) => ((try Billionths.read(decimal)).units, nanos_per_second)
+  }
+
+  if samples < 1 or seconds < 1 or samples > i128(seconds) * nanos_per_second { return none }
+  common = samples.gcd(seconds)
+  Rate { samples: samples / common, seconds: seconds / common }
+}
+
+pub fn Rate.text(self) -> Text {
+  if nanos_per_second % @seconds != 0 { return "{@samples}/{@seconds}" }
+  billionths_text(@samples * (nanos_per_second / @seconds))
+}
+
+// Whether the tick comes strictly before the time, with no rounding.
+pub spec fn Rate.is_before(self, tick: Int, time: Int) -> Bool {
+  tick * @seconds * 1_000_000_000 < time * @samples
+}
+
+// How long `samples` ticks take.
+fn Rate.nanos(self) -> i128 { i128(@seconds) * nanos_per_second }
+
+// Returns the first tick at or after the time, which is also the number of ticks before it.
+pub fn Rate.first_tick_from(self, time: Time) -> Tick {
+  claim every tick: Int { (tick < result) == @is_before(tick, time) }
+
+  Int((i128(time) * @samples + @nanos() - 1) / @nanos())
+}
+
+// A tie goes to the later tick.
+pub fn Rate.nearest_tick(self, time: Time) -> Tick {
+  Int((i128(time) * @samples + @nanos() / 2) / @nanos())
+}
+
+// Returns the last tick that still has a Time.
+pub fn Rate.last_tick(self) -> Tick { Int(i128(Int.max_value()) * @samples / @nanos()) }
+
+// Rounds down to a nanosecond, which is never as far back as the tick before.
+pub fn Rate.time_of(self, tick: Tick) -> Time {
+  require tick <= @last_tick()
+
+  Int(i128(tick) * @nanos() / @samples)
+}
+
+// The times from `from` up to `to`, cut into columns whose widths differ by at most a nanosecond.
+pub data Columns { from: Time, to: Time, count: Int } where from < to, count >= 1
+
+// Returns the time at which the column with this index starts, and the one before it ends.
+pub fn Columns.edge(self, index: Int) -> Time {
+  require 0 <= index <= @count
+  claim if index == 0 { result == @from }
+  claim if index == @count { result == @to }
+
+  @from + Int(i128(@to - @from) * index / @count)
+}
+
+// No column runs backward, so with `edge`'s claims each time in the range is in just one.
+pub proof fn edges_are_in_order(columns: Columns, earlier: Int, later: Int) {
+  require 0 <= earlier <= later <= columns.count
+  claim columns.edge(earlier) <= columns.edge(later)
+}
