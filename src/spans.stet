@@ -1,0 +1,118 @@
+// Spans of a channel's ticks, and the blocks that hold a span's finer detail.
+import bytes { Bytes }
+import ./summary { Sample, Summary, combine, is_exact }
+import ./timing { Tick }
+
+// Where a block is in the block file. A block of raw samples is summarized in layer 1, a block of
+// those summaries in layer 2, and so on.
+pub data Link { layer: u8, offset: Size, size: Size, checksum: u32 }
+
+// The ticks from `start` up to `end`. Only a pause or a single sample has no block of detail.
+pub data Span { start: Tick, end: Tick, summary: Summary?, detail: Link? = none }
+  where start < end,
+    (summary?.count else 0) <= end - start,
+    detail is not none or summary is none or end - start == 1
+
+// Samples on consecutive ticks.
+pub data Run { start: Tick, values: List<Int> = [] } where values.size <= Int.max_value() - start
+
+pub type Block = samples(Run) | spans(List<Span>)
+
+pub Block is Bytes { is_saved = true }
+
+pub spec fn Span.is_true_of(self, samples: [Sample]) -> Bool {
+  is_exact(@summary, samples, @start, @end)
+}
+
+// Whether `value` is the one sample at this tick.
+pub spec fn is_recorded(samples: [Sample], tick: Int, value: Int) -> Bool {
+  is_exact(Summary { count: 1, min: value, max: value, sum: value }, samples, tick, tick + 1)
+}
+
+pub spec fn Run.is_true_of(self, samples: [Sample]) -> Bool {
+  every i in 0..@values.size { is_recorded(samples, @start + i, @values[i]) }
+}
+
+pub spec fn are_true_of(spans: [Span], samples: [Sample]) -> Bool {
+  every span in spans { span.is_true_of(samples) }
+}
+
+pub spec fn Block.is_true_of(self, samples: [Sample]) -> Bool {
+  match self {
+    :samples(run) => run.is_true_of(samples)
+    :spans(spans) => are_true_of(spans, samples)
+  }
+}
+
+// Whether the spans go from `start` to `end` in order, with no tick left out or covered twice.
+pub fn tile(spans: [Span], start: Tick, end: Tick) -> Bool {
+  if spans.is_empty() { return start == end }
+  spans[0].start == start
+    and spans[spans.size - 1].end == end
+    and (spans.size - 1).all_below(i => spans[i].end == spans[i + 1].start)
+}
+
+pub fn Span.layer(self) -> u8 { @detail?.layer else 1 }
+
+pub fn Run.end(self) -> Tick { @start + @values.size }
+
+pub fn Block.covers(self, start: Tick, end: Tick) -> Bool {
+  match self {
+    :samples(run) => run.start == start and run.end() == end
+    :spans(spans) => tile(spans, start, end)
+  }
+}
+
+pub fn Run.summary(self) -> Summary? {
+  claim every samples: List<Sample> {
+    if @is_true_of(samples) { is_exact(result, samples, @start, @end()) }
+  }
+
+  var total: Summary? = none
+  for i, value in @values {
+    invariant every samples: List<Sample> {
+      if @is_true_of(samples) { is_exact(total, samples, @start, @start + i) }
+    }
+
+    total = combine(total, summary.of_sample(value))
+  }
+
+  total
+}
+
+pub fn summary_of(spans: [Span]) -> Summary? {
+  claim every samples: List<Sample>, start: Tick, end: Tick {
+    if tile(spans, start, end) and are_true_of(spans, samples) {
+      is_exact(result, samples, start, end)
+    }
+  }
+
+  var total: Summary? = none
+  for i, span in spans {
+    invariant every samples: List<Sample>, start: Tick, end: Tick {
+      if tile(spans, start, end) and are_true_of(spans, samples) {
+        reached = if i == 0 { start } else { spans[i - 1].end }
+        start <= reached and is_exact(total, samples, start, reached)
+      }
+    }
+
+    total = combine(total, span.summary)
+  }
+
+  total
+}
+
+pub fn Block.summary(self) -> Summary? {
+  match self {
+    :samples(run) => run.summary()
+    :spans(spans) => summary_of(spans)
+  }
+}
+
+// Returns the layer that summarizes this block.
+pub fn Block.layer(self) -> Int {
+  match self {
+    :samples(_) => 1
+    :spans(spans) => 1 + Int(spans.map(span => span.layer()).max() else 1)
+  }
+}
