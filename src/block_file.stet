@@ -30,7 +30,7 @@ pub fn Writer.new(take file: io.File, size: Size) -> Writer {
 // Adds a block that covers the ticks from `start` to `end`, and returns the span that stands for
 // it.
 pub fn Writer.add(edit self, block: Block, start: Tick, end: Tick) -> Span {
-  require start < end, block.covers(start, end)
+  proved require start < end and block.covers(start, end)
   claim if succeeds { result.start == start and result.end == end }
   claim every samples: List<Sample> {
     if succeeds and block.is_true_of(samples) { result.is_true_of(samples) }

@@ -1,0 +1,41 @@
+import io
+import system { FakeDisk }
+import ./summary { Summary }
+
+with Fs, Disk, FileInfo, FileControl = FakeDisk.new()
+
+const pairs = Shape { block_samples: 2, block_spans: 2 }
+
+fn new_writer() -> Writer { Writer(io.open_to_write("blocks"), 0) }
+
+fn Track.layers(self) -> List<(Int, Int, Int)> {
+  @top.map(span => (Int(span.layer()), Int(span.start), Int(span.end)))
+}
+
+test "full blocks carry into longer and longer spans" {
+  var track = Track(), out = new_writer()
+  for value in 0..15 { track.push(value, edit out, pairs) }
+
+  expect track.layers() == [(3, 0, 8), (2, 8, 12), (1, 12, 14)]
+  expect track.top[0].summary == Summary { count: 8, min: 0, max: 7, sum: 28 }
+  expect track.open == Run { start: 14, values: [14] }
+}
+
+test "a pause of any length is one span, with no summary" {
+  var track = Track(), out = new_writer()
+  track.push(5, edit out)
+  track.pause_until(1 << 60, edit out)
+  track.push(6, edit out)
+
+  expect track.layers() == [(1, 0, 1), (1, 1, 1 << 60)]
+  expect track.top[1].summary is none
+}
+
+test "a late first sample moves the start, and a pause of no ticks changes nothing" {
+  var track = Track(), out = new_writer()
+  track.pause_until(100, edit out)
+  track.push(5, edit out)
+  track.pause_until(101, edit out)
+
+  expect track == Track { start: 100, open: Run { start: 100, values: [5] } }
+}
