@@ -26,6 +26,11 @@ pub spec fn Track.is_true_of(self, samples: [Sample]) -> Bool {
   is_exact(none, samples, 0, @start) and are_true_of(@top, samples) and @open.is_true_of(samples)
 }
 
+// Whether `samples` is everything that the track has recorded.
+pub spec fn Track.holds(self, samples: [Sample]) -> Bool {
+  @is_true_of(samples) and every sample in samples { sample.tick < @end() }
+}
+
 pub fn Track.new() -> Track {
   claim result.end() == 0
   claim every samples: List<Sample> { result.is_true_of(samples) }

@@ -1,0 +1,73 @@
+import io
+import system { FakeDisk }
+import ./block_file { Writer }
+import ./track { Shape }
+
+with Fs, Disk, FileInfo, FileControl = FakeDisk.new()
+
+// Records each value at its index, with a pause at each none.
+fn record(values: [Int?], shape: Shape) -> (Track, Reader) {
+  var track = Track(), out = Writer(io.open_to_write("blocks"), 0)
+  for tick, slot in values {
+    value = slot else continue
+    track.pause_until(tick, edit out, shape)
+    track.push(value, edit out, shape)
+  }
+
+  _ = out.sync()
+  (track, Reader(io.open("blocks")))
+}
+
+fn plain_summary(values: [Int?], start: Int, end: Int) -> Summary? {
+  var found = List<Int>()
+  for tick, slot in values {
+    if start <= tick < end and slot is some(value) { found.push(value) }
+  }
+
+  sum = found.sum(value => i128(value))
+  Summary { count: found.size, min: try found.min(), max: try found.max(), sum }
+}
+
+type Small = Int where 1 <= it <= 3
+type Step = Int where 0 <= it <= 20
+
+test "each stretch matches its raw samples" (
+  values: List<Int?>,
+  steps: List<Step>,
+  block_samples: Small,
+  extra_spans: Small,
+) {
+  (track, blocks) = record(values, Shape { block_samples, block_spans: 1 + extra_spans })
+  var cursor = Cursor(track), start = 0
+  for step in steps {
+    expect cursor.read_to(start + step, blocks) == plain_summary(values, start, start + step)
+    start += step
+  }
+
+  expect cursor.read_to(end_of_ticks, blocks) == plain_summary(values, start, end_of_ticks)
+}
+
+test "every stretch of a deep track with pauses matches its raw samples" {
+  var values = List<Int?>()
+  for tick in 0..70 {
+    values.push(if tick % 23 < 3 { none } else { tick * 37 % 101 - 50 })
+  }
+
+  (track, blocks) = record(values, Shape { block_samples: 2, block_spans: 2 })
+  for start in 0..=72 {
+    for end in start..=72 {
+      var cursor = Cursor(track)
+      _ = cursor.read_to(start, blocks)
+      expect cursor.read_to(end, blocks) == plain_summary(values, start, end)
+    }
+  }
+}
+
+test "an edge needs at most one block from each layer" {
+  (track, blocks) = record(List<Int?>.filled(256, 1), Shape { block_samples: 4, block_spans: 4 })
+  (edge, block_count) = each((256, 0), (128, 1), (144, 2), (148, 3), (149, 4))
+  before = Disk.read_at.calls.size
+  var cursor = Cursor(track)
+  expect cursor.read_to(edge, blocks)?.count == edge
+  expect Disk.read_at.calls.size - before == block_count
+}
