@@ -1,0 +1,72 @@
+// Parses the text that samples are imported from. Each line is NAME [RATEHz] [@TIME] [SAMPLE...].
+import ./timing { Rate, Time }
+
+pub data Line { channel: Str, rate: Rate? = none, time: Time? = none, values: List<Int> = [] }
+
+pub type SyntaxError = not_utf8 | bad_rate(Text) | bad_time(Text) | bad_sample(Text) | lone_time
+
+pub SyntaxError is Shown {
+  fn text(self) -> LogLine {
+    match self {
+      :not_utf8 => "this isn't UTF-8 text"
+      :bad_rate(word) => "expected a rate such as 100Hz, 0.5Hz or 1/60Hz, up to 1 GHz, not {word}"
+      :bad_time(word) => "expected seconds from 0, to at most 9 places, such as @12.5, not {word}"
+      :bad_sample(word) => "expected a sample, which is a 64-bit integer, not {word}"
+      :lone_time => "a time needs a sample after it"
+    }
+  }
+}
+
+// Returns none for a line that's blank, or only a comment.
+pub fn parse_line(bytes: [u8]) -> Line? {
+  (content, _comment) = bytes.cut('#')
+  text = content.utf8() else fail SyntaxError.not_utf8
+  var words = text.words()
+  var line = Line { channel: try words.next() }
+  var next = words.next()
+
+  if next is some(word) and word.strip_suffix("Hz") is some(number) {
+    line.rate = timing.parse_rate(number) else fail SyntaxError.bad_rate(word)
+    next = words.next()
+  }
+
+  if next is some(word) and word.strip_prefix("@") is some(number) {
+    line.time = timing.parse_time(number) else fail SyntaxError.bad_time(word)
+    next = words.next()
+    if next is none { fail SyntaxError.lone_time }
+  }
+
+  while next is some(word) {
+    line.values.push(word.to_int() else fail SyntaxError.bad_sample(word))
+    next = words.next()
+  }
+
+  line
+}
+
+expect parse_line("oil 1/60Hz @1.5 20 -3 +4") == Line {
+  channel: "oil",
+  rate: Rate { samples: 1, seconds: 60 },
+  time: 1_500_000_000,
+  values: [20, -3, 4],
+}
+
+expect parse_line("oil 2Hz") == Line { channel: "oil", rate: Rate { samples: 2, seconds: 1 } }
+expect parse_line(" oil\t7  8 # warming up") == Line { channel: "oil", values: [7, 8] }
+
+test "blank lines and comments are skipped" { expect parse_line(each("", " \t", "# 1 2")) is none }
+
+test "a mistake is refused, and never read as some other number" {
+  expect parse_line("oil 0Hz") fails SyntaxError.bad_rate("0Hz")
+  expect parse_line("oil @-1 5") fails SyntaxError.bad_time("@-1")
+  expect parse_line("oil @3") fails SyntaxError.lone_time
+  expect parse_line([0xff]) fails SyntaxError.not_utf8
+
+  word = each("1.5", "1,2", "1e3", "NaN", "9223372036854775808", "@4", "2Hz")
+  expect parse_line("oil 1 {word}") fails SyntaxError.bad_sample(word)
+}
+
+test "samples read back as they were written" (values: List<Int>) {
+  text = values.map(value => " {value}").join("")
+  expect parse_line("oil{text}") == Line { channel: "oil", values }
+}
