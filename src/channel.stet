@@ -1,0 +1,69 @@
+// One instrument's samples, on a clock of its own.
+import bytes { Bytes }
+import ./block_file { Writer }
+import ./spans { is_recorded }
+import ./summary { Sample, is_exact }
+import ./timing { Rate, Tick, Time, time_text }
+import ./track { Track, wrote_truly }
+
+pub type Channel { pub readonly rate: Rate, pub readonly track: Track }
+  // Every tick of the track has a Time, and so does its end.
+  claim @track.end() <= @rate.last_tick()
+
+pub Channel is Bytes
+
+pub type TimeError = goes_back(last_sample: Time) | too_late
+
+pub TimeError is Shown {
+  fn text(self) -> LogLine {
+    match self {
+      :goes_back(last_sample) =>
+        "the channel has samples up to {time_text(last_sample)} s, and can only grow after that"
+      :too_late => "the samples go on past {time_text(Int.max_value())} s, the latest time"
+    }
+  }
+}
+
+pub fn Channel.new(rate: Rate) -> Channel { Channel { rate, track: Track() } }
+
+// Records the values on consecutive ticks from `start`, after a pause if that's past the end.
+pub fn Channel.record(edit self, start: Tick, values: [Int], edit out: Writer) {
+  require not values.is_empty()
+
+  // Nothing that was recorded is ever overwritten.
+  claim if start < old @track.end() { fails TimeError and self == old self }
+  claim if succeeds { @track.end() == start + values.size }
+  claim every samples: List<Sample> {
+    if succeeds and is_continued_by(old @track, start, values, samples) {
+      @track.is_true_of(samples) and wrote_truly(samples)
+    }
+  }
+
+  if start < @track.end() { fail TimeError.goes_back(@rate.time_of(@track.end() - 1)) }
+  if values.size > @rate.last_tick() - start { fail TimeError.too_late }
+
+  @track.pause_until(start, edit out)
+  for i, value in values {
+    invariant @track.end() == start + i
+    invariant every samples: List<Sample> {
+      if is_continued_by(old @track, start, values, samples) {
+        @track.is_true_of(samples) and wrote_truly(samples)
+      }
+    }
+
+    @track.push(value, edit out)
+  }
+}
+
+// Whether `samples` has what's in the track, then nothing until `start`, and then the values.
+pub spec fn is_continued_by(before: Track, start: Tick, values: [Int], samples: [Sample]) -> Bool {
+  before.is_true_of(samples)
+    and is_exact(none, samples, before.end(), start)
+    and every i in 0..values.size { is_recorded(samples, start + i, values[i]) }
+}
+
+// Returns the time of the first sample, and the time at which the next would be due.
+pub fn Channel.extent(self) -> (Time, Time)? {
+  if @track.is_empty() { return none }
+  (@rate.time_of(@track.start), @rate.time_of(@track.end()))
+}
