@@ -19,12 +19,12 @@ pub table Problem | message: LogLine {
 // The block below this span can't be trusted.
 pub data Damage { span: Span, problem: Problem }
 
-pub type Writer { file: io.File, written: Size, buffer: List<u8> = [] }
+pub type Writer { file: io.File, size_before: Size, written: Size, buffer: List<u8> = [] }
 
 // Cuts the file to the `size` bytes that are in use, dropping what an unfinished run left there.
 pub fn Writer.new(take file: io.File, size: Size) -> Writer {
   file.resize(size)
-  Writer { file, written: size }
+  Writer { file, size_before: size, written: size }
 }
 
 // Adds a block that covers the ticks from `start` to `end`, and returns the span that stands for
@@ -60,6 +60,11 @@ pub fn Writer.sync(edit self) -> Size {
   @flush()
   @file.sync()
   @written
+}
+
+// Gives back the space that this writer's blocks took. If that fails, the next writer does it.
+pub fn Writer.discard(self) {
+  @file.resize(@size_before) catch e { Log.line("overview: couldn't free unused space: {e}") }
 }
 
 pub type Reader { file: io.File, size: Size }

@@ -21,8 +21,8 @@ pub ChannelError is Shown {
   fn text(self) -> LogLine {
     match self {
       :bad_name(name) => "the name {name} has a character that can't be printed"
-      :needs_rate(name) => "{name} is a new channel, so it needs a rate such as 100Hz"
-      :changed_rate(name, rate) => "{name} is sampled at {rate.text()} Hz, and that can't change"
+      :needs_rate(name) => "channel {name} is new, so it needs a rate such as 100Hz"
+      :changed_rate(name, rate) => "channel {name} runs at {rate.text()} Hz, and that can't change"
     }
   }
 }

@@ -1,0 +1,84 @@
+// A recording on disk: a folder with a block file and a catalog.
+//
+// A change adds blocks past the end that the catalog knows of, syncs them, and only then replaces
+// the catalog, in one step. So a crash leaves the old recording or the new one, and readers need
+// no lock.
+import bytes
+import crc
+import io
+import ./block_file { Reader, Writer }
+import ./catalog { Catalog }
+import ./input { Line }
+
+// The catalog's file is this line, a checksum of the rest, and the encoded Catalog.
+const signature = "overview recording 1\n"
+
+pub table RecordingError | message: LogLine {
+  missing                | "there's no recording here"
+  exists                 | "there's a recording here already"
+  damaged_catalog        | "the catalog is damaged"
+  missing_blocks         | "the block file is missing"
+}
+
+pub data Recording { catalog: Catalog, blocks: Reader }
+
+fn catalog_path(folder: Path) -> Path { "{folder}/overview.catalog" }
+fn blocks_path(folder: Path) -> Path { "{folder}/overview.blocks" }
+
+pub fn open(folder: Path) -> Recording {
+  // The catalog comes first, so that the file has all of its blocks, even during an append.
+  catalog = read_catalog(folder)
+  file = io.open(blocks_path(folder)) catch io.Error { reason: :missing, .. } {
+    fail RecordingError.missing_blocks
+  }
+
+  Recording { catalog, blocks: Reader(file) }
+}
+
+// An import or an append. It keeps other changes out, and nobody sees it until it's committed.
+pub type Change { folder: Path, lock: io.Lock, catalog: Catalog, out: Writer }
+
+pub fn begin_import(folder: Path) -> Change {
+  io.make_folders(folder)
+  lock = io.lock("{folder}/")
+  if io.exists(catalog_path(folder)) { fail RecordingError.exists }
+  Change {
+    folder,
+    lock,
+    catalog: Catalog {},
+    out: Writer(io.open_to_write(blocks_path(folder)), 0),
+  }
+}
+
+pub fn Change.add_line(edit self, line: Line) { @catalog.add_line(line, edit @out) }
+
+pub fn Change.commit(take self) {
+  // The catalog is only replaced once the blocks have been synced.
+  claim before io.save(_, _, _) { io.File.sync returned _ }
+
+  @catalog.block_bytes = @out.sync()
+  io.save(catalog_path(@folder), encode_catalog(@catalog))
+}
+
+pub fn Change.discard(take self) { @out.discard() }
+
+fn read_catalog(folder: Path) -> Catalog {
+  saved = io.read(catalog_path(folder)) catch io.Error { reason: :missing | :not_folder, .. } {
+    fail RecordingError.missing
+  }
+
+  decode_catalog(saved) else fail RecordingError.damaged_catalog
+}
+
+fn encode_catalog(catalog: Catalog) -> List<u8> {
+  body = bytes.encode(catalog)
+  concat([signature, crc.crc32c(0, body).le_bytes(), body])
+}
+
+fn decode_catalog(saved: [u8]) -> Catalog? {
+  rest = try saved.strip_prefix(signature)
+  checksum = try rest.le32(0)
+  body = rest[4..]
+  if crc.crc32c(0, body) != checksum { return none }
+  bytes.try_decode<Catalog>(body)
+}
