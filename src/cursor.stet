@@ -75,6 +75,29 @@ pub fn Cursor.read_to(edit self, end: Tick, blocks: Reader) -> Summary? {
   total
 }
 
+// Moves up to `tick`, and returns whether there's a sample at it.
+pub fn Cursor.has_sample_at(edit self, tick: Tick, blocks: Reader) -> Bool {
+  require @position <= tick < end_of_ticks
+  claim if succeeds { @position == tick }
+  claim every samples: List<Sample> {
+    if succeeds and (old self).is_true_of(samples) and loaded_truly(samples) {
+      result == (any sample in samples { sample.tick == tick }) and @is_true_of(samples)
+    }
+  }
+
+  _ = @read_to(tick, blocks)
+  while @ahead[@ahead.size - 1].end > tick + 1 {
+    invariant @position == tick
+    invariant every samples: List<Sample> {
+      if (old self).is_true_of(samples) and loaded_truly(samples) { @is_true_of(samples) }
+    }
+
+    @split_next(tick + 1, blocks)
+  }
+
+  @ahead[@ahead.size - 1].summary is not none
+}
+
 // Replaces the next span, which `edge` falls inside, with shorter ones.
 fn Cursor.split_next(edit self, edge: Tick, blocks: Reader) {
   proved require @ahead.last() is some(span) and span.start < edge < span.end

@@ -70,7 +70,7 @@ pub fn Rate.time_of(self, tick: Tick) -> Time {
 }
 
 // The times from `from` up to `to`, cut into columns whose widths differ by at most a nanosecond.
-pub data Columns { from: Time, to: Time, count: Int } where from < to, count >= 1
+pub data Columns { from: Time, to: Time, count: Int } where 1 <= count <= to - from
 
 // Returns the time at which the column with this index starts, and the one before it ends.
 pub fn Columns.edge(self, index: Int) -> Time {
