@@ -1,6 +1,6 @@
 // One instrument's samples, on a clock of its own.
 import bytes { Bytes }
-import ./block_file { Writer }
+import ./block_file { Damage, Writer }
 import ./spans { is_recorded }
 import ./summary { Sample, is_exact }
 import ./timing { Rate, Tick, Time, time_text }
@@ -21,6 +21,18 @@ pub TimeError is Shown {
         "the channel has samples up to {time_text(last_sample)} s, and can only grow after that"
       :too_late => "the samples go on past {time_text(Int.max_value())} s, the latest time"
     }
+  }
+}
+
+// Damage, in the terms that a user knows.
+pub data DamagedChannel { name: Text, rate: Rate, damage: Damage }
+
+pub DamagedChannel is Shown {
+  fn text(self) -> LogLine {
+    span = @damage.span
+    (from, to) = (time_text(@rate.time_of(span.start)), time_text(@rate.time_of(span.end)))
+    place: LogLine = "in layer {span.layer()}, from {from} to {to} s"
+    "channel {@name} is damaged {place}: {@damage.problem.message}"
   }
 }
 

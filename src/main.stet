@@ -1,14 +1,18 @@
 // The `overview` command: its arguments, its messages and its exit codes.
 import cli
 import io
+import ./block_file { Damage }
 import ./catalog { ChannelError }
-import ./channel { TimeError }
+import ./channel { DamagedChannel, TimeError }
 import ./input { SyntaxError }
-import ./recording { Change, RecordingError }
+import ./recording { Change, Recording, RecordingError }
+import ./report
+import ./request { Request, RequestError }
 
 // Stores instrument channels beside layered summaries, and outlines any stretch of them.
 type Command =
   | import_samples(recording: cli.File, file: cli.FileOrDash?)  // make a new recording
+  | outline(recording: cli.File, Request)  // print the minimum, maximum and sum of each column
 
 Command is cli.Cli { import_samples as "import" }
 
@@ -37,10 +41,24 @@ fn add_lines(take lines: io.Reader, take change: Change) {
   change.commit()
 }
 
+fn print_outline(saved: Recording, request: Request) {
+  channels = request.channels_in(saved.catalog)
+  columns = request.columns_for(channels.map(((_, channel)) => channel))
+  io.with_stdout(
+    add => for i, (name, channel) in channels {
+      if i > 0 { add("\n") }
+      report.print(name, channel, columns, saved.blocks, add) catch Damage(damage) {
+        fail DamagedChannel { name, rate: channel.rate, damage }
+      }
+    }
+  )
+}
+
 fn run(command: Command) {
   match command {
     :import_samples(folder, file) =>
       add_lines(io.reader_or_stdin(file?.path()), recording.begin_import(folder.path()))
+    :outline(folder, request) => print_outline(recording.open(folder.path()), request)
   }
 }
 
@@ -55,6 +73,8 @@ fn main() -> u8 {
     return match e {
       BadLine(line) => io.report(refused, "overview: line {line.number}: {line.message}")
       RecordingError(cause) => io.report(exit_code(cause), "overview: {cause.message}")
+      RequestError(cause) => io.report(refused, "overview: {cause}")
+      DamagedChannel(cause) => io.report(damaged, "overview: {cause}")
       io.Error(cause) => io.report(io_failed, "overview: {cause}")
     }
   }

@@ -34,3 +34,80 @@ test "a bad line is named, and nothing is imported" with scenarios {
     expect run_command("import run", input: "a 1Hz 1 2 3\n") == CommandResult {}
   })
 }
+
+const rig = """
+  vibration 4Hz 3 -2 1 0 2 -3 90 1 0 0 0 0
+  temperature 0.5Hz 215 216
+  vibration @5.5 -1 2 4 -4 1 3 -2 0 1 -1
+  temperature @6 219
+  """
+
+fn with_rig(scene: fn()) {
+  with_tool(() => {
+    expect run_command("import run", input: rig) == CommandResult {}
+    scene()
+  })
+}
+
+test "an outline shows a spike, zeros and a pause for what they are" with scenarios {
+  expected = """
+    vibration at 4 Hz
+    from    to  samples  missing  min  max  sum  -4 to 90
+       0     1        4        0   -2    3    2  |##                      |
+       1     2        4        0   -3   90   90  |########################|
+       2     3        4        0    0    0    0  |#                       |
+       3     4        0        4    -    -    -  |                        | gap
+       4     5        0        4    -    -    -  |                        | gap
+       5     6        2        2   -1    2    1  |##                      | part gap
+       6     7        4        0   -4    4    4  |##                      |
+       7     8        4        0   -2    1   -2  |##                      |
+
+    temperature at 0.5 Hz
+    from    to  samples  missing  min  max  sum  215 to 219
+       0     1        1        0  215  215  215  |#                       |
+       1     2        0        0    -    -    -  |                        |
+       2     3        1        0  216  216  216  |     #                  |
+       3     4        0        0    -    -    -  |                        |
+       4     5        0        1    -    -    -  |                        | gap
+       5     6        0        0    -    -    -  |                        | gap
+       6     7        1        0  219  219  219  |                       #|
+       7     8        0        0    -    -    -  |                        |
+
+    """
+
+  with_rig(() => {
+    expect run_command("outline run -n 8") == CommandResult { stdout: expected }
+  })
+}
+
+test "an outline can zoom in on one channel" with scenarios {
+  expected = """
+    vibration at 4 Hz
+    from    to  samples  missing  min  max  sum  -3 to 90
+    1.25  1.50        1        0   -3   -3   -3  |#                       |
+    1.50  1.75        1        0   90   90   90  |                       #|
+
+    """
+
+  with_rig(() => {
+    expect run_command("outline run -c vibration --from 1.25 --to 1.75 -n 2").stdout == expected
+    expect run_command("outline run -c vibration").stdout.lines().size == 2 + 20
+    expect run_command("outline run -c vibration --to 0.000000003").stdout.lines().size == 2 + 3
+  })
+}
+
+test "an outline that makes no sense is refused" with scenarios {
+  with_rig(() => {
+    expect run_command("outline run -c oil") == failure(1, "there's no channel named oil")
+    expect run_command("outline run --from 8") == failure(1, "the range from 8 to 8 s is empty")
+    expect run_command("outline run --to 0.000000003 -n 4")
+      == failure(1, "a column can't be narrower than a nanosecond")
+    expect run_command("outline other") == failure(1, "there's no recording here")
+    expect run_command("outline run -n 0").exit_code == 2
+    expect run_command("outline run --from -1").exit_code == 2
+
+    expect run_command("import idle", input: "a 1Hz") == CommandResult {}
+    expect run_command("outline idle") == failure(1, "there are no samples to take a range from")
+    expect run_command("outline idle --from 0 --to 1 -n 1").stdout.ends_with("| gap\n")
+  })
+}

@@ -15,6 +15,18 @@ pub fn parse_time(text: Str) -> Time? { Time.of((try Billionths.read(text)).unit
 
 pub fn time_text(time: Time) -> Text { billionths_text(time) }
 
+// A Time as it's written on the command line.
+pub data Seconds { time: Time }
+
+pub Seconds is Shown {
+  fn text(self) -> Text { time_text(@time) }
+}
+
+pub Seconds is FromText {
+  misfit = "must be seconds from 0, to at most 9 places"
+  fn read(text: Str) -> Seconds? { Seconds { time: try parse_time(text) } }
+}
+
 fn billionths_text(units: Int) -> Text { Billionths.units(units).text().without_trailing_zeros() }
 
 // A fraction in lowest terms, so tick k is at exactly k * seconds / samples and nothing drifts.
