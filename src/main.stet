@@ -12,6 +12,7 @@ import ./request { Request, RequestError }
 // Stores instrument channels beside layered summaries, and outlines any stretch of them.
 type Command =
   | import_samples(recording: cli.File, file: cli.FileOrDash?)  // make a new recording
+  | append(recording: cli.File, file: cli.FileOrDash?)  // add later samples, or new channels
   | outline(recording: cli.File, Request)  // print the minimum, maximum and sum of each column
 
 Command is cli.Cli { import_samples as "import" }
@@ -58,13 +59,15 @@ fn run(command: Command) {
   match command {
     :import_samples(folder, file) =>
       add_lines(io.reader_or_stdin(file?.path()), recording.begin_import(folder.path()))
+    :append(folder, file) =>
+      add_lines(io.reader_or_stdin(file?.path()), recording.begin_append(folder.path()))
     :outline(folder, request) => print_outline(recording.open(folder.path()), request)
   }
 }
 
 table exit_code(error: RecordingError) -> u8 {
-  :missing or :exists                 => refused
-  :damaged_catalog or :missing_blocks => damaged
+  :missing or :exists                                  => refused
+  :damaged_catalog or :missing_blocks or :short_blocks => damaged
 }
 
 fn main() -> u8 {

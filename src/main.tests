@@ -1,5 +1,7 @@
 // These tests run the real main on a simulated machine.
-import server/scenarios { CommandResult, read_file_bytes, run_command, write_file }
+import server/scenarios {
+  CommandResult, check_all_or_nothing, check_concurrent, read_file_bytes, run_command, write_file,
+}
 
 fn with_tool(scene: fn()) { scenarios.run(main, autostart: false, scene) }
 
@@ -13,7 +15,7 @@ test "import reads a file or standard input, and never replaces a recording" wit
     expect run_command("import one in") == CommandResult {}
     expect run_command("import two", input: "a 1Hz 1 2 3\n") == CommandResult {}
     expect run_command("import one", input: "b 1Hz 9\n")
-      == failure(1, "there's a recording here already")
+      == failure(1, "there's a recording here already, which append can add to")
     expect read_file_bytes("one/overview.catalog") == read_file_bytes("two/overview.catalog")
     expect run_command("import three nothing") == failure(2, "\"nothing\": no such file or folder")
   })
@@ -109,5 +111,60 @@ test "an outline that makes no sense is refused" with scenarios {
     expect run_command("import idle", input: "a 1Hz") == CommandResult {}
     expect run_command("outline idle") == failure(1, "there are no samples to take a range from")
     expect run_command("outline idle --from 0 --to 1 -n 1").stdout.ends_with("| gap\n")
+  })
+}
+
+fn saved_files(folder: Str) -> List<List<u8>?> {
+  [read_file_bytes("{folder}/overview.catalog"), read_file_bytes("{folder}/overview.blocks")]
+}
+
+// Enough samples to fill a block.
+fn many(value: Int) -> Text { " {value}".repeat(1100) }
+
+test "a refused append changes nothing" with scenarios {
+  with_rig(() => {
+    before = saved_files("run")
+    expect run_command("append run", input: "vibration{many(1)}\ntemperature @6 1\n")
+      == failure(1, "line 2: the channel has samples up to 6 s, and can only grow after that")
+    expect saved_files("run") == before
+    expect run_command("append other", input: "a 1Hz 1") == failure(1, "there's no recording here")
+  })
+}
+
+test "append doesn't build on a block file that was cut short" with scenarios {
+  with_rig(() => {
+    write_file("run/overview.blocks", "")
+    expect run_command("append run", input: "vibration 1")
+      == failure(3, "the block file has been cut short")
+  })
+}
+
+test "whatever fails, a change is made whole or not at all" with scenarios {
+  (command, folder) = each(("import", "new"), ("append", "run"))
+  with_rig(
+    () => check_all_or_nothing(
+      "{command} {folder}",
+      input: "vibration 4Hz @9{many(5)}\noil 1Hz 7\n",
+      reads: ["outline {folder} -n 7"],
+    )
+  )
+}
+
+table Concurrent | arguments: Str {
+  append_one     | "append run one"
+  append_two     | "append run two"
+  import_one     | "import new one"
+  import_two     | "import new two"
+  outline        | "outline run -n 7"
+}
+
+test "two commands at once act as if one ran after the other" with scenarios {
+  (first, second) = (each(Concurrent.all), each(Concurrent.all))
+  with_rig(() => {
+    write_file("one", "vibration 4Hz{many(1)}")
+    write_file("two", "vibration 4Hz{many(2)}")
+    check_concurrent(first.arguments, second.arguments, reads: [
+      "outline run -n 7", "outline new -n 7",
+    ])
   })
 }

@@ -15,9 +15,10 @@ const signature = "overview recording 1\n"
 
 pub table RecordingError | message: LogLine {
   missing                | "there's no recording here"
-  exists                 | "there's a recording here already"
+  exists                 | "there's a recording here already, which append can add to"
   damaged_catalog        | "the catalog is damaged"
   missing_blocks         | "the block file is missing"
+  short_blocks           | "the block file has been cut short"
 }
 
 pub data Recording { catalog: Catalog, blocks: Reader }
@@ -48,6 +49,24 @@ pub fn begin_import(folder: Path) -> Change {
     catalog: Catalog {},
     out: Writer(io.open_to_write(blocks_path(folder)), 0),
   }
+}
+
+pub fn begin_append(folder: Path) -> Change {
+  lock = io.lock("{folder}/") catch io.Error { reason: :missing | :not_folder, .. } {
+    fail RecordingError.missing
+  }
+
+  catalog = read_catalog(folder)
+  file = io.open_to_write(
+    blocks_path(folder),
+    create: false,
+  ) catch io.Error { reason: :missing, .. } {
+    fail RecordingError.missing_blocks
+  }
+
+  if file.size() < catalog.block_bytes { fail RecordingError.short_blocks }
+  out = Writer(file, catalog.block_bytes)
+  Change { folder, lock, catalog, out }
 }
 
 pub fn Change.add_line(edit self, line: Line) { @catalog.add_line(line, edit @out) }
