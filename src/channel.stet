@@ -1,7 +1,7 @@
 // One instrument's samples, on a clock of its own.
 import bytes { Bytes }
 import ./block_file { Damage, Writer }
-import ./spans { is_recorded }
+import ./spans { is_recorded, summary_of }
 import ./summary { Sample, is_exact }
 import ./timing { Rate, Tick, Time, time_text }
 import ./track { Track, wrote_truly }
@@ -78,4 +78,12 @@ pub spec fn is_continued_by(before: Track, start: Tick, values: [Int], samples: 
 pub fn Channel.extent(self) -> (Time, Time)? {
   if @track.is_empty() { return none }
   (@rate.time_of(@track.start), @rate.time_of(@track.end()))
+}
+
+// Says, for example, "2,400 samples at 4 Hz, from 0 to 600 s".
+pub fn Channel.description(self) -> Text {
+  count = @track.open.values.size + (summary_of(@track.top)?.count else 0)
+  amount = "{count.with_noun("sample")} at {@rate.text()} Hz"
+  (from, to) = @extent() else return amount
+  "{amount}, from {time_text(from)} to {time_text(to)} s"
 }

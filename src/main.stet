@@ -8,12 +8,14 @@ import ./input { SyntaxError }
 import ./recording { Change, Recording, RecordingError }
 import ./report
 import ./request { Request, RequestError }
+import ./verify
 
 // Stores instrument channels beside layered summaries, and outlines any stretch of them.
 type Command =
   | import_samples(recording: cli.File, file: cli.FileOrDash?)  // make a new recording
   | append(recording: cli.File, file: cli.FileOrDash?)  // add later samples, or new channels
   | outline(recording: cli.File, Request)  // print the minimum, maximum and sum of each column
+  | verify(recording: cli.File)  // check every layer against the raw samples
 
 Command is cli.Cli { import_samples as "import" }
 
@@ -22,6 +24,7 @@ const io_failed: u8 = 2
 const damaged: u8 = 3
 
 type BadLine { number: Int, message: LogLine }
+type FailedVerify { damaged_blocks: Int }
 
 // Adds every line to the recording, or none of them.
 fn add_lines(take lines: io.Reader, take change: Change) {
@@ -55,6 +58,24 @@ fn print_outline(saved: Recording, request: Request) {
   )
 }
 
+fn verify_channels(saved: Recording) {
+  var damaged_blocks = 0
+  for name, channel in saved.catalog.channels {
+    found = verify.find_damage(channel.track, saved.blocks)
+    if found.is_empty() {
+      Console.print("channel {name} is intact: {channel.description()}")
+    }
+
+    for damage in found {
+      Console.print("{DamagedChannel { name, rate: channel.rate, damage }}")
+    }
+
+    damaged_blocks += found.size
+  }
+
+  if damaged_blocks > 0 { fail FailedVerify { damaged_blocks } }
+}
+
 fn run(command: Command) {
   match command {
     :import_samples(folder, file) =>
@@ -62,6 +83,7 @@ fn run(command: Command) {
     :append(folder, file) =>
       add_lines(io.reader_or_stdin(file?.path()), recording.begin_append(folder.path()))
     :outline(folder, request) => print_outline(recording.open(folder.path()), request)
+    :verify(folder) => verify_channels(recording.open(folder.path()))
   }
 }
 
@@ -78,6 +100,7 @@ fn main() -> u8 {
       RecordingError(cause) => io.report(exit_code(cause), "overview: {cause.message}")
       RequestError(cause) => io.report(refused, "overview: {cause}")
       DamagedChannel(cause) => io.report(damaged, "overview: {cause}")
+      FailedVerify(found) => io.report(damaged, "overview: damaged blocks: {found.damaged_blocks}")
       io.Error(cause) => io.report(io_failed, "overview: {cause}")
     }
   }

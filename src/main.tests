@@ -168,3 +168,42 @@ test "two commands at once act as if one ran after the other" with scenarios {
     ])
   })
 }
+
+const intact_temperature = "channel temperature is intact: 3 samples at 0.5 Hz, from 0 to 8 s\n"
+
+test "verify passes an intact recording" with scenarios {
+  vibration = "channel vibration is intact: 22 samples at 4 Hz, from 0 to 8 s\n"
+  with_rig(() => {
+    expect run_command("verify run") == CommandResult { stdout: vibration + intact_temperature }
+  })
+}
+
+fn flip_byte(path: Str, at: Int) {
+  var contents = read_file_bytes(path) else panic("the file is there")
+  contents[at] ^= 1
+  write_file(path, contents)
+}
+
+test "verify says where the damage is, and an outline that needs it is refused" with scenarios {
+  message = "channel vibration is damaged in layer 1, from 0 to 3 s: its block fails its checksum"
+  with_rig(() => {
+    whole = run_command("outline run -n 2")
+    flip_byte("run/overview.blocks", 20)
+    expect run_command("verify run") == CommandResult {
+      exit_code: 3,
+      stdout: "{message}\n{intact_temperature}",
+      stderr: "overview: damaged blocks: 1\n",
+    }
+
+    expect run_command("outline run -n 8") == failure(3, message)
+    expect run_command("outline run -n 2") == whole  // No edge falls inside that block.
+  })
+}
+
+test "every command refuses a damaged catalog" with scenarios {
+  with_rig(() => {
+    flip_byte("run/overview.catalog", 40)
+    command = each("verify", "outline", "append")
+    expect run_command("{command} run") == failure(3, "the catalog is damaged")
+  })
+}
