@@ -2,6 +2,7 @@
 import server/scenarios {
   CommandResult, check_all_or_nothing, check_concurrent, read_file_bytes, run_command, write_file,
 }
+import ./model { Burst, Model, seconds_text }
 
 fn with_tool(scene: fn()) { scenarios.run(main, autostart: false, scene) }
 
@@ -205,5 +206,44 @@ test "every command refuses a damaged catalog" with scenarios {
     flip_byte("run/overview.catalog", 40)
     command = each("verify", "outline", "append")
     expect run_command("{command} run") == failure(3, "the catalog is damaged")
+  })
+}
+
+type Bursts = List<(Burst, Bool)> where 1 <= it.size <= 6
+type HalfPeriods = Int where 0 <= it <= 9000
+type ColumnCount = Int where 1 <= it <= 7
+
+test "any batches give the model's answers, and the same files as one import" (
+  bursts: Bursts,
+  start: HalfPeriods,
+  length: HalfPeriods,
+  count: ColumnCount,
+) with scenarios {
+  var model = Model {}, batches: List<Text> = [""]
+  for (burst, starts_batch) in bursts {
+    if starts_batch { batches.push("") }
+    batches[batches.size - 1].add(model.add(burst))
+  }
+
+  instrument = bursts[0].0.instrument
+  (from, width) = (start * instrument.period() / 2, (length + 1) * instrument.period() / 2)
+  range = "--from {seconds_text(from)} --to {seconds_text(from + width)} -n {count}"
+  expected = List.filled_by(count, i => {
+    model.column(instrument, from + width * i / count, from + width * (i + 1) / count)
+  })
+
+  with_tool(() => {
+    expect run_command("import whole", input: batches.join("")) == CommandResult {}
+    for i, batch in batches {
+      command = if i == 0 { "import" } else { "append" }
+      expect run_command("{command} parts", input: batch) == CommandResult {}
+    }
+
+    expect saved_files("parts") == saved_files("whole")
+    expect run_command("verify parts").exit_code == 0
+
+    output = run_command("outline parts -c {instrument.name} {range}").stdout
+    rows = output.lines()[2..].map(row => row.words().list())
+    expect rows.map(row => "{row[2]} {row[4]} {row[5]} {row[6]}") == expected
   })
 }

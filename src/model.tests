@@ -1,0 +1,64 @@
+// A slow model of the spec, which keeps every sample in a list. It shares no code with the program.
+
+// A channel's sample k is at k * seconds / samples.
+pub table Instrument | rate: Str | samples: Int | seconds: Int {
+  vibration          | "3000"    | 3000         | 1
+  pressure           | "7/3"     | 7            | 3
+  temperature        | "0.5"     | 1            | 2
+}
+
+pub table Length | count: Int {
+  one            | 1
+  few            | 5
+  almost_a_block | 1023
+  blocks         | 2100
+}
+
+// One line of input. Its values are a pattern that repeats.
+pub data Burst { instrument: Instrument, pause: Pause, length: Length, pattern: Pattern }
+pub type Pause = Int where 0 <= it <= 4
+pub type Pattern = List<Int> where 1 <= it.size <= 3
+
+pub data Recorded { instrument: Instrument, tick: Int, value: Int }
+
+pub data Model { recorded: List<Recorded> = [] }
+
+const second = 1_000_000_000
+
+pub fn seconds_text(nanos: Int) -> Text { "{nanos / second}.{(nanos % second).zero_pad(9)}" }
+
+pub fn Instrument.period(self) -> Int { @seconds * second / @samples }
+
+// Records the burst, and returns its line of input.
+pub fn Model.add(edit self, burst: Burst) -> Text {
+  instrument = burst.instrument
+  latest = @recorded.last_where(sample => sample.instrument == instrument)
+  start = (latest?.tick else -1) + 1 + burst.pause
+
+  var line = "{instrument.name} {instrument.rate}Hz"
+  if burst.pause > 0 {
+    line.add(" @{seconds_text(start * instrument.seconds * second / instrument.samples)}")
+  }
+
+  for i in 0..burst.length.count {
+    value = burst.pattern[i % burst.pattern.size]
+    @recorded.push(Recorded { instrument, tick: start + i, value })
+    line.add(" {value}")
+  }
+
+  line + "\n"
+}
+
+// Returns the count, minimum, maximum and sum of the samples from `from` up to `to`.
+pub fn Model.column(self, instrument: Instrument, from: Int, to: Int) -> Text {
+  values = @recorded
+    .filter(sample => {
+      scaled_time = sample.tick * instrument.seconds * second
+      sample.instrument == instrument
+        and from * instrument.samples <= scaled_time < to * instrument.samples
+    })
+    .map(sample => sample.value)
+
+  (some(low), some(high)) = (values.min(), values.max()) else return "0 - - -"
+  "{values.size} {low} {high} {values.sum(value => i128(value))}"
+}
