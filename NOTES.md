@@ -13,3 +13,13 @@
 5. An import or an append that fails or is cut off leaves the recording as it was, or else complete.
 6. A damaged recording never gives a wrong outline, and `verify` finds the damage.
 7. An outline reads raw samples only at the edges of its columns.
+
+## Other rules
+- Times are whole nanoseconds, up to about 292 years, so Unix times work. A finer time, a rate above 1 GHz and a column narrower than a nanosecond are refused.
+- A channel's rate never changes, though a later line may repeat it.
+- A channel's name is one word with no `#` or control characters. Names are compared byte for byte, and channels are listed in the order that they first appeared.
+- The time before a channel's first sample, and after its last, is a gap.
+- `import` never replaces a recording. A folder with no catalog isn't one, so a block file there is taken for the remains of a failed import, and is overwritten.
+- A refused import leaves its folder behind, with an empty block file.
+- Imports and appends to one recording wait their turn. `outline` and `verify` never wait, and see the last change that was completed.
+- An outline only notices damage in the blocks that it reads. It then stops, having printed only the channels before the damaged one.
