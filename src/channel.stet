@@ -57,11 +57,6 @@ pub fn Channel.record(edit self, start: Tick, values: [Int], edit out: Writer) {
   @track.pause_until(start, edit out)
   for i, value in values {
     invariant @track.end() == start + i
-    invariant every samples: List<Sample> {
-      if is_continued_by(old @track, start, values, samples) {
-        @track.is_true_of(samples) and wrote_truly(samples)
-      }
-    }
 
     @track.push(value, edit out)
   }

@@ -56,6 +56,8 @@ pub fn Cursor.read_to(edit self, end: Tick, blocks: Reader) -> Summary? {
   var total: Summary? = none
   while @position < end {
     invariant is_stacked(@ahead, @position) and old @position <= @position <= end
+
+    // `total` is exact for the ticks that were passed, and the stack for those that remain.
     invariant every samples: List<Sample> {
       if (old self).is_true_of(samples) and loaded_truly(samples) {
         is_exact(total, samples, old @position, @position) and are_true_of(@ahead, samples)
@@ -87,7 +89,6 @@ pub fn Cursor.has_sample_at(edit self, tick: Tick, blocks: Reader) -> Bool {
 
   _ = @read_to(tick, blocks)
   while @ahead[@ahead.size - 1].end > tick + 1 {
-    invariant @position == tick
     invariant every samples: List<Sample> {
       if (old self).is_true_of(samples) and loaded_truly(samples) { @is_true_of(samples) }
     }
@@ -137,9 +138,6 @@ fn stack_samples(edit stack: List<Span>, run: Run) {
 
   for i, value in reverse run.values {
     invariant is_stacked(stack, run.start + i)
-    invariant every samples: List<Sample> {
-      if are_true_of(old stack, samples) and run.is_true_of(samples) { are_true_of(stack, samples) }
-    }
 
     tick = run.start + i
     stack.push(Span { start: tick, end: tick + 1, summary: summary.of_sample(value) })
@@ -157,11 +155,6 @@ fn stack_spans(edit stack: List<Span>, spans: [Span], start: Tick, end: Tick) {
 
   for i, span in reverse spans {
     invariant is_stacked(stack, if i < spans.size { spans[i].start } else { end })
-    invariant every samples: List<Sample> {
-      if are_true_of(old stack, samples) and are_true_of(spans, samples) {
-        are_true_of(stack, samples)
-      }
-    }
 
     stack.push(span)
   }

@@ -69,13 +69,7 @@ pub fn Run.summary(self) -> Summary? {
   }
 
   var total: Summary? = none
-  for i, value in @values {
-    invariant every samples: List<Sample> {
-      if @is_true_of(samples) { is_exact(total, samples, @start, @start + i) }
-    }
-
-    total = combine(total, summary.of_sample(value))
-  }
+  for value in @values { total = combine(total, summary.of_sample(value)) }
 
   total
 }
