@@ -60,6 +60,13 @@ pub fn Outline.next(edit self, blocks: Reader) -> Column? {
     }
   }
 
+  // A column that has ticks only reads the blocks that one of its edges falls inside.
+  claim before Reader.load(_, span) {
+    first = (old @rate).first_tick_from((old @columns).edge(old @done))
+    last = (old @rate).first_tick_from((old @columns).edge(old @done + 1))
+    first == last or span.start < first < span.end or span.start < last < span.end
+  }
+
   if @done == @columns.count { return none }
   (from, to) = (@columns.edge(@done), @columns.edge(@done + 1))
   (start, end) = (@rate.first_tick_from(from), @rate.first_tick_from(to))
