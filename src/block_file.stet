@@ -2,11 +2,14 @@
 import bytes
 import crc
 import io
-import ./spans { Block, Link, Span }
+import system { Disk }
+import ./packed { Packed }
+import ./spans { Block, Link, Run, Span, are_true_of }
 import ./summary { Sample }
 import ./timing { Tick }
 
 const buffer_bytes = 1 << 20
+const read_ahead_bytes = 1 << 16
 
 pub table Problem | message: LogLine {
   missing         | "its block is past the end of the file"
@@ -93,4 +96,94 @@ pub fn Reader.load(self, span: Span) -> Block {
 
   if block.summary() != span.summary { fail Damage { span, problem: :wrong_summary } }
   block
+}
+
+// The part of the file that was read last. It's `bytes[..size]`, and the rest is spare room.
+pub type Window { pub readonly bytes: List<u8> = [], offset: Size = 0, size: Size = 0 }
+
+pub fn Window.new() -> Window { Window {} }
+
+// Replaces the window's contents with samples that aren't in the file.
+pub fn Window.hold(edit self, run: Run) -> Packed {
+  @size = 0
+  packed.pack(run, edit @bytes)
+}
+
+// Returns where the block begins in `bytes`, if all of it is there.
+fn Window.find(self, link: Link) -> Size? {
+  at = try Size.of(link.offset - @offset)
+  if at + link.size <= @size { at } else { none }
+}
+
+// A block whose samples, if it has any, are still in the Window that they were read into.
+pub type Detail = samples(Packed) | spans(List<Span>)
+
+pub spec fn Detail.is_true_of(self, window: Window, samples: [Sample]) -> Bool {
+  match self {
+    :samples(found) => found.is_true_of(window.bytes, samples)
+    :spans(spans) => are_true_of(spans, samples)
+  }
+}
+
+// Like `load` for the span on top of the stack, but faster. The same read fetches the blocks of the
+// spans under that one, for as long as they're needed and come next in the file.
+pub fn Reader.load_top(
+  self,
+  stack: [Span],
+  edit window: Window,
+  is_needed: fn(Span) -> Bool,
+) -> Detail {
+  span = stack[stack.size - 1]
+  link = span.detail else panic("only a span that has a block is loaded")
+  if window.find(link) is none {
+    var end = link.offset + link.size
+    for later in reverse stack[..stack.size - 1] {
+      next = later.detail else break
+      if next.offset != end or end + next.size - link.offset > read_ahead_bytes { break }
+      if not is_needed(later) { break }
+      end += next.size
+    }
+
+    @fill(edit window, link.offset, end)
+  }
+
+  if intact_detail(span, link, window) is some(detail) { return detail }
+
+  // `load` says what's wrong with it, or reads a form that no writer here makes.
+  match @load(span) {
+    :samples(run) => :samples(window.hold(run))
+    :spans(spans) => :spans(spans)
+  }
+}
+
+fn Reader.fill(self, edit window: Window, from: Size, to: Int) {
+  (window.offset, window.size) = (from, 0)
+  if to > @size { return }
+  window.bytes.grow_to(to - from, 0)
+
+  // Unlike `File.read_at`, this never hands a read to another thread.
+  match Disk.read_at(@file.handle, from, edit window.bytes[..to - from]) {
+    :ok(size) => window.size = size
+    :failed(reason) => fail @file.error(reason)
+  }
+}
+
+// Makes the checks that `load` does, and returns none if it's in any doubt.
+fn intact_detail(span: Span, link: Link, window: Window) -> Detail? {
+  at = try window.find(link)
+  saved = window.bytes[at..at + link.size]
+  if crc.crc32c(0, saved) != link.checksum { return none }
+  if link.layer == 1 {
+    found = try packed.find(window.bytes, at, at + link.size)
+    if found.start != span.start or found.end != span.end { return none }
+    summary = found.summary(window.bytes, span.start, span.end)
+    if summary != span.summary or (found.packing is :unsigned64 and summary.min < 0) { return none }
+    return Detail.samples(found)
+  }
+
+  block = try bytes.try_decode<Block>(saved)
+  if not block.covers(span.start, span.end) or block.layer() != link.layer { return none }
+  if block.summary() != span.summary { return none }
+  :spans(spans) = take block else return none
+  Detail.spans(spans)
 }

@@ -44,7 +44,7 @@ test "each stretch matches its raw samples" (
     start += step
   }
 
-  expect cursor.read_to(end_of_ticks, blocks) == plain_summary(values, start, end_of_ticks)
+  expect cursor.read_to(Int.max_value(), blocks) == plain_summary(values, start, Int.max_value())
 }
 
 test "every stretch of a deep track with pauses matches its raw samples" {
@@ -70,4 +70,17 @@ test "an edge needs at most one block from each layer" {
   var cursor = Cursor(track)
   expect cursor.read_to(edge, blocks)?.count == edge
   expect Disk.read_at.calls.size - before == block_count
+}
+
+test "a cursor that knows its stops reads neighbors together, but only those that it needs" {
+  (track, blocks) = record(List<Int?>.filled(20, 1), Shape { block_samples: 4, block_spans: 8 })
+  (step, last, read_count, blocks_per_read) = each((3, 18, 1, 5), (3, 9, 1, 3), (7, 14, 2, 1))
+  block_bytes = track.top[0].detail?.size else panic("it was saved")
+  before = Disk.read_at.calls.size
+  var cursor = Cursor(track, Stops { ticks: step, last })
+  for end in step..=last by step { expect cursor.read_to(end, blocks)?.count == step }
+
+  reads = Disk.read_at.calls[before..]
+  expect reads.size == read_count
+  expect reads.all(call => call.result == :ok(blocks_per_read * block_bytes))
 }

@@ -1,7 +1,7 @@
 // Works out a channel's display columns, one at a time.
 import ./block_file { Reader }
 import ./channel { Channel }
-import ./cursor { Cursor, loaded_truly }
+import ./cursor { Cursor, Stops, loaded_truly }
 import ./summary { Sample, Summary, is_exact }
 import ./timing { Columns, Rate, Time }
 
@@ -36,32 +36,41 @@ pub spec fn Column.is_true_of(self, samples: [Sample], rate: Rate) -> Bool {
 }
 
 pub fn Outline.new(channel: Channel, columns: Columns) -> Outline {
-  claim result.rate == channel.rate and result.columns == columns and result.done == 0
-  claim every samples: List<Sample> {
+  tested claim result.rate == channel.rate and result.columns == columns and result.done == 0
+  tested claim every samples: List<Sample> {
     if channel.track.holds(samples) { result.is_true_of(samples) }
   }
 
-  cursor = Cursor(channel.track)
-  Outline { rate: channel.rate, columns, done: 0, cursor, probe: cursor }
+  rate = channel.rate
+  widest = (columns.to - columns.from).ceil_div(columns.count)
+  stops = Stops { ticks: rate.first_tick_from(widest), last: rate.first_tick_from(columns.to) }
+  Outline {
+    rate,
+    columns,
+    done: 0,
+    cursor: Cursor(channel.track, stops),
+    probe: Cursor(channel.track),
+  }
 }
 
 pub fn Outline.next(edit self, blocks: Reader) -> Column? {
-  claim @rate == old @rate and @columns == old @columns
-  claim if succeeds { (result is none) == (old @done == @columns.count) }
-  claim if succeeds and result is some(column) {
+  tested claim @rate == old @rate and @columns == old @columns
+  tested claim if succeeds { (result is none) == (old @done == @columns.count) }
+  tested claim if succeeds and result is some(column) {
     @done == old @done + 1
       and column.from == @columns.edge(old @done)
       and column.to == @columns.edge(@done)
   }
 
-  claim every samples: List<Sample> {
+  tested claim every samples: List<Sample> {
     if succeeds and (old self).is_true_of(samples) and loaded_truly(samples) {
       @is_true_of(samples) and if result is some(column) { column.is_true_of(samples, @rate) }
     }
   }
 
   // A column that has ticks only reads the blocks that one of its edges falls inside.
-  claim before Reader.load(_, span) {
+  tested claim before Reader.load_top(_, stack, _, _) {
+    span = stack[stack.size - 1]
     first = (old @rate).first_tick_from((old @columns).edge(old @done))
     last = (old @rate).first_tick_from((old @columns).edge(old @done + 1))
     first == last or span.start < first < span.end or span.start < last < span.end

@@ -1,0 +1,61 @@
+// The plain versions are `bytes.encode` and `Run.summary`.
+import bytes
+import random
+import ./spans { Block }
+
+pub table Range | low: Int        | high: Int {
+  unsigned8     | 0               | 255
+  signed8       | -128            | 127
+  just_over8    | -1              | 128
+  unsigned16    | 0               | 65_535
+  signed16      | -32_768         | 32_767
+  just_over16   | -1              | 32_768
+  unsigned32    | 0               | (1 << 32) - 1
+  signed32      | -(1 << 31)      | (1 << 31) - 1
+  unsigned64    | 0               | Int.max_value()
+  signed64      | Int.min_value() | Int.max_value()
+}
+
+// Half of the values are at the ends of the range.
+fn Range.values(self, count: Int, seed: u64) -> List<Int> {
+  var rng = random.new(seed)
+  List.filled_by(count, _ => match rng.below(4) {
+    0 => @low
+    1 => @high
+    else => @low / 100 * rng.below(100) + @high / 100 * rng.below(100)
+  })
+}
+
+fn saved_form(run: Run) -> List<u8> { bytes.encode(Block.samples(run)) }
+
+test "any stretch of a saved block has the summary of its samples" (
+  range: Range,
+  start: u32,
+  skipped: u8,
+  count: u8,
+  seed: u64,
+) {
+  run = Run { start, values: range.values(Int(skipped) + count + 3, seed) }
+  buffer = concat(["before", saved_form(run), "after"])
+  found = find(buffer, 6, buffer.size - 5) else panic("a writer laid it out")
+  expect found.start == run.start and found.end == run.end()
+
+  part = Run { start: run.start + skipped, values: copy run.values[skipped..][..Int(count) + 1] }
+  expect found.summary(buffer, part.start, part.end()) == part.summary()
+
+  var other = List<u8>()
+  expect pack(run, edit other).summary(other, part.start, part.end()) == part.summary()
+}
+
+test "a long block of extreme samples doesn't overflow" {
+  range = each(Range.all)
+  run = Run { start: 0, values: List.filled(2 * max_batch + 1, each(range.low, range.high)) }
+  saved = saved_form(run)
+  expect find(saved, 0, saved.size)?.summary(saved, 0, run.end()) == run.summary()
+}
+
+test "a block is only found if it's whole" {
+  saved = saved_form(Run { start: 300, values: each(Range.all).values(30, 1) })
+  for size in 0..saved.size { expect find(saved, 0, size) is none }
+  expect find(saved + [0], 0, saved.size + 1) is none
+}
