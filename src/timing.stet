@@ -1,6 +1,6 @@
 // Times, sample rates, and the exact conversions between times and a channel's ticks.
 
-const nanos_per_second = 1_000_000_000
+pub const nanos_per_second = 1_000_000_000
 
 // Nanoseconds since the recording's time 0.
 pub type Time = Int where it >= 0
