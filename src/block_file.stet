@@ -8,7 +8,6 @@ import ./spans { Block, Link, Run, Span, are_true_of }
 import ./summary { Sample }
 import ./timing { Tick }
 
-const buffer_bytes = 1 << 20
 const read_ahead_bytes = 1 << 16
 
 pub table Problem | message: LogLine {
@@ -22,13 +21,15 @@ pub table Problem | message: LogLine {
 // The block below this span can't be trusted.
 pub data Damage { span: Span, problem: Problem }
 
-pub type Writer { file: io.File, size_before: Size, written: Size, buffer: List<u8> = [] }
+// The blocks that are waiting to be written, and the place in the file where they go.
+pub type Writer { offset: Size, buffer: List<u8> = [] }
 
-// Cuts the file to the `size` bytes that are in use, dropping what an unfinished run left there.
-pub fn Writer.new(take file: io.File, size: Size) -> Writer {
-  file.resize(size)
-  Writer { file, size_before: size, written: size }
-}
+pub fn Writer.new(offset: Size) -> Writer { Writer { offset } }
+
+// Returns where the next block will go.
+pub fn Writer.end(self) -> Size { @offset + @buffer.size }
+
+pub fn Writer.waiting_bytes(self) -> Size { @buffer.size }
 
 // Adds a block that covers the ticks from `start` to `end`, and returns the span that stands for
 // it.
@@ -39,35 +40,35 @@ pub fn Writer.add(edit self, block: Block, start: Tick, end: Tick) -> Span {
     if succeeds and block.is_true_of(samples) { result.is_true_of(samples) }
   }
 
-  if @buffer.size >= buffer_bytes { @flush() }
   at = @buffer.size
   bytes.encode_to(block, edit @buffer)
-  link = Link {
-    layer: u8(block.layer()),
-    offset: @written + at,
+  Span { start, end, summary: block.summary(), detail: @link_from(at, u8(block.layer())) }
+}
+
+// Like `add` for a block of these samples, but faster.
+pub fn Writer.add_samples(edit self, start: Tick, values: [i32]) -> Span {
+  require not values.is_empty()
+  claim result.start == start and result.end == start + values.size
+
+  at = @buffer.size
+  written = packed.put_block(start, values, edit @buffer)
+  end = start + values.size
+  Span { start, end, summary: written.summary(@buffer, start, end), detail: @link_from(at, 1) }
+}
+
+fn Writer.link_from(self, at: Size, layer: u8) -> Link {
+  Link {
+    layer,
+    offset: @offset + at,
     size: @buffer.size - at,
     checksum: crc.crc32c(0, @buffer[at..]),
   }
-
-  Span { start, end, summary: block.summary(), detail: link }
 }
 
-fn Writer.flush(edit self) {
-  @file.write_at(@written, @buffer)
-  @written += @buffer.size
+pub fn Writer.flush(edit self, file: io.File) {
+  file.write_at(@offset, @buffer)
+  @offset += @buffer.size
   @buffer.clear()
-}
-
-// Makes every block durable, and returns the file's size.
-pub fn Writer.sync(edit self) -> Size {
-  @flush()
-  @file.sync()
-  @written
-}
-
-// Gives back the space that this writer's blocks took. If that fails, the next writer does it.
-pub fn Writer.discard(self) {
-  @file.resize(@size_before) catch e { Log.line("overview: couldn't free unused space: {e}") }
 }
 
 pub type Reader { file: io.File, size: Size }

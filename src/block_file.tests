@@ -7,9 +7,9 @@ with Fs, Disk, FileInfo, FileControl = FakeDisk.new()
 fn three_samples() -> Block { :samples(Run { start: 10, values: [3, -8, 4] }) }
 
 fn save_three_samples() -> Span {
-  var writer = Writer(io.open_to_write("blocks"), 0)
+  var writer = Writer(0)
   span = writer.add(three_samples(), 10, 13)
-  _ = writer.sync()
+  writer.flush(io.open_to_write("blocks"))
   span
 }
 
@@ -17,21 +17,13 @@ fn load(span: Span) -> Block { Reader(io.open("blocks")).load(span) }
 
 test "blocks read back, and each is one layer above what it holds" {
   low = save_three_samples()
-  var writer = Writer(io.open_to_write("blocks"), io.read("blocks").size)
+  var writer = Writer(io.read("blocks").size)
   high = writer.add(:spans([low]), 10, 13)
-  _ = writer.sync()
+  writer.flush(io.open_to_write("blocks"))
 
   expect load(low) == three_samples() and load(high) == :spans([low])
   expect low.layer() == 1 and high.layer() == 2
   expect high.summary == Summary { count: 3, min: -8, max: 4, sum: -1 }
-}
-
-test "a writer drops what an unfinished run left" {
-  _ = save_three_samples()
-  clean = io.read("blocks")
-  io.save("blocks", clean + "left over".bytes)
-  var writer = Writer(io.open_to_write("blocks"), clean.size)
-  expect writer.sync() == clean.size and io.read("blocks") == clean
 }
 
 test "a changed byte is noticed" (position: u8, flipped: u8) {

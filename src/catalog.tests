@@ -1,12 +1,8 @@
-import io
-import system { FakeDisk }
 import ./channel { TimeError }
 import ./spans { Run }
 
-with Fs, Disk, FileInfo, FileControl = FakeDisk.new()
-
 fn catalog_of(text: Str) -> Catalog {
-  var catalog = Catalog {}, out = Writer(io.open_to_write("blocks"), 0)
+  var catalog = Catalog {}, out = Writer(0)
   for each_line in text.lines() {
     if input.parse_line(each_line) is some(line) { catalog.add_line(line, edit out) }
   }

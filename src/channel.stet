@@ -51,15 +51,29 @@ pub fn Channel.record(edit self, start: Tick, values: [Int], edit out: Writer) {
     }
   }
 
-  if start < @track.end() { fail TimeError.goes_back(@rate.time_of(@track.end() - 1)) }
-  if values.size > @rate.last_tick() - start { fail TimeError.too_late }
-
+  @check_room(start, values.size)
   @track.pause_until(start, edit out)
   for i, value in values {
     invariant @track.end() == start + i
 
     @track.push(value, edit out)
   }
+}
+
+// Like `record`, but faster.
+pub fn Channel.record32(edit self, start: Tick, values: [i32], edit out: Writer) {
+  require not values.is_empty()
+  tested claim if start < old @track.end() { fails TimeError and self == old self }
+  tested claim if succeeds { @track.end() == start + values.size }
+
+  @check_room(start, values.size)
+  @track.pause_until(start, edit out)
+  @track.push_all(values, edit out)
+}
+
+fn Channel.check_room(self, start: Tick, count: Size) {
+  if start < @track.end() { fail TimeError.goes_back(@rate.time_of(@track.end() - 1)) }
+  if count > @rate.last_tick() - start { fail TimeError.too_late }
 }
 
 // Whether `samples` has what's in the track, then nothing until `start`, and then the values.

@@ -7,14 +7,14 @@ with Fs, Disk, FileInfo, FileControl = FakeDisk.new()
 
 // Records each value at its index, with a pause at each none.
 fn record(values: [Int?], shape: Shape) -> (Track, Reader) {
-  var track = Track(), out = Writer(io.open_to_write("blocks"), 0)
+  var track = Track(), out = Writer(0)
   for tick, slot in values {
     value = slot else continue
     track.pause_until(tick, edit out, shape)
     track.push(value, edit out, shape)
   }
 
-  _ = out.sync()
+  out.flush(io.open_to_write("blocks"))
   (track, Reader(io.open("blocks")))
 }
 

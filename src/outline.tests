@@ -9,10 +9,10 @@ const second = 1_000_000_000
 // Outlines a 1 Hz channel that has zeros at 1, 2 and 3 s, and then 8 and -5 at 6 and 7 s.
 fn outline_of(from: Time, to: Time, count: Int) -> List<Column> {
   var channel = Channel(Rate { samples: 1, seconds: 1 })
-  var out = Writer(io.open_to_write("blocks"), 0)
+  var out = Writer(0)
   channel.record(1, [0, 0, 0], edit out)
   channel.record(6, [8, -5], edit out)
-  _ = out.sync()
+  out.flush(io.open_to_write("blocks"))
 
   blocks = Reader(io.open("blocks"))
   var outline = Outline(channel, Columns { from, to, count }), columns = List<Column>()

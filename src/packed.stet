@@ -1,4 +1,6 @@
-// Summarizes a block of raw samples in the form that it's saved in, without decoding it to a Run.
+// Writes and summarizes blocks of raw samples in the form that they're saved in, which is what
+// `bytes.encode` makes of them. Going by way of a Run would take many times as long.
+import cpu/simd512
 import ./spans { Run, is_recorded }
 import ./summary { Sample, Summary, combine }
 import ./timing { Tick }
@@ -69,6 +71,45 @@ fn packing_with(tag: u8) -> Packing? {
   }
 
   none
+}
+
+// Adds the block of these samples, which begin at tick `start`, to the end of the buffer.
+pub simd fn put_block(start: Tick, values: [i32], edit buffer: List<u8>) -> Packed {
+  require not values.is_empty()
+
+  simd512.enable()
+  var low = values[0], high = values[0]
+  for value in values { (low, high) = (min(low, value), max(high, value)) }
+  packing = narrowest(low, high)
+
+  buffer.extend(opening)
+  wire.put_number(edit buffer, :natural, start)
+  if packing is :unsigned8 {
+    wire.put_number(edit buffer, :byte_string, values.size)
+  } else {
+    buffer.push(packing.tag)
+    wire.put_number(edit buffer, :natural, values.size)
+  }
+
+  at = buffer.size
+  buffer.grow_by(values.size * packing.width, 0)
+  edit samples = buffer[at..]
+  match packing.width {
+    1 => for i, value in values { samples[i] = u8.wrap(value) }
+    2 => for i, value in values { samples.store_le16(2 * i, u16.wrap(value)) }
+    else => for i, value in values { samples.store_le32(4 * i, u32.wrap(value)) }
+  }
+
+  Packed { start, end: start + values.size, packing, at }
+}
+
+fn narrowest(low: i32, high: i32) -> Packing {
+  if low >= 0 {
+    if high < 1 << 8 { :unsigned8 } else if high < 1 << 16 { :unsigned16 } else { :unsigned32 }
+  } else {
+    reach = max(-1 - low, high)
+    if reach < 1 << 7 { :signed8 } else if reach < 1 << 15 { :signed16 } else { :signed32 }
+  }
 }
 
 // Fills the buffer with the run's samples.

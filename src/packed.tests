@@ -59,3 +59,27 @@ test "a block is only found if it's whole" {
   for size in 0..saved.size { expect find(saved, 0, size) is none }
   expect find(saved + [0], 0, saved.size + 1) is none
 }
+
+fn expect_usual_form(start: Tick, values: [i32]) {
+  var buffer = copy "before".bytes
+  written = put_block(start, values, edit buffer)
+  expect buffer[6..] == saved_form(Run { start, values: values.map(value => Int(value)) })
+  expect find(buffer, 6, buffer.size) == written
+}
+
+test "a block is written just as bytes.encode would" (
+  start: Size,
+  first: i32,
+  rest: List<i32>,
+  shift: u8,
+) {
+  expect_usual_form(start >> (shift % 56), ([first] + rest).map(value => value >> (shift % 32)))
+}
+
+test "so is one at the limit of a packing, or of a count's size" {
+  low: i32 = each(0, -1, -128, -129, -32_768, -32_769, i32.min_value())
+  high: i32 = each(0, 127, 128, 255, 256, 32_767, 32_768, 65_535, 65_536, i32.max_value())
+  for count in [23, 24, 255, 256] {
+    expect_usual_form(count, List.filled(count - 1, low) + [high])
+  }
+}

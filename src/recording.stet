@@ -37,18 +37,15 @@ pub fn open(folder: Path) -> Recording {
 }
 
 // An import or an append. It keeps other changes out, and nobody sees it until it's committed.
-pub type Change { folder: Path, lock: io.Lock, catalog: Catalog, out: Writer }
+pub type Change { folder: Path, lock: io.Lock, catalog: Catalog, file: io.File, out: Writer }
+
+const buffer_bytes = 1 << 18
 
 pub fn begin_import(folder: Path) -> Change {
   io.make_folders(folder)
   lock = io.lock("{folder}/")
   if io.exists(catalog_path(folder)) { fail RecordingError.exists }
-  Change {
-    folder,
-    lock,
-    catalog: Catalog {},
-    out: Writer(io.open_to_write(blocks_path(folder)), 0),
-  }
+  Change(folder, lock, Catalog {}, io.open_to_write(blocks_path(folder)))
 }
 
 pub fn begin_append(folder: Path) -> Change {
@@ -65,21 +62,41 @@ pub fn begin_append(folder: Path) -> Change {
   }
 
   if file.size() < catalog.block_bytes { fail RecordingError.short_blocks }
-  out = Writer(file, catalog.block_bytes)
-  Change { folder, lock, catalog, out }
+  Change(folder, lock, catalog, file)
 }
 
-pub fn Change.add_line(edit self, line: Line) { @catalog.add_line(line, edit @out) }
+// Cuts the file to the bytes that are in use, dropping what an unfinished run left there.
+fn Change.new(
+  folder: Path,
+  take lock: io.Lock,
+  take catalog: Catalog,
+  take file: io.File,
+) -> Change {
+  file.resize(catalog.block_bytes)
+  Change { folder, lock, out: Writer(catalog.block_bytes), catalog, file }
+}
+
+pub fn Change.add_line(edit self, line: Line) {
+  @catalog.add_line(line, edit @out)
+  if @out.waiting_bytes() >= buffer_bytes { @out.flush(@file) }
+}
 
 pub fn Change.commit(take self) {
   // The catalog is only replaced once the blocks have been synced.
   claim before io.save(_, _, _) { io.File.sync returned _ }
 
-  @catalog.block_bytes = @out.sync()
+  @out.flush(@file)
+  @file.sync()
+  @catalog.block_bytes = @out.end()
   io.save(catalog_path(@folder), encode_catalog(@catalog))
 }
 
-pub fn Change.discard(take self) { @out.discard() }
+// Gives back the space that this change's blocks took. If that fails, the next change does it.
+pub fn Change.discard(take self) {
+  @file.resize(@catalog.block_bytes) catch e {
+    Log.line("overview: couldn't free unused space: {e}")
+  }
+}
 
 fn read_catalog(folder: Path) -> Catalog {
   saved = io.read(catalog_path(folder)) catch io.Error { reason: :missing | :not_folder, .. } {

@@ -16,6 +16,14 @@ test "an import reads back" {
   expect saved.catalog.block_bytes == io.read("run/overview.blocks").size
 }
 
+test "a change drops what an unfinished run left" {
+  import_line(List.filled(2500, 7))
+  clean = io.read("run/overview.blocks")
+  io.save("run/overview.blocks", clean + "left over".bytes)
+  begin_append("run").commit()
+  expect io.read("run/overview.blocks") == clean
+}
+
 test "any change to a catalog is noticed" {
   import_line(List.filled(1030, 7))
   intact = io.read("run/overview.catalog")

@@ -56,6 +56,24 @@ pub fn Track.push(edit self, value: Int, edit out: Writer, shape: Shape = Shape 
   if @open.values.size >= shape.block_samples { @close_run(edit out, shape) }
 }
 
+// Like `push` for each of the values, but whole blocks of them go straight to the writer.
+pub fn Track.push_all(edit self, values: [i32], edit out: Writer, shape: Shape = Shape {}) {
+  tested claim @end() == old @end() + values.size
+
+  var rest = values
+  while not rest.is_empty() {
+    if @open.values.is_empty() and rest.size >= shape.block_samples {
+      @extend(out.add_samples(@end(), rest[..shape.block_samples]), edit out, shape)
+      rest = rest[shape.block_samples..]
+    } else {
+      part = rest.first_items(max(shape.block_samples - @open.values.size, 1))
+      @open.values.append(part.map(value => Int(value)))
+      if @open.values.size >= shape.block_samples { @close_run(edit out, shape) }
+      rest = rest[part.size..]
+    }
+  }
+}
+
 // Records that there are no samples from the track's end up to `tick`.
 pub fn Track.pause_until(edit self, tick: Tick, edit out: Writer, shape: Shape = Shape {}) {
   require tick >= @end()
@@ -84,8 +102,18 @@ pub spec fn wrote_truly(samples: [Sample]) -> Bool {
 fn Track.close_run(edit self, edit out: Writer, shape: Shape) {
   proved require not @open.values.is_empty()
 
-  span = out.add(:samples(@open), @open.start, @end())
+  span = if narrowed(@open.values) is some(values) {
+    out.add_samples(@open.start, values)
+  } else {
+    out.add(:samples(@open), @open.start, @end())
+  }
+
   @extend(span, edit out, shape)
+}
+
+simd fn narrowed(values: [Int]) -> List<i32>? {
+  if values.count(value => i32.wrap(value) != value) > 0 { return none }
+  values.map(value => i32.wrap(value))
 }
 
 // Adds a span in place of the open run. Then, like a counter that carries, it replaces each full

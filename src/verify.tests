@@ -11,13 +11,13 @@ const pairs = Shape { block_samples: 2, block_spans: 2 }
 
 // Records the values 0 to 20 in four layers, with a pause in the middle.
 fn deep_track() -> Track {
-  var track = Track(), out = Writer(io.open_to_write("blocks"), 0)
+  var track = Track(), out = Writer(0)
   for value in 0..=20 {
     if value == 9 { track.pause_until(15, edit out, pairs) }
     track.push(value, edit out, pairs)
   }
 
-  _ = out.sync()
+  out.flush(io.open_to_write("blocks"))
   track
 }
 

@@ -30,3 +30,14 @@ pub inline fn read_natural(saved: [u8], edit at: Size) -> Int? {
 
   if is_kind(try saved.get(at), :natural) { read_number(saved, edit at) } else { none }
 }
+
+// Writes a value's first byte, and the rest of its number if that doesn't fit there.
+pub inline fn put_number(edit out: List<u8>, kind: Kind, number: Int) {
+  require number >= 0
+
+  if number < 24 { return out.push(kind.bits + u8(number)) }
+  size = (number.bit_width() + 7) / 8
+  out.push(kind.bits + u8(23 + size))
+  out.put_le64(u64(number))
+  out.truncate(out.size - (8 - size))
+}
