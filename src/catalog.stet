@@ -27,22 +27,23 @@ pub ChannelError is Shown {
   }
 }
 
-// Samples with no time carry on from the channel's end.
-pub fn Catalog.add_line(edit self, line: Line, edit out: Writer) {
+// Adds the line's samples, and then `more`. With no time, they carry on from the channel's end.
+pub fn Catalog.add_line(edit self, line: Line, edit out: Writer, more: [i32] = []) {
   if not @channels.has(line.channel) { @add_channel(line) }
   edit channel = @channels.get(line.channel) else panic("the channel was just added")
   if line.rate is some(rate) and rate != channel.rate {
     fail ChannelError.changed_rate(line.channel, channel.rate)
   }
 
-  if line.values.is_empty() { return }
+  if line.values.is_empty() and more.is_empty() { return }
   start = if line.time is some(time) {
     channel.rate.nearest_tick(time)
   } else {
     channel.track.end()
   }
 
-  channel.record(start, line.values, edit out)
+  if not line.values.is_empty() { channel.record(start, line.values, edit out) }
+  if not more.is_empty() { channel.record32(start + line.values.size, more, edit out) }
 }
 
 fn Catalog.add_channel(edit self, line: Line) {

@@ -19,9 +19,14 @@ pub SyntaxError is Shown {
 
 // Returns none for a line that's blank, or only a comment.
 pub fn parse_line(bytes: [u8]) -> Line? {
-  (content, _comment) = bytes.cut('#')
-  text = content.utf8() else fail SyntaxError.not_utf8
-  var words = text.words()
+  line = try parse_start(bytes)
+  if line.time is not none and line.values.is_empty() { fail SyntaxError.lone_time }
+  line
+}
+
+// Parses the first words of a line, whose samples may all be still to come.
+pub fn parse_start(bytes: [u8]) -> Line? {
+  var words = before_comment(bytes).words()
   var line = Line { channel: try words.next() }
   var next = words.next()
 
@@ -33,16 +38,24 @@ pub fn parse_line(bytes: [u8]) -> Line? {
   if next is some(word) and word.strip_prefix("@") is some(number) {
     line.time = timing.parse_time(number) else fail SyntaxError.bad_time(word)
     next = words.next()
-    if next is none { fail SyntaxError.lone_time }
   }
 
   while next is some(word) {
-    line.values.push(word.to_int() else fail SyntaxError.bad_sample(word))
+    line.values.push(parse_sample(word))
     next = words.next()
   }
 
   line
 }
+
+// Parses more words of a line that has had a sample already.
+pub fn parse_rest(channel: Str, bytes: [u8]) -> Line {
+  Line { channel, values: before_comment(bytes).words().map(word => parse_sample(word)) }
+}
+
+fn before_comment(bytes: [u8]) -> Str { bytes.cut('#').0.utf8() else fail SyntaxError.not_utf8 }
+
+fn parse_sample(word: Str) -> Int { word.to_int() else fail SyntaxError.bad_sample(word) }
 
 expect parse_line("oil 1/60Hz @1.5 20 -3 +4") == Line {
   channel: "oil",

@@ -1,10 +1,9 @@
 // The `overview` command: its arguments, its messages and its exit codes.
 import cli
 import io
+import ./batch { BadLine }
 import ./block_file { Damage }
-import ./catalog { ChannelError }
-import ./channel { DamagedChannel, TimeError }
-import ./input { SyntaxError }
+import ./channel { DamagedChannel }
 import ./recording { Change, Recording, RecordingError }
 import ./report
 import ./request { Request, RequestError }
@@ -23,27 +22,10 @@ const refused: u8 = 1
 const io_failed: u8 = 2
 const damaged: u8 = 3
 
-type BadLine { number: Int, message: LogLine }
 type FailedVerify { damaged_blocks: Int }
 
-// Adds every line to the recording, or none of them.
-fn add_lines(take lines: io.Reader, take change: Change) {
-  var number = 0
-  lines.each_line(text => {
-    number += 1
-    if input.parse_line(text) is some(line) { change.add_line(line) }
-  }) catch e {
-    change.discard()
-    match e {
-      SyntaxError(cause) => fail BadLine { number, message: "{cause}" }
-      ChannelError(cause) => fail BadLine { number, message: "{cause}" }
-      TimeError(cause) => fail BadLine { number, message: "{cause}" }
-      io.Error(cause) => fail cause
-    }
-  }
-
-  change.commit()
-}
+// The input is opened first, so that a wrong name for it leaves nothing behind.
+fn add_lines(take lines: io.Reader, take change: Change) { change.commit(lines) }
 
 fn print_outline(saved: Recording, request: Request) {
   channels = request.channels_in(saved.catalog)

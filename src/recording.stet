@@ -6,9 +6,9 @@
 import bytes
 import crc
 import io
-import ./block_file { Reader, Writer }
+import ./block_file { Reader }
 import ./catalog { Catalog }
-import ./input { Line }
+import ./ingest
 
 // The catalog's file is this line, a checksum of the rest, and the encoded Catalog.
 const signature = "overview recording 1\n"
@@ -37,9 +37,7 @@ pub fn open(folder: Path) -> Recording {
 }
 
 // An import or an append. It keeps other changes out, and nobody sees it until it's committed.
-pub type Change { folder: Path, lock: io.Lock, catalog: Catalog, file: io.File, out: Writer }
-
-const buffer_bytes = 1 << 18
+pub type Change { folder: Path, lock: io.Lock, catalog: Catalog, file: io.File }
 
 pub fn begin_import(folder: Path) -> Change {
   io.make_folders(folder)
@@ -73,29 +71,27 @@ fn Change.new(
   take file: io.File,
 ) -> Change {
   file.resize(catalog.block_bytes)
-  Change { folder, lock, out: Writer(catalog.block_bytes), catalog, file }
+  Change { folder, lock, catalog, file }
 }
 
-pub fn Change.add_line(edit self, line: Line) {
-  @catalog.add_line(line, edit @out)
-  if @out.waiting_bytes() >= buffer_bytes { @out.flush(@file) }
-}
-
-pub fn Change.commit(take self) {
+// Adds every line to the recording, or none of them.
+pub fn Change.commit(take self, take lines: io.Reader) {
   // The catalog is only replaced once the blocks have been synced.
   claim before io.save(_, _, _) { io.File.sync returned _ }
 
-  @out.flush(@file)
+  size_before = @catalog.block_bytes
+  catalog = ingest.add_lines(lines, take @catalog, @file) catch e {
+    free_space_after(size_before, @file)
+    fail e
+  }
+
   @file.sync()
-  @catalog.block_bytes = @out.end()
-  io.save(catalog_path(@folder), encode_catalog(@catalog))
+  io.save(catalog_path(@folder), encode_catalog(catalog))
 }
 
-// Gives back the space that this change's blocks took. If that fails, the next change does it.
-pub fn Change.discard(take self) {
-  @file.resize(@catalog.block_bytes) catch e {
-    Log.line("overview: couldn't free unused space: {e}")
-  }
+// If this fails, the next change does it.
+fn free_space_after(size: Size, file: io.File) {
+  file.resize(size) catch e { Log.line("overview: couldn't free unused space: {e}") }
 }
 
 fn read_catalog(folder: Path) -> Catalog {

@@ -1,12 +1,14 @@
 import system { FakeDisk }
-import ./timing
 
 with Fs, Disk, FileInfo, FileControl = FakeDisk.new()
 
+fn lines_of(text: Str) -> io.Reader {
+  io.save("input", text)
+  io.reader("input")
+}
+
 fn import_line(values: List<Int>) {
-  var change = begin_import("run")
-  change.add_line(Line { channel: "a", rate: timing.parse_rate("10"), values })
-  change.commit()
+  begin_import("run").commit(lines_of("a 10Hz{values.map(value => " {value}").join("")}"))
 }
 
 test "an import reads back" {
@@ -20,7 +22,7 @@ test "a change drops what an unfinished run left" {
   import_line(List.filled(2500, 7))
   clean = io.read("run/overview.blocks")
   io.save("run/overview.blocks", clean + "left over".bytes)
-  begin_append("run").commit()
+  begin_append("run").commit(lines_of(""))
   expect io.read("run/overview.blocks") == clean
 }
 

@@ -1,0 +1,115 @@
+// Adds a batch of input to a catalog, as pieces of text that may be cut anywhere.
+//
+// The result is that of `parse_line` and `Catalog.add_line` on each whole line. But a line is added
+// in parts: each stretch that the scanner has parsed goes in at once, with the text before it.
+import ./block_file { Writer }
+import ./catalog { Catalog, ChannelError }
+import ./channel { TimeError }
+import ./input { Line, SyntaxError }
+import ./scan { Scanner }
+
+pub data BadLine { number: Int, message: LogLine }
+
+pub type Batch {
+  catalog: Catalog,
+  line_number: Int = 1,
+  held: List<u8> = [],       // the text of this line that hasn't been added yet
+  channel: Text? = none,     // this line's channel, once the start of the line has been added
+  holds_rest: Bool = false,  // whether this line has reached a comment or a mistake
+  refusal: LogLine? = none,  // waits for the line's end, since a syntax error there comes first
+}
+
+pub fn Batch.new(take catalog: Catalog) -> Batch { Batch { catalog } }
+
+// Adds the next piece, which the scanner has just scanned.
+pub fn Batch.add(edit self, text: [u8], scanned: Scanner, edit out: Writer) {
+  var at: Size = 0
+  for stretch in scanned.stretches {
+    @add_text(text[at..stretch.from], edit out)
+    at = if @add_samples(scanned.samples_in(stretch), edit out) { stretch.to } else { stretch.from }
+  }
+
+  @add_text(text[at..], edit out)
+}
+
+// Adds the last line, which needn't have a line ending.
+pub fn Batch.finish(take self, edit out: Writer) -> Catalog {
+  @end_line([], edit out)
+  @catalog
+}
+
+fn Batch.add_text(edit self, text: [u8], edit out: Writer) {
+  var rest = text
+  while rest.cut('\n') is (ending, some(later)) {
+    @end_line(ending, edit out)
+    rest = later
+  }
+
+  @held.extend(rest)
+}
+
+// Adds the held text and then the values. Returns false, having added nothing, if their text isn't
+// samples where it stands, or may not be.
+fn Batch.add_samples(edit self, values: [i32], edit out: Writer) -> Bool {
+  if @holds_rest { return false }
+  text = without_mark(@held, @is_at_start())
+  parsed = if text.has('#') {
+    none
+  } else {
+    parse_part(text, @channel) catch _ { none }
+  }
+
+  line = parsed else {
+    @holds_rest = true
+    return false
+  }
+
+  if @refusal is none { @refusal = refusal_of(line, values, edit @catalog, edit out) }
+  if @channel is none { @channel = Text(line.channel) }
+  @held.clear()
+  true
+}
+
+// Adds the held text, and the rest of its line.
+fn Batch.end_line(edit self, ending: [u8], edit out: Writer) {
+  if not @held.is_empty() { @held.extend(ending) }
+  text = without_mark(if @held.is_empty() { ending } else { @held }, @is_at_start())
+  parsed = (if @channel is some(name) {
+    input.parse_rest(name, text)
+  } else {
+    input.parse_line(text)
+  }) catch e {
+    fail BadLine { number: @line_number, message: "{e}" }
+  }
+
+  if parsed is some(line) and @refusal is none {
+    @refusal = refusal_of(line, [], edit @catalog, edit out)
+  }
+
+  if @refusal is some(message) { fail BadLine { number: @line_number, message } }
+  @held.clear()
+  (@line_number, @channel, @holds_rest) = (@line_number + 1, none, false)
+}
+
+fn Batch.is_at_start(self) -> Bool { @line_number == 1 and @channel is none }
+
+// The input may begin with a byte-order mark.
+fn without_mark(text: [u8], is_at_start: Bool) -> [u8] {
+  if is_at_start { text.strip_prefix("\u{feff}") else text } else { text }
+}
+
+fn parse_part(text: [u8], channel: Text?) -> Line? {
+  if channel is some(name) { input.parse_rest(name, text) } else { input.parse_start(text) }
+}
+
+// Adds the line and then the values, or else returns why they were refused.
+fn refusal_of(line: Line, values: [i32], edit catalog: Catalog, edit out: Writer) -> LogLine? {
+  catalog.add_line(line, edit out, values) catch e {
+    match e {
+      ChannelError(cause) => return "{cause}"
+      TimeError(cause) => return "{cause}"
+    }
+  }
+
+  none
+}

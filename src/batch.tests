@@ -1,0 +1,116 @@
+// Compares a batch that's cut into pieces with the plain version, which adds one line at a time.
+import chip { VectorWidth }
+import random
+
+type Outcome = added(Catalog, block_bytes: Int) | refused(Text)
+
+fn plain_outcome(text: [u8]) -> Outcome {
+  var catalog = Catalog {}, out = Writer(0)
+  for index, each_line in (text.strip_prefix("\u{feff}") else text).lines() {
+    {
+      if input.parse_line(each_line) is some(line) { catalog.add_line(line, edit out) }
+    } catch e {
+      message: LogLine = match e {
+        SyntaxError(cause) => "{cause}"
+        ChannelError(cause) => "{cause}"
+        TimeError(cause) => "{cause}"
+      }
+
+      return :refused("{index + 1}: {message}")
+    }
+  }
+
+  :added(catalog, out.end())
+}
+
+fn outcome(text: [u8], piece_bytes: Int, width: VectorWidth) -> Outcome {
+  var batch = Batch(Catalog {}), scanner = Scanner(width), out = Writer(0)
+  catalog = {
+    for piece in text.chunks(piece_bytes) {
+      scanner.scan(piece)
+      batch.add(piece, scanner, edit out)
+    }
+
+    batch.finish(edit out)
+  } catch bad {
+    return :refused("{bad.number}: {bad.message}")
+  }
+
+  :added(catalog, out.end())
+}
+
+// Lines are mostly right, so that a batch gets some way before it's refused.
+const starts: List<Text> = [
+  "a 10Hz", "a 10Hz", "a 10Hz @TIME", "b 1/3Hz", " b\t1/3Hz @TIME", "7 1Hz", " 7 1Hz 5", "# a",
+]
+
+const odd_starts: List<Text> = [
+  "",
+  " ",
+  "a",
+  "c",
+  "a 2Hz",
+  "a 0Hz",
+  "a 10Hz @0",
+  "a 10Hz @x",
+  "a 1Hz @9223372030",
+  "\u{1b} 1Hz",
+  "\u{feff}a 10Hz",
+  "a#",
+]
+
+const words: List<Text> = ["+4", "9223372036854775807", "-2147483649", "\t8", "\r", "\u{c}", "# é"]
+
+const odd_words: List<List<u8>> = [
+  ['x'],
+  ['-'],
+  ['@', '5'],
+  ['1', 'H', 'z'],
+  [0xff],
+  ['1', '#', 0xff],
+]
+
+fn any_input(line_count: Int, seed: u64) -> List<u8> {
+  var rng = random.new(seed), text = List<u8>()
+  if rng.below(4) == 0 { text.extend("\u{feff}") }
+  for number in 0..line_count {
+    choices = if rng.below(10) == 0 { odd_starts } else { starts }
+    text.extend(choices[rng.below(choices.size)].replace("TIME", "{number * 100_000}"))
+    for _ in 0..rng.below(4) {
+      for _ in 0..[0, 3, 9, 40, 40, 700][rng.below(6)] { text.extend(" {rng.below(4000) - 2000}") }
+      if rng.below(3) == 0 { text.extend(" {words[rng.below(words.size)]}") }
+      if rng.below(25) == 0 {
+        text.extend(concat([" ", odd_words[rng.below(odd_words.size)]]))
+      }
+    }
+
+    if number < line_count - 1 or rng.below(2) == 0 {
+      text.extend(["\n", "\r\n", " \n"][rng.below(3)])
+    }
+  }
+
+  text
+}
+
+type LineCount = Int where 1 <= it <= 8
+type PieceBytes = Int where 1 <= it <= 5000
+
+test "however a batch is cut, it has the same blocks or the same mistake" (
+  line_count: LineCount,
+  seed: u64,
+  piece_bytes: PieceBytes,
+  width: VectorWidth,
+) {
+  text = any_input(line_count, seed)
+  expect outcome(text, piece_bytes, width) == plain_outcome(text)
+}
+
+test "each start of a line, and each pair of mistakes, is handled as in a whole line" {
+  (run, last_word, piece_bytes) = (" 1 2 3 4 5 6 7 8 9", each(u8(0xff), '6'), each(30, 1000))
+  for start in starts + odd_starts {
+    for word in odd_words + [['5'], ['#']] {
+      text = concat(["a 10Hz 1\n{start}{run} ", word, run, " ", [last_word], run])
+      expect outcome(text, piece_bytes, :bytes64) == plain_outcome(text)
+    }
+  }
+}
