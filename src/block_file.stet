@@ -65,6 +65,15 @@ fn Writer.link_from(self, at: Size, layer: u8) -> Link {
   }
 }
 
+// Has the next block go at this place in the file.
+pub fn Writer.move_to(edit self, offset: Size) {
+  require @waiting_bytes() == 0
+
+  @offset = offset
+}
+
+pub fn Writer.reserve(edit self, size: Size) { @buffer.reserve(size) }
+
 pub fn Writer.flush(edit self, file: io.File) {
   file.write_at(@offset, @buffer)
   @offset += @buffer.size

@@ -4,6 +4,7 @@ import io
 import ./batch { BadLine }
 import ./block_file { Damage }
 import ./channel { DamagedChannel }
+import ./ingest { Pace }
 import ./recording { Change, Recording, RecordingError }
 import ./report
 import ./request { Request, RequestError }
@@ -23,9 +24,6 @@ const io_failed: u8 = 2
 const damaged: u8 = 3
 
 type FailedVerify { damaged_blocks: Int }
-
-// The input is opened first, so that a wrong name for it leaves nothing behind.
-fn add_lines(take lines: io.Reader, take change: Change) { change.commit(lines) }
 
 fn print_outline(saved: Recording, request: Request) {
   channels = request.channels_in(saved.catalog)
@@ -58,12 +56,17 @@ fn verify_channels(saved: Recording) {
   if damaged_blocks > 0 { fail FailedVerify { damaged_blocks } }
 }
 
-fn run(command: Command) {
+fn run(command: Command, pace: Pace) {
   match command {
-    :import_samples(folder, file) =>
-      add_lines(io.reader_or_stdin(file?.path()), recording.begin_import(folder.path()))
-    :append(folder, file) =>
-      add_lines(io.reader_or_stdin(file?.path()), recording.begin_append(folder.path()))
+    // The input is opened first, so that a wrong name for it leaves nothing behind.
+    :import_samples(folder, file) => {
+      lines = ingest.open(file?.path())
+      recording.begin_import(folder.path()).commit(lines, pace)
+    }
+    :append(folder, file) => {
+      lines = ingest.open(file?.path())
+      recording.begin_append(folder.path()).commit(lines, pace)
+    }
     :outline(folder, request) => print_outline(recording.open(folder.path()), request)
     :verify(folder) => verify_channels(recording.open(folder.path()))
   }
@@ -74,9 +77,11 @@ table exit_code(error: RecordingError) -> u8 {
   :damaged_catalog or :missing_blocks or :short_blocks => damaged
 }
 
-fn main() -> u8 {
+fn main() -> u8 { main_at(Pace {}) }
+
+fn main_at(pace: Pace) -> u8 {
   command = cli.read<Command>("overview") catch e { return cli.report(e) }
-  run(command) catch e {
+  run(command, pace) catch e {
     return match e {
       BadLine(line) => io.report(refused, "overview: line {line.number}: {line.message}")
       RecordingError(cause) => io.report(exit_code(cause), "overview: {cause.message}")

@@ -151,6 +151,18 @@ test "whatever fails, a change is made whole or not at all" with scenarios {
   )
 }
 
+fn main_on_cores() -> u8 {
+  main_at(Pace { piece_bytes: 180, sync_bytes: 1000, workers: 3 })
+}
+
+test "so is one that's shared among cores, and synced as it goes" with scenarios {
+  scenarios.run(main_on_cores, autostart: false, () => {
+    expect run_command("import run", input: rig) == CommandResult {}
+    write_file("long", "vibration @9{many(5)}\noil 1Hz{many(7)}\n")
+    check_all_or_nothing("append run long", reads: ["outline run -n 7"])
+  })
+}
+
 table Concurrent | arguments: Str {
   append_one     | "append run one"
   append_two     | "append run two"

@@ -8,7 +8,7 @@ import crc
 import io
 import ./block_file { Reader }
 import ./catalog { Catalog }
-import ./ingest
+import ./ingest { Pace, Source }
 
 // The catalog's file is this line, a checksum of the rest, and the encoded Catalog.
 const signature = "overview recording 1\n"
@@ -75,12 +75,14 @@ fn Change.new(
 }
 
 // Adds every line to the recording, or none of them.
-pub fn Change.commit(take self, take lines: io.Reader) {
-  // The catalog is only replaced once the blocks have been synced.
-  claim before io.save(_, _, _) { io.File.sync returned _ }
+pub fn Change.commit(take self, take lines: Source, pace: Pace = Pace {}) {
+  // The catalog is only replaced once the blocks have been synced, after the last was written.
+  claim before io.save(_, _, _) {
+    ingest.add_lines returned _ and after ingest.add_lines returned _ { io.File.sync returned _ }
+  }
 
   size_before = @catalog.block_bytes
-  catalog = ingest.add_lines(lines, take @catalog, @file) catch e {
+  catalog = ingest.add_lines(lines, take @catalog, @file, pace) catch e {
     free_space_after(size_before, @file)
     fail e
   }

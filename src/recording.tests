@@ -2,9 +2,9 @@ import system { FakeDisk }
 
 with Fs, Disk, FileInfo, FileControl = FakeDisk.new()
 
-fn lines_of(text: Str) -> io.Reader {
+fn lines_of(text: Str) -> Source {
   io.save("input", text)
-  io.reader("input")
+  ingest.open("input")
 }
 
 fn import_line(values: List<Int>) {
