@@ -87,6 +87,12 @@ pub fn Reader.new(take file: io.File) -> Reader {
   Reader { file, size }
 }
 
+// Returns none if the path has come to name some other file.
+pub fn Reader.reopen(self, path: Path) -> Reader? {
+  file = io.open(path)
+  if file.stat().is_same_file(@file.stat()) { Reader { file, size: @size } } else { none }
+}
+
 // Returns the block below a span, but only if it's intact and adds up to that span.
 pub fn Reader.load(self, span: Span) -> Block {
   claim if succeeds {

@@ -2,7 +2,6 @@
 import cli
 import io
 import ./batch { BadLine }
-import ./block_file { Damage }
 import ./channel { DamagedChannel }
 import ./ingest { Pace }
 import ./recording { Change, Recording, RecordingError }
@@ -28,14 +27,7 @@ type FailedVerify { damaged_blocks: Int }
 fn print_outline(saved: Recording, request: Request) {
   channels = request.channels_in(saved.catalog)
   columns = request.columns_for(channels.map(((_, channel)) => channel))
-  io.with_stdout(
-    add => for i, (name, channel) in channels {
-      if i > 0 { add("\n") }
-      report.print(name, channel, columns, saved.blocks, add) catch Damage(damage) {
-        fail DamagedChannel { name, rate: channel.rate, damage }
-      }
-    }
-  )
+  report.print(saved, channels, columns)
 }
 
 fn verify_channels(saved: Recording) {

@@ -35,19 +35,25 @@ pub spec fn Column.is_true_of(self, samples: [Sample], rate: Rate) -> Bool {
     and @is_gap == every sample in samples { not sample.is_in(min(start, end - 1), end) }
 }
 
-pub fn Outline.new(channel: Channel, columns: Columns) -> Outline {
-  tested claim result.rate == channel.rate and result.columns == columns and result.done == 0
+// Begins at the column `first`, for a caller who'll go on at least as far as `end`.
+pub fn Outline.new(channel: Channel, columns: Columns, first: Int, end: Int) -> Outline {
+  require 0 <= first <= end <= columns.count
+  tested claim result.rate == channel.rate and result.columns == columns and result.done == first
   tested claim every samples: List<Sample> {
     if channel.track.holds(samples) { result.is_true_of(samples) }
   }
 
   rate = channel.rate
   widest = (columns.to - columns.from).ceil_div(columns.count)
-  stops = Stops { ticks: rate.first_tick_from(widest), last: rate.first_tick_from(columns.to) }
+  stops = Stops {
+    ticks: rate.first_tick_from(widest),
+    last: rate.first_tick_from(columns.edge(end)),
+  }
+
   Outline {
     rate,
     columns,
-    done: 0,
+    done: first,
     cursor: Cursor(channel.track, stops),
     probe: Cursor(channel.track),
   }

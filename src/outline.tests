@@ -15,7 +15,7 @@ fn outline_of(from: Time, to: Time, count: Int) -> List<Column> {
   out.flush(io.open_to_write("blocks"))
 
   blocks = Reader(io.open("blocks"))
-  var outline = Outline(channel, Columns { from, to, count }), columns = List<Column>()
+  var outline = Outline(channel, Columns { from, to, count }, 0, count), columns = List<Column>()
   while outline.next(blocks) is some(column) { columns.push(column) }
   columns
 }

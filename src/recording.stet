@@ -21,7 +21,7 @@ pub table RecordingError | message: LogLine {
   short_blocks           | "the block file has been cut short"
 }
 
-pub data Recording { catalog: Catalog, blocks: Reader }
+pub data Recording { catalog: Catalog, blocks: Reader, folder: Path }
 
 fn catalog_path(folder: Path) -> Path { "{folder}/overview.catalog" }
 fn blocks_path(folder: Path) -> Path { "{folder}/overview.blocks" }
@@ -33,7 +33,13 @@ pub fn open(folder: Path) -> Recording {
     fail RecordingError.missing_blocks
   }
 
-  Recording { catalog, blocks: Reader(file) }
+  Recording { catalog, blocks: Reader(file), folder }
+}
+
+// Cores that share one open file slow each other's reads, so this opens it again if it still can.
+pub fn Recording.with_own_reader<T: Owned, E>(self, use: fn(Reader) -> T fails E) -> T {
+  own = @blocks.reopen(blocks_path(@folder)) catch _ { none }
+  if own is some(blocks) { use(blocks) } else { use(@blocks) }
 }
 
 // An import or an append. It keeps other changes out, and nobody sees it until it's committed.

@@ -36,3 +36,11 @@ test "any change to a catalog is noticed" {
     expect decode_catalog(intact[..at]) is none
   }
 }
+
+test "a core's own reader is of the same file, even if another has taken its name" {
+  import_line(List.filled(1030, 7))
+  saved = open("run")
+  io.save("run/overview.blocks", "another file")
+  span = saved.catalog.channels.get("a")?.track.top[0] else panic("it was imported")
+  expect saved.with_own_reader(blocks => blocks.load(span).summary()) == span.summary
+}
