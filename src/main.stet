@@ -33,7 +33,7 @@ fn print_outline(saved: Recording, request: Request) {
 fn verify_channels(saved: Recording) {
   var damaged_blocks = 0
   for name, channel in saved.catalog.channels {
-    found = verify.find_damage(channel.track, saved.blocks)
+    found = verify.find_damage(channel.track, saved)
     if found.is_empty() {
       Console.print("channel {name} is intact: {channel.description()}")
     }

@@ -1,6 +1,7 @@
 import io
 import system { FakeDisk }
 import ./block_file { Writer }
+import ./catalog { Catalog }
 import ./cursor { Cursor }
 import ./summary { Summary }
 import ./track { Shape }
@@ -11,17 +12,27 @@ const pairs = Shape { block_samples: 2, block_spans: 2 }
 
 // Records the values 0 to 20 in four layers, with a pause in the middle.
 fn deep_track() -> Track {
+  io.make_folders("run")
   var track = Track(), out = Writer(0)
   for value in 0..=20 {
     if value == 9 { track.pause_until(15, edit out, pairs) }
     track.push(value, edit out, pairs)
   }
 
-  out.flush(io.open_to_write("blocks"))
+  out.flush(io.open_to_write("run/overview.blocks"))
   track
 }
 
-fn saved_blocks() -> Reader { Reader(io.open("blocks")) }
+fn saved_blocks() -> Reader { Reader(io.open("run/overview.blocks")) }
+
+// At layer 2 the track is shared among the cores, and at 9 it isn't.
+fn damage_in(track: Track, layer: u8) -> List<Damage> {
+  find_damage(
+    track,
+    Recording { catalog: Catalog {}, blocks: saved_blocks(), folder: "run" },
+    layer,
+  )
+}
 
 fn read_each_tick(track: Track) -> List<Summary?> {
   blocks = saved_blocks()
@@ -30,15 +41,15 @@ fn read_each_tick(track: Track) -> List<Summary?> {
 }
 
 test "a change to any byte is found, and is never read as a sample" {
-  track = deep_track()
-  expect find_damage(track, saved_blocks()).is_empty()
+  (track, layer) = (deep_track(), each(u8(2), 9))
+  expect damage_in(track, layer).is_empty()
 
-  (intact, samples) = (io.read("blocks"), read_each_tick(track))
+  (intact, samples) = (io.read("run/overview.blocks"), read_each_tick(track))
   for at in 0..intact.size {
     var changed = copy intact
     changed[at] ^= 1
-    io.save("blocks", changed)
-    found = find_damage(track, saved_blocks())
+    io.save("run/overview.blocks", changed)
+    found = damage_in(track, layer)
     expect found.size == 1
 
     // No edge can fall inside a block of one sample, so its summary answers for it.
@@ -51,7 +62,15 @@ test "a change to any byte is found, and is never read as a sample" {
 }
 
 test "the check goes on past damage" {
+  (track, layer) = (deep_track(), each(u8(2), 9))
+  io.save("run/overview.blocks", "")
+  expect damage_in(track, layer).map(damage => damage.span) == track.top
+}
+
+test "the cores find the same damage as one would, in the same order" (places: List<u16>) {
   track = deep_track()
-  io.save("blocks", "")
-  expect find_damage(track, saved_blocks()).map(damage => damage.span) == track.top
+  var changed = io.read("run/overview.blocks")
+  for at in places { changed[at % changed.size] ^= 1 }
+  io.save("run/overview.blocks", changed)
+  expect damage_in(track, 2) == damage_in(track, 9)
 }
