@@ -4,7 +4,8 @@ import crc
 import io
 import system { Disk }
 import ./packed { Packed }
-import ./spans { Block, Link, Run, Span, are_true_of }
+import ./span_block
+import ./spans { Block, Link, Run, Span, are_true_of, layer_above, summary_of, tile }
 import ./summary { Sample }
 import ./timing { Tick }
 
@@ -165,7 +166,7 @@ pub fn Reader.load_top(
 
   if intact_detail(span, link, window) is some(detail) { return detail }
 
-  // `load` says what's wrong with it, or reads a form that no writer here makes.
+  // `load` says what's wrong with it, or reads a form that's too rare to have a fast way.
   match @load(span) {
     :samples(run) => :samples(window.hold(run))
     :spans(spans) => :spans(spans)
@@ -197,9 +198,7 @@ fn intact_detail(span: Span, link: Link, window: Window) -> Detail? {
     return Detail.samples(found)
   }
 
-  block = try bytes.try_decode<Block>(saved)
-  if not block.covers(span.start, span.end) or block.layer() != link.layer { return none }
-  if block.summary() != span.summary { return none }
-  :spans(spans) = take block else return none
-  Detail.spans(spans)
+  below = try span_block.decode(saved)
+  if not tile(below, span.start, span.end) or layer_above(below) != link.layer { return none }
+  if summary_of(below) == span.summary { Detail.spans(below) } else { none }
 }

@@ -107,6 +107,10 @@ pub fn Block.summary(self) -> Summary? {
 pub fn Block.layer(self) -> Int {
   match self {
     :samples(_) => 1
-    :spans(spans) => 1 + Int(spans.map(span => span.layer()).max() else 1)
+    :spans(spans) => layer_above(spans)
   }
+}
+
+pub fn layer_above(spans: [Span]) -> Int {
+  1 + Int(spans.max_by(span => span.layer())?.layer() else 1)
 }

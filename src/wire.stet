@@ -5,6 +5,7 @@ pub table Kind | bits: u8 {
   natural      | 0
   negative     | 32
   byte_string  | 64
+  records      | 160
 }
 
 pub fn is_kind(first: u8, kind: Kind) -> Bool { (first & 0xe0) == kind.bits }
@@ -29,6 +30,14 @@ pub inline fn read_natural(saved: [u8], edit at: Size) -> Int? {
   claim if result is some(number) { number >= 0 and old at < at <= saved.size }
 
   if is_kind(try saved.get(at), :natural) { read_number(saved, edit at) } else { none }
+}
+
+pub inline fn read_int(saved: [u8], edit at: Size) -> Int? {
+  first = try saved.get(at)
+  if first >= Kind.byte_string.bits { return none }
+
+  // A negative n is saved as -1 - n. Signs are hard to predict, so this flips it with no branch.
+  (try read_number(saved, edit at)) ^ -Int(first >> 5)
 }
 
 // Writes a value's first byte, and the rest of its number if that doesn't fit there.
