@@ -64,10 +64,15 @@ pub fn Layout.new(extremes: Extremes, places: Places, last: Time) -> Layout {
   for i, title in number_titles { number_widths[i] = max(number_widths[i], title.size) }
   Layout {
     places,
-    time_width: max("from".size, time_cell(last, places).trim_start().size),
+    time_width: max("from".size, "{last / nanos_per_second}".size + fraction_width(places)),
     number_widths,
     scale: Range { low: extremes.mins.low, high: extremes.maxes.high },
   }
+}
+
+// Includes the decimal point.
+fn fraction_width(places: Places) -> Int {
+  if places == 0 { 0 } else { 1 + places }
 }
 
 pub fn Layout.heading(self) -> Text {
@@ -76,61 +81,67 @@ pub fn Layout.heading(self) -> Text {
   if @scale.low > @scale.high { "{line}\n" } else { "{line}  {@scale.low} to {@scale.high}\n" }
 }
 
-// A row is put together from right to left, since writing a cell may blank the bytes before it.
-// This is the room for that before the first cell, and the size of a time with its padding.
-const margin = 32
-
-// With the margin, the longest row has 2 times of 20 bytes, 4 numbers of 20, a sum of 40, 14 spaces
-// between cells, the bar in its frame, and " part gap\n".
-const row_bytes = 256
-
 // Adds a row for each of some consecutive columns.
+//
+// Cells are written from left to right on a blank, a whole word at a time, so each may spill spaces
+// over those to come.
 pub fn Layout.add_rows(self, columns: [Column], edit out: List<u8>) {
-  from_end = margin + @time_width
-  to_end = from_end + 2 + @time_width
-  var ends = [0; 5]
+  (from_end, to_end): (CellEnd, CellEnd) = (@time_width, 2 * @time_width + 2)
+  var ends: [CellEnd; 5] = [0; 5]
   for i in 0..5 {
     ends[i] = (if i == 0 { to_end } else { ends[i - 1] }) + 2 + @number_widths[i]
   }
 
   bar_start = ends[4] + "  |".size
-  note_start = bar_start + bar_width + "|".size
+  bar_end = bar_start + bar_width
 
-  var from = time_cell((columns.first() else return).from, @places)
+  var at = out.size, from = TimeCell((columns.first() else return).from, @places)
+  out.grow_by(columns.size * (bar_end + part_gap_ending.size) + max_row_bytes, ' ')
   for column in columns {
-    var row = [u8(' '); row_bytes]
+    edit row = out[at..][..max_row_bytes]
+    to = TimeCell(column.to, @places)
+    from.put(edit row, from_end, @places)
+    to.put(edit row, to_end, @places)
+    digits.put_small(edit row, ends[0], column.summary?.count else 0)
+    digits.put_small(edit row, ends[1], column.missing)
     if column.summary is some(found) {
-      (left, right) = (@scale.bar_position(found.min), @scale.bar_position(found.max))
-      row[bar_start + left..][..bar_width].copy_from(
-        bars[bar_width - 1 - right + left..][..bar_width]
-      )
-      digits.put_wide(edit row, ends[4], found.sum)
-      digits.put(edit row, ends[3], found.max)
       digits.put(edit row, ends[2], found.min)
+      digits.put(edit row, ends[3], found.max)
+      digits.put_wide(edit row, ends[4], found.sum)
+      (left, right) = (@scale.bar_position(found.min), @scale.bar_position(found.max))
+      bar = bars[bar_width - 1 - right + left..][..bar_width]
+      row[bar_start + left..][..bar_width].copy_from(bar)
     } else {
       for i in 2..5 { row[ends[i] - 1] = '-' }
     }
 
-    digits.put(edit row, ends[1], column.missing)
-    digits.put(edit row, ends[0], column.summary?.count else 0)
-    to = time_cell(column.to, @places)
-    row[to_end - margin..][..margin].copy_from(to)
-    row[from_end - margin..][..margin].copy_from(from)
-    from = to
-
-    (row[bar_start - 1], row[note_start - 1]) = ('|', '|')
-    note_size = if column.is_gap {
-      " gap".size
+    row[bar_start - 1] = '|'
+    at += if column.is_gap {
+      end_row(edit row, bar_end, "| gap\n")
     } else if column.missing > 0 {
-      " part gap".size
+      end_row(edit row, bar_end, part_gap_ending)
     } else {
-      0
+      end_row(edit row, bar_end, "|\n")
     }
 
-    row[note_start..][..9].copy_from(if column.is_gap { " gap     " } else { " part gap" })
-    row[note_start + note_size] = '\n'
-    out.extend(row[margin..note_start + note_size + 1])
+    from = to
   }
+
+  out.truncate(at)
+}
+
+// Two times of 20 bytes, four numbers of 20 and a sum of 40, with two spaces between each two.
+type CellEnd = Int where 0 <= it <= 172
+
+// This has room after the last cell for the bar, and for all that may spill from it.
+const max_row_bytes = 256
+
+const part_gap_ending = "| part gap\n"
+
+// Returns the row's size.
+inline fn end_row(edit row: [u8], at: Int, ending: [u8]) -> Int {
+  row[at..][..ending.size].copy_from(ending)
+  at + ending.size
 }
 
 // Any bar, and the blank after it, is a slice of this.
@@ -145,17 +156,23 @@ inline fn Range.bar_position(self, value: Int) -> Int {
   Int((i128(value) - @low) * (bar_width - 1) / (i128(@high) - @low))
 }
 
-// Returns the time in seconds, with spaces before it.
-inline fn time_cell(time: Time, places: Places) -> [u8; margin] {
-  var cell = [u8(' '); margin + 9]
-  point = if places == 0 { margin } else { margin - 1 - places }
-  nanos = time % nanos_per_second
-  cell[point] = '.'
-  cell[point + 1] = '0' + u8(nanos / 100_000_000)
-  if places > 1 { digits.put_eight(edit cell, point + 10, nanos % 100_000_000) }
-  digits.put(edit cell, point, time / nanos_per_second)
+// A time's whole seconds, and the characters of its nine decimal places.
+data TimeCell { seconds: Int, tenths: u8, rest: u64 }
 
-  var shown = [u8(0); margin]
-  shown.copy_from(cell[..margin])
-  shown
+inline fn TimeCell.new(time: Time, places: Places) -> TimeCell {
+  nanos = time % nanos_per_second
+  TimeCell {
+    seconds: time / nanos_per_second,
+    tenths: '0' + u8(nanos / 100_000_000),
+    rest: digits.first_digits(nanos % 100_000_000, max(places - 1, 0)),
+  }
+}
+
+inline fn TimeCell.put(self, edit row: [u8], end: Int, places: Places) {
+  point = end - fraction_width(places)
+  _ = digits.put_natural(edit row, point, u64(@seconds))
+  if places == 0 { return }
+  edit fraction = row[point..point + 10]
+  (fraction[0], fraction[1]) = ('.', @tenths)
+  fraction.store_le64(2, @rest)
 }

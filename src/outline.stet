@@ -3,7 +3,7 @@ import ./block_file { Reader }
 import ./channel { Channel }
 import ./cursor { Cursor, Stops, loaded_truly }
 import ./summary { Sample, Summary, is_exact }
-import ./timing { Columns, Rate, Time }
+import ./timing { Columns, Rate, Tick, Time }
 
 pub data Column {
   from: Time,
@@ -17,10 +17,13 @@ pub type Outline {
   pub readonly rate: Rate,
   pub readonly columns: Columns,
   pub readonly done: Int,
+  from: Time,  // where the next column starts
+  start: Tick,
   cursor: Cursor,
   probe: Cursor,  // looks back at the latest tick, for a column that's too narrow to have one
 }
   claim 0 <= @done <= @columns.count
+  claim @from == @columns.edge(@done) and @start == @rate.first_tick_from(@from)
 
 pub spec fn Outline.is_true_of(self, samples: [Sample]) -> Bool {
   @cursor.is_true_of(samples) and @probe.is_true_of(samples)
@@ -54,6 +57,8 @@ pub fn Outline.new(channel: Channel, columns: Columns, first: Int, end: Int) -> 
     rate,
     columns,
     done: first,
+    from: columns.edge(first),
+    start: rate.first_tick_from(columns.edge(first)),
     cursor: Cursor(channel.track, stops),
     probe: Cursor(channel.track),
   }
@@ -83,12 +88,13 @@ pub fn Outline.next(edit self, blocks: Reader) -> Column? {
   }
 
   if @done == @columns.count { return none }
-  (from, to) = (@columns.edge(@done), @columns.edge(@done + 1))
-  (start, end) = (@rate.first_tick_from(from), @rate.first_tick_from(to))
+  (from, to) = (@from, @columns.edge(@done + 1))
+  (start, end) = (@start, @rate.first_tick_from(to))
 
-  _ = @cursor.read_to(start, blocks)  // Only the first column has anything to skip.
+  // Only the first column has anything to skip.
+  if @cursor.position != start { _ = @cursor.read_to(start, blocks) }
   summary = @cursor.read_to(end, blocks)
   is_gap = if start < end { summary is none } else { not @probe.has_sample_at(end - 1, blocks) }
-  @done += 1
+  (@done, @from, @start) = (@done + 1, to, end)
   Column { from, to, summary, missing: end - start - (summary?.count else 0), is_gap }
 }

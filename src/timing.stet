@@ -63,7 +63,16 @@ fn Rate.nanos(self) -> i128 { i128(@seconds) * nanos_per_second }
 pub fn Rate.first_tick_from(self, time: Time) -> Tick {
   claim every tick: Int { (tick < result) == @is_before(tick, time) }
 
-  Int((i128(time) * @samples + @nanos() - 1) / @nanos())
+  divide(i128(time) * @samples + @nanos() - 1, @nanos())
+}
+
+// Most times and rates are small enough for the processor's own division, which is much quicker.
+inline fn divide(above: i128, below: i128) -> Int {
+  if u64.of(above) is some(a) and u64.of(below) is some(b) {
+    Int(a / b)
+  } else {
+    Int(above / below)
+  }
 }
 
 // A tie goes to the later tick.
@@ -90,7 +99,7 @@ pub fn Columns.edge(self, index: Int) -> Time {
   claim if index == 0 { result == @from }
   claim if index == @count { result == @to }
 
-  @from + Int(i128(@to - @from) * index / @count)
+  @from + divide(i128(@to - @from) * index, @count)
 }
 
 // No column runs backward, so with `edge`'s claims each time in the range is in just one.
