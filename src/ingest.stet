@@ -159,7 +159,7 @@ fn Rota.is_next(self, number: Int) -> Bool { @ended == number }
 
 fn Rota.end(edit self) {
   @ended += 1
-  turn_came.derive(@ended).wake_all()
+  turn_came.wake_all()
 }
 
 // A turn usually comes sooner than a sleeping core could be woken for it.
@@ -168,7 +168,7 @@ const max_polls = 1000
 // Returns false if another core has failed, which cancels this one.
 fn wait_for_turn(number: Int) -> Bool {
   max_polls.any_below(_ => Turns.is_next(number))
-    or turn_came.derive(number).wait_until(() => Turns.is_next(number))
+    or turn_came.wait_until(() => Turns.is_next(number))
 }
 
 // What has been written since the last sync began. Syncing along the way has the disk work while

@@ -35,9 +35,7 @@ data Progress { at: Size, count: Size }
 // Replaces the stretches with those of this text.
 pub fn Scanner.scan(edit self, text: [u8]) {
   @stretches.clear()
-  if @values.size < text.size / 2 + window_bytes {
-    @values = List.filled(text.size / 2 + window_bytes, 0)
-  }
+  @values.reserve_exact(max(text.size / 2 + spare_values - @values.size, 0))
 
   var at: Size = 0, first: Size = 0
   while text[at..].find_in(blank) is some(skipped) {
@@ -52,8 +50,16 @@ pub fn Scanner.scan(edit self, text: [u8]) {
   }
 }
 
+// The list of values grows as it's used, since most text needs less than half of the most room.
+const spare_values = 2048
+
 // Reads samples from the blank at `start`, and stops just after the last of them.
-fn read_samples(text: [u8], start: Progress, edit values: [i32], width: VectorWidth) -> Progress {
+fn read_samples(
+  text: [u8],
+  start: Progress,
+  edit values: List<i32>,
+  width: VectorWidth,
+) -> Progress {
   var done = start
   loop {
     done = if width is :bytes64 {
@@ -62,7 +68,10 @@ fn read_samples(text: [u8], start: Progress, edit values: [i32], width: VectorWi
       read_by_words(text, done, edit values)
     }
 
-    // Something unusual is near, so go one sample at a time until it's well behind.
+    values.grow_to(done.count + spare_values, 0)
+
+    // The room has run out, or something unusual is near. Go one sample at a time until it's
+    // passed.
     resume_at = done.at + 2 * window_bytes
     while done.at < resume_at {
       (value, end) = sample_after(text, done.at) else return done
@@ -128,7 +137,7 @@ fn after_windows(text: [u8], start: Progress, at: Size, count: Size) -> Progress
 simd fn read_by_vectors(text: [u8], start: Progress, edit values: [i32]) -> Progress {
   if start.at == 0 or text.get(start.at) != ' ' { return start }
   var at: Size = start.at, count: Size = start.count
-  while at + window_bytes <= text.size {
+  while at + window_bytes <= text.size and count + 32 <= values.size {
     invariant at > 0
 
     window = window_at(text, at)
@@ -203,8 +212,8 @@ inline fn put_sixteen(
 // Like `read_by_vectors` for other processors, with each sample's digits in one 64-bit word.
 simd fn read_by_words(text: [u8], start: Progress, edit values: [i32]) -> Progress {
   if text.get(start.at) != ' ' { return start }
-  var at = start.at, count = start.count
-  while at + window_bytes <= text.size {
+  var at: Size = start.at, count: Size = start.count
+  while at + window_bytes <= text.size and count + 32 <= values.size {
     marks = marks_in(window_at(text, at)) else break
     found = (marks.spaces & own_bytes).count_ones()
     var spaces = marks.spaces

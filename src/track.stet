@@ -67,7 +67,7 @@ pub fn Track.push_all(edit self, values: [i32], edit out: Writer, shape: Shape =
       rest = rest[shape.block_samples..]
     } else {
       part = rest.first_items(max(shape.block_samples - @open.values.size, 1))
-      @open.values.append(part.map(value => Int(value)))
+      add_widened(edit @open.values, part)
       if @open.values.size >= shape.block_samples { @close_run(edit out, shape) }
       rest = rest[part.size..]
     }
@@ -111,6 +111,10 @@ fn Track.close_run(edit self, edit out: Writer, shape: Shape) {
   @extend(span, edit out, shape)
 }
 
+simd fn add_widened(edit all: List<Int>, more: [i32]) {
+  for value in more { all.push(value) }
+}
+
 simd fn narrowed(values: [Int]) -> List<i32>? {
   if values.count(value => i32.wrap(value) != value) > 0 { return none }
   values.map(value => i32.wrap(value))
@@ -128,7 +132,8 @@ fn Track.extend(edit self, span: Span, edit out: Writer, shape: Shape) {
   }
 
   @top.push(span)
-  @open = Run { start: span.end }
+  @open.values.clear()
+  @open.start = span.end
   while @top.size >= shape.block_spans {
     invariant tile(@top, @start, @open.start)
     invariant every samples: List<Sample> {
