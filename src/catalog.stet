@@ -29,8 +29,8 @@ pub ChannelError is Shown {
 
 // Adds the line's samples, and then `more`. With no time, they carry on from the channel's end.
 pub fn Catalog.add_line(edit self, line: Line, edit out: Writer, more: [i32] = []) {
-  if not @channels.has(line.channel) { @add_channel(line) }
-  edit channel = @channels.get(line.channel) else panic("the channel was just added")
+  position = @channels.position(line.channel) else @add_channel(line)
+  edit channel = @channels.value_at(position)
   if line.rate is some(rate) and rate != channel.rate {
     fail ChannelError.changed_rate(line.channel, channel.rate)
   }
@@ -46,8 +46,9 @@ pub fn Catalog.add_line(edit self, line: Line, edit out: Writer, more: [i32] = [
   if not more.is_empty() { channel.record32(start + line.values.size, more, edit out) }
 }
 
-fn Catalog.add_channel(edit self, line: Line) {
+// Returns the channel's position.
+fn Catalog.add_channel(edit self, line: Line) -> Int {
   name = Name.of(line.channel) else fail ChannelError.bad_name(line.channel)
   rate = line.rate else fail ChannelError.needs_rate(name)
-  @channels[name] = Channel(rate)
+  @channels.position_or_insert(name, Channel(rate))
 }
