@@ -5,7 +5,9 @@ import io
 import system { Disk }
 import ./packed { Packed }
 import ./span_block
-import ./spans { Block, Link, Run, Span, are_true_of, layer_above, summary_of, tile }
+import ./spans {
+  Block, Link, Run, Span, are_recorded, are_true_of, layer_above, summary_of, summary_of32, tile,
+}
 import ./summary { Sample }
 import ./timing { Tick }
 
@@ -48,13 +50,15 @@ pub fn Writer.add(edit self, block: Block, start: Tick, end: Tick) -> Span {
 
 // Like `add` for a block of these samples, but faster.
 pub fn Writer.add_samples(edit self, start: Tick, values: [i32]) -> Span {
-  require not values.is_empty()
+  require 1 <= values.size <= 1 << 31
   claim result.start == start and result.end == start + values.size
+  claim every samples: List<Sample> {
+    if are_recorded(samples, start, values) { result.is_true_of(samples) }
+  }
 
-  at = @buffer.size
-  written = packed.put_block(start, values, edit @buffer)
-  end = start + values.size
-  Span { start, end, summary: written.summary(@buffer, start, end), detail: @link_from(at, 1) }
+  (at, found) = (@buffer.size, summary_of32(values) else panic("there are values"))
+  packed.put_block(start, values, found, edit @buffer)
+  Span { start, end: start + values.size, summary: found, detail: @link_from(at, 1) }
 }
 
 fn Writer.link_from(self, at: Size, layer: u8) -> Link {
@@ -135,6 +139,13 @@ fn Window.find(self, link: Link) -> Size? {
 // A block whose samples, if it has any, are still in the Window that they were read into.
 pub type Detail = samples(Packed) | spans(List<Span>)
 
+pub spec fn Detail.covers(self, start: Tick, end: Tick) -> Bool {
+  match self {
+    :samples(found) => found.start == start and found.end == end
+    :spans(spans) => tile(spans, start, end)
+  }
+}
+
 pub spec fn Detail.is_true_of(self, window: Window, samples: [Sample]) -> Bool {
   match self {
     :samples(found) => found.is_true_of(window.bytes, samples)
@@ -150,6 +161,11 @@ pub fn Reader.load_top(
   edit window: Window,
   is_needed: fn(Span) -> Bool,
 ) -> Detail {
+  require not stack.is_empty()
+  claim if succeeds {
+    result.covers(stack[stack.size - 1].start, stack[stack.size - 1].end)
+  }
+
   span = stack[stack.size - 1]
   link = span.detail else panic("only a span that has a block is loaded")
   if window.find(link) is none {

@@ -13,7 +13,26 @@ fn save_three_samples() -> Span {
   span
 }
 
-fn load(span: Span) -> Block { Reader(io.open("blocks")).load(span) }
+// Loads the block the plain way, and checks that the fast way agrees, even on what's damaged.
+fn load(span: Span) -> Block {
+  blocks = Reader(io.open("blocks"))
+  var window = Window()
+  block = blocks.load(span) catch Damage(damage) {
+    expect blocks.load_top([span], edit window, _ => true) fails Damage {
+      problem: damage.problem,
+      ..,
+    }
+
+    fail damage
+  }
+
+  match blocks.load_top([span], edit window, _ => true) {
+    :samples(found) => expect found.summary(window.bytes, span.start, span.end) == block.summary()
+    :spans(spans) => expect block == :spans(spans)
+  }
+
+  block
+}
 
 test "blocks read back, and each is one layer above what it holds" {
   low = save_three_samples()
@@ -55,6 +74,36 @@ test "an intact block has to match its span" {
   }) fails Damage { problem: :wrong_summary, .. }
 
   expect load(Span { ..span, detail: Link { ..link, size: 0, checksum: 0 } }) fails Damage {
+    problem: :unreadable,
+    ..,
+  }
+}
+
+test "so does a block of spans" {
+  low = save_three_samples()
+  var writer = Writer(io.read("blocks").size)
+  high = writer.add(:spans([low]), 10, 13)
+  writer.flush(io.open_to_write("blocks"))
+  some(link) = high.detail else panic("it was saved")
+
+  expect load(Span { ..high, start: 9 }) fails Damage { problem: :wrong_block, .. }
+  expect load(Span { ..high, detail: Link { ..link, layer: each(1, 3) } }) fails Damage {
+    problem: :wrong_block,
+    ..,
+  }
+
+  expect load(Span { ..high, summary: summary.of_sample(3) }) fails Damage {
+    problem: :wrong_summary,
+    ..,
+  }
+}
+
+test "a forged sample that's too large for an Int isn't read as a negative one" {
+  var saved = bytes.encode(Block.samples(Run { start: 0, values: [Int.max_value()] }))
+  saved[saved.size - 1] = 0xff
+  io.save("blocks", saved)
+  detail = Link { layer: 1, offset: 0, size: saved.size, checksum: crc.crc32c(0, saved) }
+  expect load(Span { start: 0, end: 1, summary: summary.of_sample(-1), detail }) fails Damage {
     problem: :unreadable,
     ..,
   }

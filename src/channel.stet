@@ -1,7 +1,7 @@
 // One instrument's samples, on a clock of its own.
 import bytes { Bytes }
 import ./block_file { Damage, Writer }
-import ./spans { is_recorded, summary_of }
+import ./spans { are_recorded, is_recorded, summary_of }
 import ./summary { Sample, is_exact }
 import ./timing { Rate, Tick, Time, time_text }
 import ./track { Track, wrote_truly }
@@ -63,8 +63,16 @@ pub fn Channel.record(edit self, start: Tick, values: [Int], edit out: Writer) {
 // Like `record`, but faster.
 pub fn Channel.record32(edit self, start: Tick, values: [i32], edit out: Writer) {
   require not values.is_empty()
-  tested claim if start < old @track.end() { fails TimeError and self == old self }
-  tested claim if succeeds { @track.end() == start + values.size }
+  claim if start < old @track.end() { fails TimeError and self == old self }
+  claim if succeeds { @track.end() == start + values.size }
+  claim every samples: List<Sample> {
+    if succeeds
+        and (old @track).is_true_of(samples)
+        and is_exact(none, samples, old @track.end(), start)
+        and are_recorded(samples, start, values) {
+      @track.is_true_of(samples) and wrote_truly(samples)
+    }
+  }
 
   @check_room(start, values.size)
   @track.pause_until(start, edit out)

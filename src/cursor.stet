@@ -22,6 +22,16 @@ pub type Cursor {
   open: Run,
   stops: Stops,
 }
+  claim is_stacked(@ahead, max(@position, @leaf.end), @open.start) and @leaf.start <= @position
+
+// Whether the spans, from the last to the first, cover the ticks from `from` up to `to`.
+spec fn is_stacked(stack: [Span], from: Int, to: Int) -> Bool {
+  if stack.is_empty() { return from >= to }
+  top = stack[stack.size - 1]
+  stack[0].end == to
+    and (top.start == from or (top.summary is none and top.start < from < top.end))
+    and every i in 1..stack.size { stack[i].end == stack[i - 1].start }
+}
 
 pub spec fn Cursor.is_true_of(self, samples: [Sample]) -> Bool {
   (@position >= @leaf.end or @leaf.is_true_of(@window.bytes, samples))
@@ -37,8 +47,8 @@ pub spec fn loaded_truly(samples: [Sample]) -> Bool {
 
 // Returns a cursor at tick 0. The ticks before and after the track count as pauses.
 pub fn Cursor.new(track: Track, stops: Stops = unknown_stops) -> Cursor {
-  tested claim result.position == 0
-  tested claim every samples: List<Sample> {
+  claim result.position == 0
+  claim every samples: List<Sample> {
     if track.holds(samples) { result.is_true_of(samples) }
   }
 
@@ -53,7 +63,7 @@ pub fn Cursor.new(track: Track, stops: Stops = unknown_stops) -> Cursor {
 // Moves up to `end`, and returns the summary of the samples that it passed.
 pub fn Cursor.read_to(edit self, end: Tick, blocks: Reader) -> Summary? {
   require end >= @position
-  tested claim if succeeds { @position == end }
+  claim if succeeds { @position == end }
   tested claim every samples: List<Sample> {
     if succeeds and (old self).is_true_of(samples) and loaded_truly(samples) {
       is_exact(result, samples, old @position, end) and @is_true_of(samples)
@@ -61,7 +71,7 @@ pub fn Cursor.read_to(edit self, end: Tick, blocks: Reader) -> Summary? {
   }
 
   // A block is only loaded if `end` falls inside it. Otherwise its summary is enough.
-  tested claim before Reader.load_top(_, stack, _, _) {
+  claim before Reader.load_top(_, stack, _, _) {
     stack.last() is some(span) and span.start < end < span.end
   }
 
@@ -94,7 +104,7 @@ pub fn Cursor.read_to(edit self, end: Tick, blocks: Reader) -> Summary? {
 // Moves up to `tick`, and returns whether there's a sample at it.
 pub fn Cursor.has_sample_at(edit self, tick: Tick, blocks: Reader) -> Bool {
   require @position <= tick < Int.max_value()
-  tested claim if succeeds { @position == tick }
+  claim if succeeds { @position == tick }
   tested claim every samples: List<Sample> {
     if succeeds and (old self).is_true_of(samples) and loaded_truly(samples) {
       result == (any sample in samples { sample.tick == tick }) and @is_true_of(samples)
@@ -114,6 +124,9 @@ pub fn Cursor.has_sample_at(edit self, tick: Tick, blocks: Reader) -> Bool {
 
 // Replaces the next span with what its block holds.
 fn Cursor.split_next(edit self, blocks: Reader) {
+  proved require @position >= @leaf.end and @ahead.last()?.start == @position
+  claim @position == old @position
+
   stops = @stops
   detail = blocks.load_top(@ahead, edit @window, span => stops.fall_inside(span))
   _ = @ahead.pop()

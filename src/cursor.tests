@@ -47,6 +47,19 @@ test "each stretch matches its raw samples" (
   expect cursor.read_to(Int.max_value(), blocks) == plain_summary(values, start, Int.max_value())
 }
 
+test "a cursor knows which ticks have samples" (
+  values: List<Int?>,
+  steps: List<Step>,
+  block_samples: Small,
+) {
+  (track, blocks) = record(values, Shape { block_samples, block_spans: 2 })
+  var cursor = Cursor(track), tick = 0
+  for step in steps {
+    tick += step
+    expect cursor.has_sample_at(tick, blocks) == (tick < values.size and values[tick] is not none)
+  }
+}
+
 test "every stretch of a deep track with pauses matches its raw samples" {
   var values = List<Int?>()
   for tick in 0..70 {

@@ -41,8 +41,8 @@ pub spec fn Column.is_true_of(self, samples: [Sample], rate: Rate) -> Bool {
 // Begins at the column `first`, for a caller who'll go on at least as far as `end`.
 pub fn Outline.new(channel: Channel, columns: Columns, first: Int, end: Int) -> Outline {
   require 0 <= first <= end <= columns.count
-  tested claim result.rate == channel.rate and result.columns == columns and result.done == first
-  tested claim every samples: List<Sample> {
+  claim result.rate == channel.rate and result.columns == columns and result.done == first
+  claim every samples: List<Sample> {
     if channel.track.holds(samples) { result.is_true_of(samples) }
   }
 
@@ -65,9 +65,9 @@ pub fn Outline.new(channel: Channel, columns: Columns, first: Int, end: Int) -> 
 }
 
 pub fn Outline.next(edit self, blocks: Reader) -> Column? {
-  tested claim @rate == old @rate and @columns == old @columns
-  tested claim if succeeds { (result is none) == (old @done == @columns.count) }
-  tested claim if succeeds and result is some(column) {
+  claim @rate == old @rate and @columns == old @columns
+  claim if succeeds { (result is none) == (old @done == @columns.count) }
+  claim if succeeds and result is some(column) {
     @done == old @done + 1
       and column.from == @columns.edge(old @done)
       and column.to == @columns.edge(@done)
@@ -80,7 +80,7 @@ pub fn Outline.next(edit self, blocks: Reader) -> Column? {
   }
 
   // A column that has ticks only reads the blocks that one of its edges falls inside.
-  tested claim before Reader.load_top(_, stack, _, _) {
+  claim before Reader.load_top(_, stack, _, _) {
     span = stack[stack.size - 1]
     first = (old @rate).first_tick_from((old @columns).edge(old @done))
     last = (old @rate).first_tick_from((old @columns).edge(old @done + 1))

@@ -73,15 +73,11 @@ fn packing_with(tag: u8) -> Packing? {
   none
 }
 
-// Adds the block of these samples, which begin at tick `start`, to the end of the buffer.
-pub simd fn put_block(start: Tick, values: [i32], edit buffer: List<u8>) -> Packed {
-  require not values.is_empty()
-
+// Adds the block of these samples, which begin at tick `start`, to the end of the buffer. `found`
+// is their summary.
+pub simd fn put_block(start: Tick, values: [i32], found: Summary, edit buffer: List<u8>) {
   simd512.enable()
-  var low = values[0], high = values[0]
-  for value in values { (low, high) = (min(low, value), max(high, value)) }
-  packing = narrowest(low, high)
-
+  packing = narrowest(found.min, found.max)
   buffer.extend(opening)
   wire.put_number(edit buffer, :natural, start)
   if packing is :unsigned8 {
@@ -99,11 +95,10 @@ pub simd fn put_block(start: Tick, values: [i32], edit buffer: List<u8>) -> Pack
     2 => for i, value in values { samples.store_le16(2 * i, u16.wrap(value)) }
     else => for i, value in values { samples.store_le32(4 * i, u32.wrap(value)) }
   }
-
-  Packed { start, end: start + values.size, packing, at }
 }
 
-fn narrowest(low: i32, high: i32) -> Packing {
+// Both have to fit in an i32.
+fn narrowest(low: Int, high: Int) -> Packing {
   if low >= 0 {
     if high < 1 << 8 { :unsigned8 } else if high < 1 << 16 { :unsigned16 } else { :unsigned32 }
   } else {

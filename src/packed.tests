@@ -1,7 +1,7 @@
 // The plain versions are `bytes.encode` and `Run.summary`.
 import bytes
 import random
-import ./spans { Block }
+import ./spans { Block, summary_of32 }
 
 pub table Range | low: Int        | high: Int {
   unsigned8     | 0               | 255
@@ -62,9 +62,8 @@ test "a block is only found if it's whole" {
 
 fn expect_usual_form(start: Tick, values: [i32]) {
   var buffer = copy "before".bytes
-  written = put_block(start, values, edit buffer)
+  put_block(start, values, summary_of32(values) else panic("there are values"), edit buffer)
   expect buffer[6..] == saved_form(Run { start, values: values.map(value => Int(value)) })
-  expect find(buffer, 6, buffer.size) == written
 }
 
 test "a block is written just as bytes.encode would" (

@@ -1,5 +1,6 @@
 // Spans of a channel's ticks, and the blocks that hold a span's finer detail.
 import bytes { Bytes }
+import cpu/simd512
 import ./summary { Sample, Summary, combine, is_exact }
 import ./timing { Tick }
 
@@ -72,6 +73,76 @@ pub fn Run.summary(self) -> Summary? {
   for value in @values { total = combine(total, summary.of_sample(value)) }
 
   total
+}
+
+// Whether the values are the samples on consecutive ticks from `start`.
+pub spec fn are_recorded(samples: [Sample], start: Int, values: [i32]) -> Bool {
+  every i in 0..values.size { is_recorded(samples, start + i, values[i]) }
+}
+
+pub fn plain_summary_of32(values: [i32]) -> Summary? {
+  claim every samples: List<Sample>, start: Tick {
+    if are_recorded(samples, start, values) {
+      is_exact(result, samples, start, start + values.size)
+    }
+  }
+
+  var total: Summary? = none
+  for i, value in values {
+    invariant every samples: List<Sample>, start: Tick {
+      if are_recorded(samples, start, values) { is_exact(total, samples, start, start + i) }
+    }
+
+    total = followed_by(total, value)
+  }
+
+  total
+}
+
+fn followed_by(earlier: Summary?, value: Int) -> Summary? {
+  claim every samples: List<Sample>, start: Int, tick: Int {
+    if start <= tick
+        and is_exact(earlier, samples, start, tick)
+        and is_recorded(samples, tick, value) {
+      is_exact(result, samples, start, tick + 1)
+    }
+  } by {
+    totals_split(samples, start, tick, tick + 1)
+  }
+
+  combine(earlier, summary.of_sample(value))
+}
+
+proof fn totals_split(samples: [Sample], start: Int, middle: Int, end: Int) {
+  require start <= middle <= end
+  claim samples.count(sample => sample.is_in(start, end))
+    == samples.count(sample => sample.is_in(start, middle))
+      + samples.count(sample => sample.is_in(middle, end))
+  claim samples.sum(sample => if sample.is_in(start, end) { sample.value } else { 0 })
+    == samples.sum(sample => if sample.is_in(start, middle) { sample.value } else { 0 })
+      + samples.sum(sample => if sample.is_in(middle, end) { sample.value } else { 0 })
+}
+
+// The values have to be few enough for their sum to fit in an Int.
+pub simd fn summary_of32(values: [i32]) -> Summary? {
+  proved require values.size <= 1 << 31
+  claim same as plain_summary_of32
+
+  simd512.enable()
+  var low = i32.max_value(), high = i32.min_value(), sum = 0
+  for i, value in values {
+    invariant -(i << 31) <= sum <= i << 31
+    invariant if plain_summary_of32.after(i).total is some(found) {
+      found.count == i and found.min == low and found.max == high and found.sum == sum
+    } else {
+      i == 0 and low == i32.max_value() and high == i32.min_value()
+    }
+
+    (low, high) = (min(low, value), max(high, value))
+    sum += value
+  }
+
+  if values.is_empty() { none } else { Summary { count: values.size, min: low, max: high, sum } }
 }
 
 pub fn summary_of(spans: [Span]) -> Summary? {

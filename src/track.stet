@@ -4,7 +4,7 @@
 // Track, which is saved whole. So the end of a batch leaves no trace in the layers.
 import bytes { Bytes }
 import ./block_file { Writer }
-import ./spans { Run, Span, are_true_of, is_recorded, tile }
+import ./spans { Run, Span, are_recorded, are_true_of, is_recorded, tile }
 import ./summary { Sample, is_exact }
 import ./timing { Tick }
 
@@ -58,19 +58,44 @@ pub fn Track.push(edit self, value: Int, edit out: Writer, shape: Shape = Shape 
 
 // Like `push` for each of the values, but whole blocks of them go straight to the writer.
 pub fn Track.push_all(edit self, values: [i32], edit out: Writer, shape: Shape = Shape {}) {
-  tested claim @end() == old @end() + values.size
-
-  var rest = values
-  while not rest.is_empty() {
-    if @open.values.is_empty() and rest.size >= shape.block_samples {
-      @extend(out.add_samples(@end(), rest[..shape.block_samples]), edit out, shape)
-      rest = rest[shape.block_samples..]
-    } else {
-      part = rest.first_items(max(shape.block_samples - @open.values.size, 1))
-      add_widened(edit @open.values, part)
-      if @open.values.size >= shape.block_samples { @close_run(edit out, shape) }
-      rest = rest[part.size..]
+  claim @end() == old @end() + values.size
+  claim every samples: List<Sample> {
+    if (old self).is_true_of(samples) and are_recorded(samples, old @end(), values) {
+      @is_true_of(samples) and wrote_truly(samples)
     }
+  }
+
+  var done: Size = 0
+  while done < values.size {
+    invariant done <= values.size and @end() == old @end() + done
+    invariant tile(@top, @start, @open.start)
+    invariant every samples: List<Sample> {
+      if (old self).is_true_of(samples) and are_recorded(samples, old @end(), values) {
+        @is_true_of(samples) and wrote_truly(samples)
+      }
+    }
+
+    part = values[done..].first_items(max(shape.block_samples - @open.values.size, 1))
+    @push_part(part, edit out, shape)
+    done += part.size
+  }
+}
+
+// Pushes no more values than would fill the open run.
+fn Track.push_part(edit self, values: [i32], edit out: Writer, shape: Shape) {
+  proved require not values.is_empty()
+  claim @end() == old @end() + values.size
+  claim every samples: List<Sample> {
+    if (old self).is_true_of(samples) and are_recorded(samples, old @end(), values) {
+      @is_true_of(samples) and wrote_truly(samples)
+    }
+  }
+
+  if @open.values.is_empty() and values.size == shape.block_samples {
+    @extend(out.add_samples(@end(), values), edit out, shape)
+  } else {
+    add_widened(edit @open.values, values)
+    if @open.values.size >= shape.block_samples { @close_run(edit out, shape) }
   }
 }
 
@@ -96,11 +121,18 @@ pub fn Track.pause_until(edit self, tick: Tick, edit out: Writer, shape: Shape =
 
 // Whether every block that this call has written agrees with `samples`.
 pub spec fn wrote_truly(samples: [Sample]) -> Bool {
-  every Writer.add(_, block, _, _) returned _ { block.is_true_of(samples) }
+  (every Writer.add(_, block, _, _) returned _ { block.is_true_of(samples) })
+    and every Writer.add_samples(_, start, values) returned _ {
+      are_recorded(samples, start, values)
+    }
 }
 
 fn Track.close_run(edit self, edit out: Writer, shape: Shape) {
   proved require not @open.values.is_empty()
+  claim @end() == old @end() and @open.values.is_empty()
+  claim every samples: List<Sample> {
+    if (old self).is_true_of(samples) { @is_true_of(samples) and wrote_truly(samples) }
+  }
 
   span = if narrowed(@open.values) is some(values) {
     out.add_samples(@open.start, values)
@@ -112,10 +144,17 @@ fn Track.close_run(edit self, edit out: Writer, shape: Shape) {
 }
 
 simd fn add_widened(edit all: List<Int>, more: [i32]) {
+  claim all.size == old all.size + more.size and all[..old all.size] == old all
+  claim every i in 0..more.size { all[old all.size + i] == more[i] }
+
   for value in more { all.push(value) }
 }
 
 simd fn narrowed(values: [Int]) -> List<i32>? {
+  claim if result is some(narrow) {
+    narrow.size == values.size and every i in 0..values.size { narrow[i] == values[i] }
+  }
+
   if values.count(value => i32.wrap(value) != value) > 0 { return none }
   values.map(value => i32.wrap(value))
 }
@@ -124,7 +163,7 @@ simd fn narrowed(values: [Int]) -> List<i32>? {
 // block's worth of spans in one layer with a span in the next.
 fn Track.extend(edit self, span: Span, edit out: Writer, shape: Shape) {
   proved require span.start == @open.start
-  claim if succeeds { @end() == span.end }
+  claim if succeeds { @end() == span.end and @open.values.is_empty() }
   claim every samples: List<Sample> {
     if succeeds and (old self).is_true_of(samples) and span.is_true_of(samples) {
       @is_true_of(samples) and wrote_truly(samples)
