@@ -1,5 +1,4 @@
 // Compares a batch that's cut into pieces with the plain version, which adds one line at a time.
-import chip { VectorWidth }
 import random
 
 type Outcome = added(Catalog, block_bytes: Int) | refused(Text)
@@ -23,8 +22,8 @@ fn plain_outcome(text: [u8]) -> Outcome {
   :added(catalog, out.end())
 }
 
-fn outcome(text: [u8], piece_bytes: Int, width: VectorWidth) -> Outcome {
-  var batch = Batch(Catalog {}), scanner = Scanner(width), out = Writer(0)
+fn outcome(text: [u8], piece_bytes: Int) -> Outcome {
+  var batch = Batch(Catalog {}), scanner = Scanner(), out = Writer(0)
   catalog = {
     for piece in text.chunks(piece_bytes) {
       scanner.scan(piece)
@@ -99,10 +98,9 @@ test "however a batch is cut, it has the same blocks or the same mistake" (
   line_count: LineCount,
   seed: u64,
   piece_bytes: PieceBytes,
-  width: VectorWidth,
 ) {
   text = any_input(line_count, seed)
-  expect outcome(text, piece_bytes, width) == plain_outcome(text)
+  expect outcome(text, piece_bytes) == plain_outcome(text)
 }
 
 test "each start of a line, and each pair of mistakes, is handled as in a whole line" {
@@ -110,7 +108,7 @@ test "each start of a line, and each pair of mistakes, is handled as in a whole 
   for start in starts + odd_starts {
     for word in odd_words + [['5'], ['#']] {
       text = concat(["a 10Hz 1\n{start}{run} ", word, run, " ", [last_word], run])
-      expect outcome(text, piece_bytes, :bytes64) == plain_outcome(text)
+      expect outcome(text, piece_bytes) == plain_outcome(text)
     }
   }
 }

@@ -2,7 +2,6 @@
 //
 // A long file is shared among the cores. Each reads and scans a piece, waits for its turn to add
 // that to the batch, and then writes the blocks, so the data stays in one core's cache throughout.
-import chip { Chip }
 import cores
 import io
 import system { Disk }
@@ -83,7 +82,7 @@ fn add_file(take file: io.File, blocks: io.File, pace: Pace) {
 }
 
 fn add_stream(take lines: io.Reader, blocks: io.File) {
-  var scanner = Scanner(Chip.vector_width()), out = Writer(0)
+  var scanner = Scanner(), out = Writer(0)
   _ = tasks.all(
     () => {
       while lines.fill(1) > 0 {
@@ -102,7 +101,7 @@ fn add_stream(take lines: io.Reader, blocks: io.File) {
 
 // Does one core's share of the file's first `size` bytes.
 fn add_in_turns(file: io.File, size: Int, blocks: io.File, pace: Pace) {
-  var scanner = Scanner(Chip.vector_width()), out = Writer(0)
+  var scanner = Scanner(), out = Writer(0)
   var buffer = List<u8>.filled(pace.piece_bytes, 0)
   out.reserve(pace.piece_bytes)
   loop {

@@ -1,6 +1,5 @@
 // Writes and summarizes blocks of raw samples in the form that they're saved in, which is what
 // `bytes.encode` makes of them. Going by way of a Run would take many times as long.
-import cpu/simd512
 import ./spans { Run, is_recorded }
 import ./summary { Sample, Summary, combine }
 import ./timing { Tick }
@@ -76,7 +75,6 @@ fn packing_with(tag: u8) -> Packing? {
 // Adds the block of these samples, which begin at tick `start`, to the end of the buffer. `found`
 // is their summary.
 pub simd fn put_block(start: Tick, values: [i32], found: Summary, edit buffer: List<u8>) {
-  simd512.enable()
   packing = narrowest(found.min, found.max)
   buffer.extend(opening)
   wire.put_number(edit buffer, :natural, start)

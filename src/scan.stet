@@ -2,10 +2,7 @@
 //
 // It knows nothing of lines or comments, so pieces can be scanned in any order. Whatever it passes
 // over, such as a sample that doesn't fit in 32 bits, is left to `input`.
-import chip { VectorWidth }
 import masks
-import cpu/simd
-import cpu/simd512
 
 // A stretch has to be worth the call that adds it to its channel.
 const min_samples = 8
@@ -18,12 +15,12 @@ const digit = ascii_set("0123456789")
 pub data Stretch { from: Size, to: Size, first: Size, count: Size }
 
 pub type Scanner {
-  width: VectorWidth,
   pub readonly stretches: List<Stretch> = [],
   values: List<i32> = [],
+  words: Words = [0; max_words * word_bytes],  // scratch space
 }
 
-pub fn Scanner.new(width: VectorWidth) -> Scanner { Scanner { width } }
+pub fn Scanner.new() -> Scanner { Scanner {} }
 
 pub fn Scanner.samples_in(self, stretch: Stretch) -> [i32] {
   @values[stretch.first..][..stretch.count]
@@ -40,7 +37,7 @@ pub fn Scanner.scan(edit self, text: [u8]) {
   var at: Size = 0, first: Size = 0
   while text[at..].find_in(blank) is some(skipped) {
     from = at + skipped
-    end = read_samples(text, Progress { at: from, count: first }, edit @values, @width)
+    end = read_samples(text, Progress { at: from, count: first }, edit @values, edit @words)
     if end.count - first >= min_samples {
       @stretches.push(Stretch { from, to: end.at, first, count: end.count - first })
       first = end.count
@@ -58,16 +55,11 @@ fn read_samples(
   text: [u8],
   start: Progress,
   edit values: List<i32>,
-  width: VectorWidth,
+  edit words: Words,
 ) -> Progress {
   var done = start
   loop {
-    done = if width is :bytes64 {
-      read_by_vectors(text, done, edit values)
-    } else {
-      read_by_words(text, done, edit values)
-    }
-
+    done = read_windows(text, done, edit values, edit words)
     values.grow_to(done.count + spare_values, 0)
 
     // The room has run out, or something unusual is near. Go one sample at a time until it's
@@ -96,12 +88,9 @@ const window_bytes = 64
 const stride = 55
 const own_bytes: u64 = (1 << stride) - 1
 
-// Each has a bit for each byte of a window.
-data Marks { spaces: u64, minuses: u64 }
-
-// Returns none unless the window is all samples of up to eight bytes, with one space between them.
-// What its first and last bytes are next to is checked in the windows on either side.
-inline fn marks_in(window: [u8; window_bytes]) -> Marks? {
+// Returns a bit for each space, if the window is all samples of up to eight bytes with one space
+// between them. What its first and last bytes are next to is checked in the windows on either side.
+inline fn spaces_in(window: [u8; window_bytes]) -> u64? {
   spaces = masks.bitmask_x64(k => window[k] == ' ')
   minuses = masks.bitmask_x64(k => window[k] == '-')
   digits = masks.bitmask_x64(k => window[k] -% '0' < 10)
@@ -117,7 +106,7 @@ inline fn marks_in(window: [u8; window_bytes]) -> Marks? {
   misplaced = (~digits & (spaces >> 1)) | (~spaces & (minuses >> 1))
   others = ~(digits | spaces | minuses)
   if (others | misplaced | (~near_space <<% 8)) != 0 { return none }
-  Marks { spaces, minuses }
+  spaces
 }
 
 inline fn window_at(text: [u8], at: Size) -> [u8; window_bytes] {
@@ -133,113 +122,101 @@ fn after_windows(text: [u8], start: Progress, at: Size, count: Size) -> Progress
   if at == start.at { start } else { Progress { at: at + text[at..].find_or_end(' '), count } }
 }
 
-// Reads windows for as long as they're usual, and works out 16 samples at once with AVX-512.
-simd fn read_by_vectors(text: [u8], start: Progress, edit values: [i32]) -> Progress {
-  if start.at == 0 or text.get(start.at) != ' ' { return start }
+// A sample's word is the eight bytes of text that end with its last digit.
+const word_bytes = 8
+
+// Words are gathered until there are this many, and then turned into values a row at a time.
+const batch_words = 256
+const row_words = 8
+
+// A window's words are gathered in groups, since their exact number is hard to predict.
+const group_words = 12
+const max_window_words = 3 * group_words
+const max_words = batch_words + max_window_words + row_words
+
+type Words = [u8; max_words * word_bytes]
+
+// Reads windows for as long as they're usual.
+simd fn read_windows(
+  text: [u8],
+  start: Progress,
+  edit values: [i32],
+  edit words: Words,
+) -> Progress {
+  if start.at < word_bytes or text.get(start.at) != ' ' { return start }
   var at: Size = start.at, count: Size = start.count
-  while at + window_bytes <= text.size and count + 32 <= values.size {
-    invariant at > 0
+  while count + max_words <= values.size {
+    found = gather_words(text, edit at, edit words)
+    if found == 0 { break }
 
-    window = window_at(text, at)
-    marks = marks_in(window) else break
-    pairs = digit_pairs(window_at(text, at - 1), window)
-    places = simd512.compress_u8x64(lanes(k => k), marks.spaces)
-    negatives = simd.extract_bits(marks.minuses >> 1, marks.spaces)
-    found = (marks.spaces & own_bytes).count_ones()
-
-    // What's written past the last sample is nonsense, which the next window writes over.
-    edit room = values[count..count + 32]
-    put_sixteen(pairs, places, negatives, 0, edit room)
-    if found > 16 { put_sixteen(pairs, places, negatives, 16, edit room) }
+    // What's written past the last sample is nonsense, which the next batch writes over.
+    edit room = values[count..][..max_words]
+    for first in 0..found by row_words { put_row(words, first, edit room) }
     count += found
-    at += stride
   }
 
   after_windows(text, start, at, count)
 }
 
-inline fn lanes(value_at: fn(masks.Lane64) -> Int) -> [u8; 64] {
-  var row = [u8(0); 64]
-  for k in 0..64 { row[k] = u8(value_at(k)) }
-  row
-}
-
-// Ten times each digit, by the low six bits of its character. A space and a minus have 0.
-const tens: [u8; 64] = lanes(k => if k is 48..=57 { 10 * (k - 48) } else { 0 })
-
-// Returns the number that each digit makes with the byte before it, and 0 for any other byte.
-inline fn digit_pairs(earlier: [u8; 64], window: [u8; 64]) -> [u8; 64] {
-  var pairs = [u8(0); 64]
-  for k in 0..64 {
-    (ten, one) = (tens[earlier[k] & 63], window[k] -% '0')
-    pairs[k] = if one < 10 { ten + one } else { 0 }
-  }
-
-  pairs
-}
-
-// `places` lists the window's spaces. Each sample from number `first` on gets four lanes, which
-// pick its last four pairs of digits. Where it has fewer, they pick the space before it.
-inline fn put_sixteen(
-  pairs: [u8; 64],
-  places: [u8; 64],
-  negatives: u64,
-  first: Int,
-  edit values: [i32],
-) {
-  require 0 <= first <= 16, values.size == 32
-
-  before = simd512.permute_u8x64(places, lanes(k => first + k / 4))
-  after = simd512.permute_u8x64(places, lanes(k => first + k / 4 + 1))
-  back = lanes(k => 7 - 2 * (k % 4))
-  var picks = [u8(0); 64], weights = [i8(0); 64], sizes = [i32(0); 16]
-  for k in 0..64 { picks[k] = max(after[k].saturating_sub(back[k]), before[k]) }
-  for k in 0..64 {
-    weights[k] = if k % 2 == 0 { 100 } else { 1 }
-  }
-
-  fours = simd512.mul_add_pairs_u8x64(simd512.permute_u8x64(pairs, picks), weights)
-  for k in 0..16 {
-    sizes[k] = i32(fours[2 * k]) * 10_000 + i32(fours[2 * k + 1])
-  }
-
-  signs = u16.wrap(negatives >> first)
-  for k in 0..16 {
-    values[first + k] = if ((signs >> k) & 1) != 0 { -sizes[k] } else { sizes[k] }
-  }
-}
-
-// Like `read_by_vectors` for other processors, with each sample's digits in one 64-bit word.
-simd fn read_by_words(text: [u8], start: Progress, edit values: [i32]) -> Progress {
-  if text.get(start.at) != ' ' { return start }
-  var at: Size = start.at, count: Size = start.count
-  while at + window_bytes <= text.size and count + 32 <= values.size {
-    marks = marks_in(window_at(text, at)) else break
-    found = (marks.spaces & own_bytes).count_ones()
-    var spaces = marks.spaces
-    for edit value in values[count..count + found] {
-      from = masks.first_set_bit(spaces) + 1
-      spaces = masks.clear_first_set_bit(spaces)
-      value = sample_in(text.load_le64(at + from), masks.first_set_bit(spaces) - from)
+// Moves past a batch of usual windows, and returns how many samples they have.
+inline fn gather_words(text: [u8], edit at: Size, edit words: Words) -> Size {
+  var count: Size = 0
+  while count < batch_words and at + window_bytes <= text.size {
+    near = text[at - word_bytes..][..word_bytes + window_bytes]
+    spaces = spaces_in(window_at(near, word_bytes)) else break
+    found = (spaces & own_bytes).count_ones()
+    edit room = words[word_bytes * count..][..word_bytes * max_window_words]
+    var ends = spaces
+    gather_group(near, edit ends, 0, edit room)
+    if found > group_words {
+      gather_group(near, edit ends, group_words, edit room)
+      if found > 2 * group_words { gather_group(near, edit ends, 2 * group_words, edit room) }
     }
 
     count += found
     at += stride
   }
 
-  after_windows(text, start, at, count)
+  count
 }
 
-// Returns the sample that's in the word's lowest `size` bytes.
-inline fn sample_in(word: u64, size: Int) -> i32 {
-  require 1 <= size <= 8
+// The lowest of `spaces` is the one before sample number `first`. `near` begins a word before the
+// window, so a space's place in the window is where the word before it is in `near`.
+inline fn gather_group(near: [u8], edit spaces: u64, first: Size, edit words: [u8]) {
+  for k in 0..group_words {
+    spaces = masks.clear_first_set_bit(spaces)
+    words.store_le64(word_bytes * (first + k), near.load_le64(masks.first_set_bit(spaces)))
+  }
+}
 
-  // Each multiplication joins neighbors, and what spills out of the word isn't wanted.
-  is_negative = (word & 0xff) == '-'
-  ones = ((word & 0x0f0f_0f0f_0f0f_0f0f) ^ (u64(is_negative) * ('-' & 0x0f))) <<% (64 - 8 * size)
-  twos = ((ones *% (10 * 0x100 + 1)) >> 8) & 0x00ff_00ff_00ff_00ff
-  four = ((twos *% (100 * 0x1_0000 + 1)) >> 16) & 0x0000_ffff_0000_ffff
-  number = Int((four *% (10_000 * 0x1_0000_0000 + 1)) >> 32)
-  sign = -Int(is_negative)
-  i32((number ^ sign) - sign)
+// Works out the samples in a row of words.
+inline fn put_row(words: Words, first: Size, edit values: [i32]) {
+  require first + row_words <= max_words, values.size == max_words
+
+  // The last digit goes in the lowest byte.
+  var row = [u64(0); row_words], stops = [u64(0); row_words], digits = [u8(0); 64]
+  for k in 0..row_words { row[k] = words.load_be64(word_bytes * (first + k)) }
+
+  // A stop is the lowest bit of the byte before the first digit. Only digits have bit 4 set.
+  for k in 0..row_words {
+    others = (~row[k] & 0x1010_1010_1010_1010) >> 4
+    stops[k] = others & (0 -% others)
+  }
+
+  for k in 0..row_words {
+    digits.store_le64(word_bytes * k, row[k] & 0x0f0f_0f0f_0f0f_0f0f & (stops[k] -% 1))
+  }
+
+  var twos = [i16(0); 32], fours = [u8(0); 64]
+  for k in 0..32 { twos[k] = i16(digits[2 * k]) + 10 * i16(digits[2 * k + 1]) }
+  for k in 0..16 {
+    fours.store_le32(4 * k, u32.wrap(i32(twos[2 * k]) + 100 * i32(twos[2 * k + 1])))
+  }
+
+  // A minus has its lowest bit set, and a space doesn't.
+  for k in 0..row_words {
+    halves = fours.load_le64(word_bytes * k)
+    size = Int(halves & 0xffff_ffff) + 10_000 * Int(halves >> 32)
+    values[first + k] = i32.wrap(if (row[k] & stops[k]) != 0 { -size } else { size })
+  }
 }

@@ -1,6 +1,5 @@
 // Spans of a channel's ticks, and the blocks that hold a span's finer detail.
 import bytes { Bytes }
-import cpu/simd512
 import ./summary { Sample, Summary, combine, is_exact }
 import ./timing { Tick }
 
@@ -128,7 +127,6 @@ pub simd fn summary_of32(values: [i32]) -> Summary? {
   proved require values.size <= 1 << 31
   claim same as plain_summary_of32
 
-  simd512.enable()
   var low = i32.max_value(), high = i32.min_value(), sum = 0
   for i, value in values {
     invariant -(i << 31) <= sum <= i << 31
