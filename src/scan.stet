@@ -35,8 +35,7 @@ pub fn Scanner.scan(edit self, text: [u8]) {
   @values.reserve_exact(max(text.size / 2 + spare_values - @values.size, 0))
 
   var at: Size = 0, first: Size = 0
-  while text[at..].find_in(blank) is some(skipped) {
-    from = at + skipped
+  while next_start(text, at) is some(from) {
     end = read_samples(text, Progress { at: from, count: first }, edit @values, edit @words)
     if end.count - first >= min_samples {
       @stretches.push(Stretch { from, to: end.at, first, count: end.count - first })
@@ -44,6 +43,18 @@ pub fn Scanner.scan(edit self, text: [u8]) {
     }
 
     at = text.skip(end.at, blank)
+  }
+}
+
+// Returns the next blank that a stretch could begin at, passing over prose and short lines.
+fn next_start(text: [u8], start: Size) -> Size? {
+  var at: Size = start
+  loop {
+    at += max((try text[at..].find_in(digit)) - " -".size, 0)
+    at += try text[at..].find_in(blank)
+    shortest = try text.slice(at, at + " 0".size * min_samples)
+    line_end = shortest.find_last('\n') else return at
+    at += line_end
   }
 }
 

@@ -40,6 +40,11 @@ test "a line can have many batches of words" {
   expect checked_count(line_of(count, each(1, 2, 5, 7, 8), 1)) == count
 }
 
+test "the shortest stretch is found after prose and short lines" {
+  before = each("", "# some words\n", "b 1\nb 2\n", "b 1 2 3 4 5 6 7\n")
+  expect checked_count("{before}a {each("", "-", "+")}1 2 3 4 5 6 7 8\n") == min_samples
+}
+
 const odd_bytes = " \t\r\n-+#.09/:@\u{0}"
 
 test "whatever is changed in a line, a stretch says just what its text does" (
