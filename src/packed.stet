@@ -162,6 +162,7 @@ simd fn summarize16(samples: [u8], bias: u16) -> Summary {
 
     for k in 0..16 { sums[k] = i32(fresh[2 * k]) + i32(fresh[2 * k + 1]) }
     for done in 0..rows {
+      // Each row adds two samples to a lane, so the sums need no overflow guards.
       invariant every k in 0..16 { -65536 * (done + 1) <= sums[k] <= 65536 * (done + 1) }
 
       row = row_at(samples, 64 * done, bias)

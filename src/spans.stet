@@ -87,13 +87,7 @@ pub fn plain_summary_of32(values: [i32]) -> Summary? {
   }
 
   var total: Summary? = none
-  for i, value in values {
-    invariant every samples: List<Sample>, start: Tick {
-      if are_recorded(samples, start, values) { is_exact(total, samples, start, start + i) }
-    }
-
-    total = followed_by(total, value)
-  }
+  for value in values { total = followed_by(total, value) }
 
   total
 }

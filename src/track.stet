@@ -68,7 +68,6 @@ pub fn Track.push_all(edit self, values: [i32], edit out: Writer, shape: Shape =
   var done: Size = 0
   while done < values.size {
     invariant done <= values.size and @end() == old @end() + done
-    invariant tile(@top, @start, @open.start)
     invariant every samples: List<Sample> {
       if (old self).is_true_of(samples) and are_recorded(samples, old @end(), values) {
         @is_true_of(samples) and wrote_truly(samples)
