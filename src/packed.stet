@@ -1,9 +1,11 @@
 // Writes and summarizes blocks of raw samples in the form that they're saved in, which is what
 // `bytes.encode` makes of them. Going by way of a Run would take many times as long.
-import ./spans { Run, is_recorded }
-import ./summary { Sample, Summary, combine }
+import ./spans { Run, are_samples_from, summary_is_exact }
+import ./summary { Sample, Summary, combine, is_exact, summarizes }
 import ./timing { Tick }
 import ./wire
+
+part proofs/packed
 
 // A block's samples all have the narrowest of these types that holds each of them.
 pub table Packing | tag: u8 | width: Width {
@@ -25,24 +27,45 @@ const opening: [u8; 8] = [0xc1, 0x9a, 0xaf, 0x82, 0xf4, 0x61, 0x7c, 0x78]
 // The samples on the ticks from `start` to `end`, which lie in some buffer from `at` on.
 pub data Packed { start: Tick, end: Tick, packing: Packing, at: Size }
 
+// The samples, as the buffer has them.
+pub spec fn Packed.values(self, buffer: [u8]) -> [Int] {
+  @packing.values_in(buffer[min(@at, buffer.size)..], @end - @start)
+}
+
 pub spec fn Packed.is_true_of(self, buffer: [u8], samples: [Sample]) -> Bool {
-  @at + (@end - @start) * @packing.width <= buffer.size and every i in 0..@end - @start {
-    is_recorded(samples, @start + i, @packing.value_at(buffer[@at..], i))
+  are_samples_from(samples, @start, @values(buffer))
+}
+
+spec fn Packing.values_in(self, samples: [u8], count: Int) -> [Int] {
+  claim result.size == max(count, 0)
+  claim every i in 0..count { result[i] == @value_at(samples, i) }
+
+  range_list(0, count).map(i => @value_at(samples, i))
+}
+
+// Past the end of the bytes this is 0, and the code would panic.
+spec fn Packing.value_at(self, samples: [u8], i: Int) -> Int {
+  match self {
+    :unsigned8 => samples.get(i) else 0
+    :signed8 => i8.wrap(samples.get(i) else 0)
+    :unsigned16 => bits16(samples, i)
+    :signed16 => i16.wrap(bits16(samples, i))
+    :unsigned32 => bits32(samples, i)
+    :signed32 => i32.wrap(bits32(samples, i))
+    :unsigned64 | :signed64 => Int.wrap(bits64(samples, i))
   }
 }
 
-spec fn Packing.value_at(self, samples: [u8], i: Int) -> Int {
-  require 0 <= i and (i + 1) * @width <= samples.size
+spec fn bits16(samples: [u8], i: Int) -> u16 {
+  if 0 <= i < samples.size / 2 { samples.load_le16(2 * i) } else { 0 }
+}
 
-  match self {
-    :unsigned8 => samples[i]
-    :signed8 => i8.wrap(samples[i])
-    :unsigned16 => samples.load_le16(2 * i)
-    :signed16 => i16.wrap(samples.load_le16(2 * i))
-    :unsigned32 => samples.load_le32(4 * i)
-    :signed32 => i32.wrap(samples.load_le32(4 * i))
-    :unsigned64 | :signed64 => Int.wrap(samples.load_le64(8 * i))
-  }
+spec fn bits32(samples: [u8], i: Int) -> u32 {
+  if 0 <= i < samples.size / 4 { samples.load_le32(4 * i) } else { 0 }
+}
+
+spec fn bits64(samples: [u8], i: Int) -> u64 {
+  if 0 <= i < samples.size / 8 { samples.load_le64(8 * i) } else { 0 }
 }
 
 // Finds the samples of the block that's in `buffer[from..to]`. Returns none unless it's laid out as
@@ -107,29 +130,53 @@ fn narrowest(low: Int, high: Int) -> Packing {
 
 // Fills the buffer with the run's samples.
 pub fn pack(run: Run, edit buffer: List<u8>) -> Packed {
+  claim result.start == run.start and result.end == run.end()
+  claim result.values(buffer) == run.values
+
   buffer.clear()
-  for value in run.values { buffer.put_le64(u64.wrap(value)) }
+  for done, value in run.values {
+    invariant buffer.size == 8 * done
+    invariant every i in 0..done { Int.wrap(buffer.load_le64(8 * i)) == run.values[i] }
+
+    buffer.put_le64(u64.wrap(value))
+  }
+
   Packed { start: run.start, end: run.end(), packing: :signed64, at: 0 }
 }
 
 // Returns the summary of the samples from `start` up to `end`.
 pub fn Packed.summary(self, buffer: [u8], start: Tick, end: Tick) -> Summary {
   require @start <= start < end <= @end
+  spec values = @values(buffer)[start - @start..end - @start]
+  claim summarizes(result, values)
+  claim every samples: List<Sample> {
+    if @is_true_of(buffer, samples) { is_exact(result, samples, start, end) }
+  } by {
+    if @is_true_of(buffer, samples) { summary_is_exact(result, values, samples, start) }
+  }
+
+  decreases end - start
+
+  if end - start > max_batch {
+    middle = start + (end - start) / 2
+    (earlier, later) = (@summary(buffer, start, middle), @summary(buffer, middle, end))
+    proof halves_combine(earlier, later, values, middle - start)
+    return combine(earlier, later) else panic("both halves have samples")
+  }
 
   width = @packing.width
   samples = buffer[@at + (start - @start) * width..@at + (end - @start) * width]
-  batch_bytes = max_batch * width
-  if samples.size <= batch_bytes { return summarize(@packing, samples) }
-
-  var total: Summary? = none
-  for batch in samples.chunks(batch_bytes) { total = combine(total, summarize(@packing, batch)) }
-  total else panic("there's at least one batch")
+  proof values_of_part(@packing, buffer[@at..], @end - @start, start - @start, end - @start)
+  summarize(@packing, samples)
 }
 
 // The sum of this many 16-bit samples fits in 32 bits.
 const max_batch = 1 << 15
 
 fn summarize(packing: Packing, samples: [u8]) -> Summary {
+  proved require samples.size % packing.width == 0
+  claim summarizes(result, packing.values_in(samples, samples.size / packing.width))
+
   match packing {
     :signed16 => summarize16(samples, 0)
     :unsigned16 => summarize16(samples, 0x8000)
@@ -141,47 +188,116 @@ fn summarize(packing: Packing, samples: [u8]) -> Summary {
 // With a `bias` of 0x8000, unsigned samples are moved down to the range of signed ones and back.
 simd fn summarize16(samples: [u8], bias: u16) -> Summary {
   require 2 <= samples.size <= 2 * max_batch
+  proved require samples.size % 2 == 0 and (bias == 0 or bias == 0x8000)
+  spec packing = if bias == 0 { Packing.signed16 } else { Packing.unsigned16 }
+  spec values = packing.values_in(samples, samples.size / 2)
+  claim summarizes(result, values)
 
   count = samples.size / 2
-  var low = i16.max_value(), high = i16.min_value(), sum = 0
-  if count < 32 {
-    for i in 0..count {
-      value = i16.wrap(samples.load_le16(2 * i) ^ bias)
-      (low, high) = (min(low, value), max(high, value))
-      sum += value
-    }
+  (low, high, sum) = if count < 32 {
+    total_of_few(samples, bias)
   } else {
-    // The last row overlaps the one before it, so only its new lanes count toward the sum.
-    rows = (count - 1) / 32
-    last = row_at(samples, samples.size - 64, bias)
-    repeated = i16(32 * rows + 32 - count)
-    var lows = copy last, highs = copy last, fresh = [i16(0); 32], sums = [i32(0); 16]
-    for k in 0..32 {
-      fresh[k] = if i16(k) < repeated { 0 } else { last[k] }
-    }
-
-    for k in 0..16 { sums[k] = i32(fresh[2 * k]) + i32(fresh[2 * k + 1]) }
-    for done in 0..rows {
-      // Each row adds two samples to a lane, so the sums need no overflow guards.
-      invariant every k in 0..16 { -65536 * (done + 1) <= sums[k] <= 65536 * (done + 1) }
-
-      row = row_at(samples, 64 * done, bias)
-      for k in 0..32 { lows[k] = min(lows[k], row[k]) }
-      for k in 0..32 { highs[k] = max(highs[k], row[k]) }
-      for k in 0..16 { sums[k] += i32(row[2 * k]) + i32(row[2 * k + 1]) }
-    }
-
-    for k in 0..32 { low = min(low, lows[k]) }
-    for k in 0..32 { high = max(high, highs[k]) }
-    for k in 0..16 { sum += sums[k] }
+    total_of_rows(samples, bias)
   }
 
   shift = Int(bias)
+  proof moves_back(low, high, sum, moved_down(samples, bias), values, shift)
   Summary { count, min: Int(low) + shift, max: Int(high) + shift, sum: i128(sum + count * shift) }
+}
+
+spec fn moved_down(samples: [u8], bias: u16) -> [Int] {
+  claim result.size == samples.size / 2
+  claim every i in 0..samples.size / 2 { result[i] == i16.wrap(samples.load_le16(2 * i) ^ bias) }
+
+  range_list(0, samples.size / 2).map(i => Int(i16.wrap(bits16(samples, i) ^ bias)))
+}
+
+// Returns the minimum, maximum and sum.
+inline fn total_of_few(samples: [u8], bias: u16) -> (i16, i16, Int) {
+  require 2 <= samples.size < 64
+  spec values = moved_down(samples, bias)
+  claim is_total_of(result.0, result.1, result.2, values)
+
+  var low = i16.max_value(), high = i16.min_value(), sum = 0
+  for i in 0..samples.size / 2 {
+    invariant if i == 0 {
+      low == i16.max_value() and high == i16.min_value() and sum == 0
+    } else {
+      is_total_of(low, high, sum, values[..i])
+    }
+
+    value = i16.wrap(samples.load_le16(2 * i) ^ bias)
+    (low, high) = (min(low, value), max(high, value))
+    sum += value
+  }
+
+  (low, high, sum)
+}
+
+inline fn total_of_rows(samples: [u8], bias: u16) -> (i16, i16, Int) {
+  require 64 <= samples.size <= 2 * max_batch
+  proved require samples.size % 2 == 0
+  spec values = moved_down(samples, bias)
+  claim is_total_of(result.0, result.1, result.2, values)
+
+  // The last row overlaps the one before it, so only its new lanes count toward the sum.
+  count = samples.size / 2
+  rows = (count - 1) / 32
+  last = row_at(samples, samples.size - 64, bias)
+  repeated = i16(32 * rows + 32 - count)
+  var lows = copy last, highs = copy last, fresh = [i16(0); 32], sums = [i32(0); 16]
+  for k in 0..32 {
+    fresh[k] = if i16(k) < repeated { 0 } else { last[k] }
+  }
+
+  for k in 0..16 { sums[k] = i32(fresh[2 * k]) + i32(fresh[2 * k + 1]) }
+  proof pairs_add_up([0; 16], fresh, sums)
+  proof lanes_add_up(fresh, repeated, values[32 * rows..])
+  for done in 0..rows {
+    invariant sums.sum() == values[32 * rows..].sum() + values[..32 * done].sum()
+    invariant every k in 0..32 { values.has(lows[k]) and values.has(highs[k]) }
+    invariant every k in 0..32 { lows[k] <= last[k] <= highs[k] }
+    invariant every i in 0..32 * done { lows[i % 32] <= values[i] <= highs[i % 32] }
+
+    // Each row adds two samples to a lane, so the sums need no overflow guards.
+    invariant every k in 0..16 { -65536 * (done + 1) <= sums[k] <= 65536 * (done + 1) }
+
+    row = row_at(samples, 64 * done, bias)
+    spec before = sums
+    for k in 0..32 { lows[k] = min(lows[k], row[k]) }
+    for k in 0..32 { highs[k] = max(highs[k], row[k]) }
+    for k in 0..16 { sums[k] += i32(row[2 * k]) + i32(row[2 * k + 1]) }
+    proof pairs_add_up(before, row, sums)
+    proof lanes_add_up(row, 0, values[32 * done..32 * done + 32])
+  }
+
+  var low = i16.max_value(), high = i16.min_value(), sum = 0
+  for k in 0..32 {
+    invariant (every j in 0..k { low <= lows[j] })
+      and if k == 0 { low == i16.max_value() } else { values.has(low) }
+
+    low = min(low, lows[k])
+  }
+
+  for k in 0..32 {
+    invariant (every j in 0..k { highs[j] <= high })
+      and if k == 0 { high == i16.min_value() } else { values.has(high) }
+
+    high = max(high, highs[k])
+  }
+
+  for k in 0..16 { sum += sums[k] }
+  prove every i in 0..32 * rows { low <= values[i] <= high }
+  prove every i in count - 32..count {
+    values[i] == last[i - (count - 32)] and low <= values[i] <= high
+  }
+
+  (low, high, sum)
 }
 
 inline fn row_at(samples: [u8], at: Size, bias: u16) -> [i16; 32] {
   require at + 64 <= samples.size
+  claim every k in 0..32 { result[k] == i16.wrap(samples.load_le16(at + 2 * k) ^ bias) }
 
   var row = [i16(0); 32]
   for k in 0..32 { row[k] = i16.wrap(samples.load_le16(at + 2 * k) ^ bias) }
@@ -190,6 +306,8 @@ inline fn row_at(samples: [u8], at: Size, bias: u16) -> [i16; 32] {
 
 simd fn summarize_other(packing: Packing, samples: [u8]) -> Summary {
   require samples.size <= 4 * max_batch
+  proved require packing.width == 1 or packing.width == 4
+  claim summarizes(result, packing.values_in(samples, samples.size / packing.width))
 
   match packing {
     :unsigned8 => summarize_each(samples.size, i => samples[i])
@@ -202,9 +320,13 @@ simd fn summarize_other(packing: Packing, samples: [u8]) -> Summary {
 type Within32Bits = Int where -(1 << 32) < it < 1 << 32
 
 inline fn summarize_each(count: Size, value_at: fn(Size) -> Within32Bits) -> Summary {
+  spec values = range_list(0, count).map(i => Int(value_at(i)))
+  claim summarizes(result, values)
+
   var low = Int.max_value(), high = Int.min_value(), sum = 0
   for i in 0..count {
     invariant -(i << 32) <= sum <= i << 32
+    invariant is_total_of(low, high, sum, values[..i])
 
     value = value_at(i)
     (low, high) = (min(low, value), max(high, value))
@@ -215,12 +337,29 @@ inline fn summarize_each(count: Size, value_at: fn(Size) -> Within32Bits) -> Sum
 }
 
 fn summarize64(samples: [u8]) -> Summary {
+  spec values = Packing.signed64.values_in(samples, samples.size / 8)
+  claim summarizes(result, values)
+
   var low = Int.max_value(), high = Int.min_value(), sum = i128(0)
   for i in 0..samples.size / 8 {
+    invariant is_total_of(low, high, sum, values[..i])
+
     value = Int.wrap(samples.load_le64(8 * i))
     (low, high) = (min(low, value), max(high, value))
     sum += value
   }
 
   Summary { count: samples.size / 8, min: low, max: high, sum }
+}
+
+// What a loop's variables hold once it has passed these values.
+spec fn is_total_of(low: Int, high: Int, sum: Int, values: [Int]) -> Bool {
+  if values.is_empty() {
+    return low == Int.max_value() and high == Int.min_value() and sum == 0
+  }
+
+  sum == values.sum()
+    and (every value in values { low <= value <= high })
+    and values.has(low)
+    and values.has(high)
 }

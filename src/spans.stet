@@ -1,6 +1,6 @@
 // Spans of a channel's ticks, and the blocks that hold a span's finer detail.
 import bytes { Bytes }
-import ./summary { Sample, Summary, combine, is_exact }
+import ./summary { Sample, Summary, combine, is_exact, summarizes }
 import ./timing { Tick }
 
 // Where a block is in the block file. A block of raw samples is summarized in layer 1, a block of
@@ -29,8 +29,13 @@ pub spec fn is_recorded(samples: [Sample], tick: Int, value: Int) -> Bool {
   is_exact(Summary { count: 1, min: value, max: value, sum: value }, samples, tick, tick + 1)
 }
 
+// Whether the values are the samples on consecutive ticks from `start`.
+pub spec fn are_samples_from(samples: [Sample], start: Int, values: [Int]) -> Bool {
+  every i in 0..values.size { is_recorded(samples, start + i, values[i]) }
+}
+
 pub spec fn Run.is_true_of(self, samples: [Sample]) -> Bool {
-  every i in 0..@values.size { is_recorded(samples, @start + i, @values[i]) }
+  are_samples_from(samples, @start, @values)
 }
 
 pub spec fn are_true_of(spans: [Span], samples: [Sample]) -> Bool {
@@ -114,6 +119,31 @@ proof fn totals_split(samples: [Sample], start: Int, middle: Int, end: Int) {
   claim samples.sum(sample => if sample.is_in(start, end) { sample.value } else { 0 })
     == samples.sum(sample => if sample.is_in(start, middle) { sample.value } else { 0 })
       + samples.sum(sample => if sample.is_in(middle, end) { sample.value } else { 0 })
+}
+
+// The summary of some values is exact for the ticks that they were recorded on.
+pub proof fn summary_is_exact(found: Summary, values: [Int], samples: [Sample], start: Int) {
+  require summarizes(found, values) and are_samples_from(samples, start, values)
+  claim is_exact(found, samples, start, start + values.size)
+
+  recorded_totals(values, samples, start)
+}
+
+proof fn recorded_totals(values: [Int], samples: [Sample], start: Int) {
+  require are_samples_from(samples, start, values)
+
+  spec end = start + values.size
+  claim samples.count(sample => sample.is_in(start, end)) == values.size
+  claim samples.sum(sample => if sample.is_in(start, end) { sample.value } else { 0 })
+    == values.sum()
+  claim every sample in samples {
+    if sample.is_in(start, end) { sample.value == values[sample.tick - start] }
+  }
+
+  if not values.is_empty() {
+    recorded_totals(values[..values.size - 1], samples, start)
+    totals_split(samples, start, end - 1, end)
+  }
 }
 
 // The values have to be few enough for their sum to fit in an Int.

@@ -22,6 +22,15 @@ pub spec fn is_exact(summary: Summary?, samples: [Sample], start: Int, end: Int)
     and (any sample in samples { sample.is_in(start, end) and sample.value == found.max })
 }
 
+// Whether `found` is exactly the summary of these values.
+pub spec fn summarizes(found: Summary, values: [Int]) -> Bool {
+  found.count == values.size
+    and found.sum == values.sum()
+    and (every value in values { found.min <= value <= found.max })
+    and values.has(found.min)
+    and values.has(found.max)
+}
+
 pub fn of_sample(value: Int) -> Summary { Summary { count: 1, min: value, max: value, sum: value } }
 
 pub fn combine(earlier: Summary?, later: Summary?) -> Summary? {

@@ -1,0 +1,50 @@
+// Lemmas for the proofs in packed.stet.
+part of packed
+
+proof fn halves_combine(earlier: Summary, later: Summary, values: [Int], middle: Int) {
+  require 0 <= middle <= values.size
+  require summarizes(earlier, values[..middle]) and summarizes(later, values[middle..])
+  claim combine(earlier, later) is some(both) and summarizes(both, values)
+}
+
+proof fn values_of_part(packing: Packing, samples: [u8], count: Int, from: Int, to: Int) {
+  require 0 <= from <= to <= count and to * packing.width <= samples.size
+
+  spec part = samples[from * packing.width..to * packing.width]
+  claim packing.values_in(part, part.size / packing.width)
+    == packing.values_in(samples, count)[from..to]
+
+  prove part.size / packing.width == to - from by { cases packing }
+  prove every i in 0..to - from {
+    packing.value_at(part, i) == packing.value_at(samples, from + i)
+  } by {
+    cases packing
+  }
+}
+
+proof fn moves_back(low: Int, high: Int, sum: Int, moved: [Int], values: [Int], shift: Int) {
+  require not moved.is_empty() and is_total_of(low, high, sum, moved)
+  require values.size == moved.size and every i in 0..values.size { values[i] == moved[i] + shift }
+  claim is_total_of(low + shift, high + shift, sum + values.size * shift, values)
+
+  prove every n in 0..values.size + 1 { values[..n].sum() == moved[..n].sum() + n * shift }
+}
+
+proof fn pairs_add_up(before: [i32; 16], row: [i16; 32], after: [i32; 16]) {
+  require every k in 0..16 { after[k] == before[k] + row[2 * k] + row[2 * k + 1] }
+  claim after.sum() == before.sum() + row.sum()
+
+  prove every n in 0..17 { after[..n].sum() == before[..n].sum() + row[..2 * n].sum() }
+}
+
+// A row that has zeros and then some values adds up to them.
+proof fn lanes_add_up(row: [i16; 32], zeros: Int, values: [Int]) {
+  require zeros >= 0 and zeros + values.size == 32
+  require every k in 0..32 {
+    row[k] == if k < zeros { 0 } else { values[k - zeros] }
+  }
+
+  claim row.sum() == values.sum()
+
+  prove every n in 0..33 { row[..n].sum() == values[..max(n - zeros, 0)].sum() }
+}
