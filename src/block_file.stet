@@ -126,6 +126,9 @@ pub fn Window.new() -> Window { Window {} }
 
 // Replaces the window's contents with samples that aren't in the file.
 pub fn Window.hold(edit self, run: Run) -> Packed {
+  claim result.start == run.start and result.end == run.end()
+  claim result.values(@bytes) == run.values
+
   @size = 0
   packed.pack(run, edit @bytes)
 }

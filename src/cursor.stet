@@ -1,7 +1,7 @@
 // Reads forward through a channel, using the coarsest summaries that fit.
 import ./block_file { Reader, Window }
 import ./packed { Packed }
-import ./spans { Run, Span, are_true_of, tile }
+import ./spans { Run, Span, are_true_of, is_recorded }
 import ./summary { Sample, Summary, combine, is_exact }
 import ./timing { Tick }
 import ./track { Track }
@@ -64,7 +64,7 @@ pub fn Cursor.new(track: Track, stops: Stops = unknown_stops) -> Cursor {
 pub fn Cursor.read_to(edit self, end: Tick, blocks: Reader) -> Summary? {
   require end >= @position
   claim if succeeds { @position == end }
-  tested claim every samples: List<Sample> {
+  claim every samples: List<Sample> {
     if succeeds and (old self).is_true_of(samples) and loaded_truly(samples) {
       is_exact(result, samples, old @position, end) and @is_true_of(samples)
     }
@@ -77,6 +77,15 @@ pub fn Cursor.read_to(edit self, end: Tick, blocks: Reader) -> Summary? {
 
   var total: Summary? = none
   while @position < end {
+    invariant old @position <= @position <= end
+
+    // `total` is exact for the ticks that were passed, and the cursor for those that remain.
+    invariant every samples: List<Sample> {
+      if (old self).is_true_of(samples) and loaded_truly(samples) {
+        is_exact(total, samples, old @position, @position) and @is_true_of(samples)
+      }
+    }
+
     if @position < @leaf.end {
       stop = min(end, @leaf.end)
       total = combine(total, @leaf.summary(@window.bytes, @position, stop))
@@ -105,14 +114,32 @@ pub fn Cursor.read_to(edit self, end: Tick, blocks: Reader) -> Summary? {
 pub fn Cursor.has_sample_at(edit self, tick: Tick, blocks: Reader) -> Bool {
   require @position <= tick < Int.max_value()
   claim if succeeds { @position == tick }
-  tested claim every samples: List<Sample> {
+  claim every samples: List<Sample> {
     if succeeds and (old self).is_true_of(samples) and loaded_truly(samples) {
       result == (any sample in samples { sample.tick == tick }) and @is_true_of(samples)
+    }
+  } by {
+    if @is_true_of(samples) {
+      if tick < @leaf.end {
+        prove is_recorded(samples, tick, @leaf.values(@window.bytes)[tick - @leaf.start])
+      } else {
+        if @ahead.last() is some(next) {
+          prove next.is_true_of(samples)
+        } else {
+          if tick < @open.end() {
+            prove is_recorded(samples, tick, @open.values[tick - @open.start])
+          }
+        }
+      }
     }
   }
 
   _ = @read_to(tick, blocks)
   while tick >= @leaf.end {
+    invariant every samples: List<Sample> {
+      if (old self).is_true_of(samples) and loaded_truly(samples) { @is_true_of(samples) }
+    }
+
     next = @ahead.last() else return tick < @open.end()
     if next.summary is none { return false }
     if next.end == tick + 1 { return true }
@@ -126,6 +153,11 @@ pub fn Cursor.has_sample_at(edit self, tick: Tick, blocks: Reader) -> Bool {
 fn Cursor.split_next(edit self, blocks: Reader) {
   proved require @position >= @leaf.end and @ahead.last()?.start == @position
   claim @position == old @position
+  claim every samples: List<Sample> {
+    if succeeds and (old self).is_true_of(samples) and loaded_truly(samples) {
+      @is_true_of(samples)
+    }
+  }
 
   stops = @stops
   detail = blocks.load_top(@ahead, edit @window, span => stops.fall_inside(span))

@@ -73,7 +73,7 @@ pub fn Outline.next(edit self, blocks: Reader) -> Column? {
       and column.to == @columns.edge(@done)
   }
 
-  tested claim every samples: List<Sample> {
+  claim every samples: List<Sample> {
     if succeeds and (old self).is_true_of(samples) and loaded_truly(samples) {
       @is_true_of(samples) and if result is some(column) { column.is_true_of(samples, @rate) }
     }

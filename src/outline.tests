@@ -1,6 +1,8 @@
 import io
 import system { FakeDisk }
 import ./block_file { Writer }
+import ./ingest
+import ./recording
 
 with Fs, Disk, FileInfo, FileControl = FakeDisk.new()
 
@@ -59,4 +61,56 @@ test "no sample is lost or counted twice, however the time is cut up" (count: u8
 
 test "the range may be all the time there is" {
   expect sketch(outline_of(0, Int.max_value(), 3)) == "#__"
+}
+
+// A claim whose premises nothing could meet would be true of any code. So this takes a real
+// recording, and checks that the premises hold for its samples, and not for others.
+
+// Each burst needs another packing, and there's a pause before it.
+fn bursts_of_each_packing() -> List<Sample> {
+  peaks = [200, -100, 60_000, -30_000, 1 << 31, -(1 << 20), 1 << 40, -(1 << 40)]
+  List.filled_by(7 * peaks.size, i => Sample {
+    tick: 2 + i + i / 7 * 3,
+    value: peaks[i / 7] / (1 + i % 7),
+  })
+}
+
+fn imported(samples: [Sample]) -> (Channel, Reader) {
+  io.save("input", samples.map(sample => "a 1Hz @{sample.tick} {sample.value}\n").join(""))
+  recording.begin_import("run").commit(ingest.open("input"))
+  saved = recording.open("run")
+  (saved.catalog.channels.get("a") else panic("it was imported"), saved.blocks)
+}
+
+// Works out every column. It's told whether the samples are the channel's own.
+fn outline_all(
+  channel: Channel,
+  blocks: Reader,
+  count: Int,
+  samples: [Sample],
+  are_its_own: Bool,
+) -> List<Column> {
+  tested claim succeeds and channel.track.holds(samples) and loaded_truly(samples) == are_its_own
+  tested claim succeeds
+    and result.all(column => column.is_true_of(samples, channel.rate)) == are_its_own
+
+  var outline = Outline(channel, Columns { from: 0, to: 141 * second, count }, 0, count)
+  List.filled_by(count, _ => outline.next(blocks) else panic("it has more columns"))
+}
+
+test "a real recording meets the premises of an exact outline" {
+  // With its pauses, this has enough blocks to fill one in the layer above.
+  samples =
+    bursts_of_each_packing() + List.filled_by(40, i => Sample { tick: 90 + i + i / 4, value: i })
+  (channel, blocks) = imported(samples)
+  expect channel.track.top[0].layer() == 2 and not channel.track.open.values.is_empty()
+  for count in [47, 300] { _ = outline_all(channel, blocks, count, samples, true) }
+
+  // No summary shows that two samples have changed places, but their block does.
+  for first in 0..56 by 7 {
+    var swapped = copy samples
+    (swapped[first].value, swapped[first + 1].value) =
+      (samples[first + 1].value, samples[first].value)
+    _ = outline_all(channel, blocks, 141, swapped, false)
+  }
 }
