@@ -8,7 +8,7 @@ import ./span_block
 import ./spans {
   Block, Link, Run, Span, are_recorded, are_true_of, layer_above, summary_of, summary_of32, tile,
 }
-import ./summary { Sample }
+import ./summary { Sample, Summary, summarizes }
 import ./timing { Tick }
 
 const read_ahead_bytes = 1 << 16
@@ -149,6 +149,13 @@ pub spec fn Detail.covers(self, start: Tick, end: Tick) -> Bool {
   }
 }
 
+pub spec fn Detail.adds_up_to(self, window: Window, summary: Summary?) -> Bool {
+  match self {
+    :samples(found) => summary is some(total) and summarizes(total, found.values(window.bytes))
+    :spans(spans) => summary_of(spans) == summary
+  }
+}
+
 pub spec fn Detail.is_true_of(self, window: Window, samples: [Sample]) -> Bool {
   match self {
     :samples(found) => found.is_true_of(window.bytes, samples)
@@ -165,8 +172,14 @@ pub fn Reader.load_top(
   is_needed: fn(Span) -> Bool,
 ) -> Detail {
   require not stack.is_empty()
+  spec top = stack[stack.size - 1]
   claim if succeeds {
-    result.covers(stack[stack.size - 1].start, stack[stack.size - 1].end)
+    result.covers(top.start, top.end) and result.adds_up_to(window, top.summary)
+  }
+
+  // So whatever the block is true of, the summary above it is too.
+  claim every samples: List<Sample> {
+    if succeeds and result.is_true_of(window, samples) { top.is_true_of(samples) }
   }
 
   span = stack[stack.size - 1]
@@ -206,6 +219,10 @@ fn Reader.fill(self, edit window: Window, from: Size, to: Int) {
 
 // Makes the checks that `load` does, and returns none if it's in any doubt.
 fn intact_detail(span: Span, link: Link, window: Window) -> Detail? {
+  claim if result is some(detail) {
+    detail.covers(span.start, span.end) and detail.adds_up_to(window, span.summary)
+  }
+
   at = try window.find(link)
   saved = window.bytes[at..at + link.size]
   if crc.crc32c(0, saved) != link.checksum { return none }

@@ -69,6 +69,7 @@ pub fn Block.covers(self, start: Tick, end: Tick) -> Bool {
 }
 
 pub fn Run.summary(self) -> Summary? {
+  claim if result is some(found) { summarizes(found, @values) } else { @values.is_empty() }
   claim every samples: List<Sample> {
     if @is_true_of(samples) { is_exact(result, samples, @start, @end()) }
   }
