@@ -104,7 +104,13 @@ pub fn Reader.load(self, span: Span) -> Block {
     result.covers(span.start, span.end) and result.summary() == span.summary
   }
 
-  link = span.detail else panic("only a span that has a block is loaded")
+  claim before io.File.read_exact(_, at, size) {
+    at == span.offset() and at + size == span.end_offset()
+  }
+
+  claim never uses files except [io.File.read_exact]
+
+  link = span.link()
   if link.offset + link.size > @size { fail Damage { span, problem: :missing } }
   saved = @file.read_exact(link.offset, link.size) else fail Damage { span, problem: :missing }
   if crc.crc32c(0, saved) != link.checksum { fail Damage { span, problem: :bad_checksum } }
@@ -182,18 +188,14 @@ pub fn Reader.load_top(
     if succeeds and result.is_true_of(window, samples) { top.is_true_of(samples) }
   }
 
-  span = stack[stack.size - 1]
-  link = span.detail else panic("only a span that has a block is loaded")
-  if window.find(link) is none {
-    var end = link.offset + link.size
-    for later in reverse stack[..stack.size - 1] {
-      next = later.detail else break
-      if next.offset != end or end + next.size - link.offset > read_ahead_bytes { break }
-      if not is_needed(later) { break }
-      end += next.size
-    }
+  // Apart from what it fetches, it only reads the top span's block.
+  claim before Reader.load(_, span) { span == top }
+  claim never uses files except [Reader.fetch, Reader.load]
 
-    @fill(edit window, link.offset, end)
+  span = stack[stack.size - 1]
+  link = span.link()
+  if window.find(link) is none {
+    @fetch(stack[first_to_fetch(stack, is_needed)..], edit window)
   }
 
   if intact_detail(span, link, window) is some(detail) { return detail }
@@ -205,7 +207,45 @@ pub fn Reader.load_top(
   }
 }
 
-fn Reader.fill(self, edit window: Window, from: Size, to: Int) {
+// Returns how far down the stack one read should go.
+fn first_to_fetch(stack: [Span], is_needed: fn(Span) -> Bool) -> Size {
+  proved require stack.last()?.detail is not none
+  claim result < stack.size and are_neighbors(stack[result..])
+  claim every i in result..stack.size - 1 { is_needed(stack[i]) }
+
+  var first: Size = stack.size - 1
+  while first > 0 {
+    invariant first < stack.size and are_neighbors(stack[first..])
+    invariant every i in first..stack.size - 1 { is_needed(stack[i]) }
+
+    next = stack[first - 1]
+    if next.detail is none or next.offset() != stack[first].end_offset() { break }
+    if next.end_offset() - stack[stack.size - 1].offset() > read_ahead_bytes { break }
+    if not is_needed(next) { break }
+    first -= 1
+  }
+
+  first
+}
+
+// Whether the spans' blocks, from the last to the first, lie side by side in the file.
+spec fn are_neighbors(spans: [Span]) -> Bool {
+  (every span in spans { span.detail is not none })
+    and every i in 1..spans.size { spans[i - 1].offset() == spans[i].end_offset() }
+}
+
+// Fills the window with the spans' blocks.
+fn Reader.fetch(self, spans: [Span], edit window: Window) {
+  proved require not spans.is_empty() and are_neighbors(spans)
+
+  // It reads no other bytes.
+  claim before Disk.read_at(_, at, into) {
+    at == spans[spans.size - 1].offset() and at + into.size == spans[0].end_offset()
+  }
+
+  claim never uses files except [Disk.read_at]
+
+  (from, to) = (spans[spans.size - 1].offset(), spans[0].end_offset())
   (window.offset, window.size) = (from, 0)
   if to > @size { return }
   window.bytes.grow_to(to - from, 0)

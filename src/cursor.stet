@@ -10,7 +10,7 @@ import ./track { Track }
 // That tells it which blocks it's going to need, so that it can read neighbors together.
 pub data Stops { ticks: Int, last: Tick }
 
-const unknown_stops = Stops { ticks: Int.max_value(), last: 0 }
+pub const unknown_stops = Stops { ticks: Int.max_value(), last: 0 }
 
 // What lies ahead is the rest of `leaf`, then the spans of `ahead` from the last to the first, and
 // then `open`. The cursor may be partway through a pause, but never through any other span.
@@ -20,9 +20,10 @@ pub type Cursor {
   window: Window,  // holds the leaf's samples
   ahead: List<Span>,
   open: Run,
-  stops: Stops,
+  pub readonly stops: Stops,
 }
   claim is_stacked(@ahead, max(@position, @leaf.end), @open.start) and @leaf.start <= @position
+  claim every method { @stops == old @stops }
 
 // Whether the spans, from the last to the first, cover the ticks from `from` up to `to`.
 spec fn is_stacked(stack: [Span], from: Int, to: Int) -> Bool {
@@ -47,7 +48,7 @@ pub spec fn loaded_truly(samples: [Sample]) -> Bool {
 
 // Returns a cursor at tick 0. The ticks before and after the track count as pauses.
 pub fn Cursor.new(track: Track, stops: Stops = unknown_stops) -> Cursor {
-  claim result.position == 0
+  claim result.position == 0 and result.stops == stops
   claim every samples: List<Sample> {
     if track.holds(samples) { result.is_true_of(samples) }
   }
@@ -73,6 +74,13 @@ pub fn Cursor.read_to(edit self, end: Tick, blocks: Reader) -> Summary? {
   // A block is only loaded if `end` falls inside it. Otherwise its summary is enough.
   claim before Reader.load_top(_, stack, _, _) {
     stack.last() is some(span) and span.start < end < span.end
+  }
+
+  // Any that are read along with it are further on, and a promised stop falls inside each.
+  claim before Reader.fetch(_, spans, _) {
+    every span in spans {
+      span.start < end < span.end or (end < span.start and (old @stops).fall_inside(span))
+    }
   }
 
   var total: Summary? = none
@@ -134,6 +142,16 @@ pub fn Cursor.has_sample_at(edit self, tick: Tick, blocks: Reader) -> Bool {
     }
   }
 
+  claim before Reader.load_top(_, stack, _, _) {
+    stack.last() is some(span) and span.start <= tick < span.end
+  }
+
+  claim before Reader.fetch(_, spans, _) {
+    every span in spans {
+      span.start <= tick < span.end or (old @stops).fall_inside(span)
+    }
+  }
+
   _ = @read_to(tick, blocks)
   while tick >= @leaf.end {
     invariant every samples: List<Sample> {
@@ -159,6 +177,14 @@ fn Cursor.split_next(edit self, blocks: Reader) {
     }
   }
 
+  claim before Reader.fetch(_, spans, _) {
+    next = (old @ahead)[(old @ahead).size - 1]
+    every span in spans {
+      span == next or (next.end <= span.start and (old @stops).fall_inside(span))
+    }
+  }
+
+  proof stack_is_in_order(@ahead, @position, @open.start)
   stops = @stops
   detail = blocks.load_top(@ahead, edit @window, span => stops.fall_inside(span))
   _ = @ahead.pop()
@@ -169,6 +195,13 @@ fn Cursor.split_next(edit self, blocks: Reader) {
 }
 
 // Whether one is sure to, given that the cursor hasn't reached the span yet.
-fn Stops.fall_inside(self, span: Span) -> Bool {
+pub fn Stops.fall_inside(self, span: Span) -> Bool {
   span.start < @last and span.end - span.start > @ticks
+}
+
+proof fn stack_is_in_order(stack: [Span], from: Int, to: Int) {
+  require is_stacked(stack, from, to)
+  claim every i in 0..stack.size - 1 { stack[stack.size - 1].end <= stack[i].start }
+
+  prove every n in 1..stack.size { stack[stack.size - 1].end <= stack[stack.size - 1 - n].start }
 }

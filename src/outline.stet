@@ -1,9 +1,10 @@
 // Works out a channel's display columns, one at a time.
 import ./block_file { Reader }
 import ./channel { Channel }
-import ./cursor { Cursor, Stops, loaded_truly }
+import ./cursor { Cursor, Stops, loaded_truly, unknown_stops }
+import ./spans { Span }
 import ./summary { Sample, Summary, is_exact }
-import ./timing { Columns, Rate, Tick, Time }
+import ./timing { Columns, Rate, Tick, Time, edges_are_in_order, widths_are_even }
 
 pub data Column {
   from: Time,
@@ -24,6 +25,24 @@ pub type Outline {
 }
   claim 0 <= @done <= @columns.count
   claim @from == @columns.edge(@done) and @start == @rate.first_tick_from(@from)
+  claim keeps_promise(@cursor.stops, @columns, @rate) and @probe.stops == unknown_stops
+
+// The first tick of the column with this index, or the one after the last column.
+pub spec fn edge_tick(columns: Columns, rate: Rate, index: Int) -> Int {
+  rate.first_tick_from(columns.edge(index.clamp(0, columns.count)))
+}
+
+// Whether the span has ticks on both sides of an edge.
+pub spec fn has_edge_inside(span: Span, columns: Columns, rate: Rate) -> Bool {
+  any index in 0..=columns.count { span.start < edge_tick(columns, rate, index) < span.end }
+}
+
+// Whether stopping at each edge is stopping as often and as far as was promised.
+spec fn keeps_promise(stops: Stops, columns: Columns, rate: Rate) -> Bool {
+  stops.last <= edge_tick(columns, rate, columns.count) and every index in 0..columns.count {
+    edge_tick(columns, rate, index + 1) - edge_tick(columns, rate, index) <= stops.ticks
+  }
+}
 
 pub spec fn Outline.is_true_of(self, samples: [Sample]) -> Bool {
   @cursor.is_true_of(samples) and @probe.is_true_of(samples)
@@ -53,6 +72,15 @@ pub fn Outline.new(channel: Channel, columns: Columns, first: Int, end: Int) -> 
     last: rate.first_tick_from(columns.edge(end)),
   }
 
+  proof edges_are_in_order(columns, end, columns.count)
+  proof ticks_are_in_order(rate, columns.edge(end), columns.to)
+  prove every index in 0..columns.count {
+    edge_tick(columns, rate, index + 1) - edge_tick(columns, rate, index) <= stops.ticks
+  } by {
+    widths_are_even(columns, index)
+    ticks_in_width(rate, columns.edge(index), columns.edge(index + 1), widest)
+  }
+
   Outline {
     rate,
     columns,
@@ -79,17 +107,29 @@ pub fn Outline.next(edit self, blocks: Reader) -> Column? {
     }
   }
 
-  // A column that has ticks only reads the blocks that one of its edges falls inside.
+  // A column only opens the blocks that one of its edges falls inside. If it has no tick, it also
+  // opens those that end at its edge, since they have the tick before.
+  spec first = edge_tick(old @columns, old @rate, old @done)
+  spec last = edge_tick(old @columns, old @rate, old @done + 1)
   claim before Reader.load_top(_, stack, _, _) {
     span = stack[stack.size - 1]
-    first = (old @rate).first_tick_from((old @columns).edge(old @done))
-    last = (old @rate).first_tick_from((old @columns).edge(old @done + 1))
-    first == last or span.start < first < span.end or span.start < last < span.end
+    span.start < first < span.end or span.start < last < span.end or first == last == span.end
   }
+
+  // All that's read ahead is blocks that other edges fall inside.
+  claim before Reader.fetch(_, spans, _) {
+    every span in spans {
+      has_edge_inside(span, old @columns, old @rate) or first == last == span.end
+    }
+  }
+
+  claim never uses files except [Reader.load_top]
 
   if @done == @columns.count { return none }
   (from, to) = (@from, @columns.edge(@done + 1))
   (start, end) = (@start, @rate.first_tick_from(to))
+
+  proof promised_spans_have_edges(@cursor.stops, @columns, @rate, @done)
 
   // Only the first column has anything to skip.
   if @cursor.position != start { _ = @cursor.read_to(start, blocks) }
@@ -97,4 +137,34 @@ pub fn Outline.next(edit self, blocks: Reader) -> Column? {
   is_gap = if start < end { summary is none } else { not @probe.has_sample_at(end - 1, blocks) }
   (@done, @from, @start) = (@done + 1, to, end)
   Column { from, to, summary, missing: end - start - (summary?.count else 0), is_gap }
+}
+
+proof fn ticks_are_in_order(rate: Rate, earlier: Time, later: Time) {
+  require earlier <= later
+  claim rate.first_tick_from(earlier) <= rate.first_tick_from(later)
+
+  prove not rate.is_before(rate.first_tick_from(later), later)
+  prove not rate.is_before(rate.first_tick_from(later), earlier)
+}
+
+proof fn ticks_in_width(rate: Rate, from: Time, to: Time, width: Time) {
+  require to - from <= width
+  claim rate.first_tick_from(to) - rate.first_tick_from(from) <= rate.first_tick_from(width)
+
+  (before, within) = (rate.first_tick_from(from), rate.first_tick_from(width))
+  prove not rate.is_before(before, from) and not rate.is_before(within, width)
+  prove not rate.is_before(before + within, to)
+}
+
+proof fn promised_spans_have_edges(stops: Stops, columns: Columns, rate: Rate, index: Int) {
+  require keeps_promise(stops, columns, rate) and 0 <= index <= columns.count
+  claim every span: Span {
+    if edge_tick(columns, rate, index) <= span.start and stops.fall_inside(span) {
+      has_edge_inside(span, columns, rate)
+    }
+  }
+
+  decreases columns.count - index
+
+  if index < columns.count { promised_spans_have_edges(stops, columns, rate, index + 1) }
 }

@@ -59,6 +59,12 @@ pub fn tile(spans: [Span], start: Tick, end: Tick) -> Bool {
 
 pub fn Span.layer(self) -> u8 { @detail?.layer else 1 }
 
+// Where the span's block begins in the file, and where it ends. It has to have one.
+pub fn Span.offset(self) -> Size { @link().offset }
+pub fn Span.end_offset(self) -> Int { @link().offset + @link().size }
+
+pub fn Span.link(self) -> Link { @detail else panic("only a span that has a block is loaded") }
+
 pub fn Run.end(self) -> Tick { @start + @values.size }
 
 pub fn Block.covers(self, start: Tick, end: Tick) -> Bool {

@@ -107,3 +107,12 @@ pub proof fn edges_are_in_order(columns: Columns, earlier: Int, later: Int) {
   require 0 <= earlier <= later <= columns.count
   claim columns.edge(earlier) <= columns.edge(later)
 }
+
+pub proof fn widths_are_even(columns: Columns, index: Int) {
+  require 0 <= index < columns.count
+
+  spec range = columns.to - columns.from
+  claim range / columns.count
+    <= columns.edge(index + 1) - columns.edge(index)
+    <= range.ceil_div(columns.count)
+}
