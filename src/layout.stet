@@ -1,6 +1,6 @@
 // Lines up an outline's columns as the rows of a table.
 import ./digits
-import ./outline { Column }
+import ./outline { Column, are_consecutive }
 import ./timing { Columns, Time, nanos_per_second }
 
 const bar_width = 24
@@ -86,6 +86,8 @@ pub fn Layout.heading(self) -> Text {
 // Cells are written from left to right on a blank, a whole word at a time, so each may spill spaces
 // over those to come.
 pub fn Layout.add_rows(self, columns: [Column], edit out: List<u8>) {
+  proved require are_consecutive(columns)
+
   (from_end, to_end): (CellEnd, CellEnd) = (@time_width, 2 * @time_width + 2)
   var ends: [CellEnd; 5] = [0; 5]
   for i in 0..5 {

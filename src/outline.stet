@@ -57,6 +57,17 @@ pub spec fn Column.is_true_of(self, samples: [Sample], rate: Rate) -> Bool {
     and @is_gap == every sample in samples { not sample.is_in(min(start, end - 1), end) }
 }
 
+// Whether these have the times of consecutive columns, beginning with the one at index `first`.
+pub spec fn are_columns_from(first: Int, found: [Column], columns: Columns) -> Bool {
+  0 <= first <= columns.count - found.size and every i in 0..found.size {
+    found[i].from == columns.edge(first + i) and found[i].to == columns.edge(first + i + 1)
+  }
+}
+
+pub spec fn are_consecutive(found: [Column]) -> Bool {
+  every i in 1..found.size { found[i].from == found[i - 1].to }
+}
+
 // Begins at the column `first`, for a caller who'll go on at least as far as `end`.
 pub fn Outline.new(channel: Channel, columns: Columns, first: Int, end: Int) -> Outline {
   require 0 <= first <= end <= columns.count

@@ -1,3 +1,4 @@
+import io
 import system { FakeDisk, FakeStdout }
 import ./ingest
 
@@ -59,4 +60,10 @@ test "whichever core finds damage, only the channels before it are printed" {
     expect printed(9, Sizes { shared_part_columns: 2, min_shared_reads: 0 })
       == intact.cut_text("fast at").0 + damage
   })
+}
+
+test "output that's lost partway through a table fails the outline" {
+  import_two_channels()
+  Stdout.lost = true
+  expect printed(each(3, 600), Sizes {}) fails io.Error { .. }
 }
