@@ -1,7 +1,7 @@
 // One instrument's samples, on a clock of its own.
 import bytes { Bytes }
 import ./block_file { Damage, Writer }
-import ./spans { are_recorded, is_recorded, summary_of }
+import ./spans { are_recorded, are_samples_from, summary_of }
 import ./summary { Sample, is_exact }
 import ./timing { Rate, Tick, Time, time_text }
 import ./track { Track, wrote_truly }
@@ -9,6 +9,7 @@ import ./track { Track, wrote_truly }
 pub type Channel { pub readonly rate: Rate, pub readonly track: Track }
   // Every tick of the track has a Time, and so does its end.
   claim @track.end() <= @rate.last_tick()
+  claim every method { @rate == old @rate }
 
 pub Channel is Bytes
 
@@ -45,6 +46,7 @@ pub fn Channel.record(edit self, start: Tick, values: [Int], edit out: Writer) {
   // Nothing that was recorded is ever overwritten.
   claim if start < old @track.end() { fails TimeError and self == old self }
   claim if succeeds { @track.end() == start + values.size }
+  claim succeeds == (old @track.end() <= start and start + values.size <= @rate.last_tick())
   claim every samples: List<Sample> {
     if succeeds and is_continued_by(old @track, start, values, samples) {
       @track.is_true_of(samples) and wrote_truly(samples)
@@ -65,6 +67,7 @@ pub fn Channel.record32(edit self, start: Tick, values: [i32], edit out: Writer)
   require not values.is_empty()
   claim if start < old @track.end() { fails TimeError and self == old self }
   claim if succeeds { @track.end() == start + values.size }
+  claim succeeds == (old @track.end() <= start and start + values.size <= @rate.last_tick())
   claim every samples: List<Sample> {
     if succeeds
         and (old @track).is_true_of(samples)
@@ -88,7 +91,7 @@ fn Channel.check_room(self, start: Tick, count: Size) {
 pub spec fn is_continued_by(before: Track, start: Tick, values: [Int], samples: [Sample]) -> Bool {
   before.is_true_of(samples)
     and is_exact(none, samples, before.end(), start)
-    and every i in 0..values.size { is_recorded(samples, start + i, values[i]) }
+    and are_samples_from(samples, start, values)
 }
 
 // Returns the time of the first sample, and the time at which the next would be due.

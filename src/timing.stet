@@ -77,11 +77,21 @@ inline fn divide(above: i128, below: i128) -> Int {
 
 // A tie goes to the later tick.
 pub fn Rate.nearest_tick(self, time: Time) -> Tick {
+  // The tick is at most half a period after the time, and less than that before it.
+  spec period = @seconds * 1_000_000_000
+  claim -period < 2 * (result * period - time * @samples) <= period
+
   Int((i128(time) * @samples + @nanos() / 2) / @nanos())
 }
 
 // Returns the last tick that still has a Time.
-pub fn Rate.last_tick(self) -> Tick { Int(i128(Int.max_value()) * @samples / @nanos()) }
+pub fn Rate.last_tick(self) -> Tick {
+  claim every tick: Int {
+    (tick <= result) == (tick * @seconds * 1_000_000_000 <= Int.max_value() * @samples)
+  }
+
+  Int(i128(Int.max_value()) * @samples / @nanos())
+}
 
 // Rounds down to a nanosecond, which is never as far back as the tick before.
 pub fn Rate.time_of(self, tick: Tick) -> Time {
