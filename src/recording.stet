@@ -10,6 +10,8 @@ import ./block_file { Reader }
 import ./catalog { Catalog }
 import ./ingest { Pace, Source }
 
+part proofs/batches
+
 // The catalog's file is this line, a checksum of the rest, and the encoded Catalog.
 const signature = "overview recording 1\n"
 
@@ -87,6 +89,11 @@ pub fn Change.commit(take self, take lines: Source, pace: Pace = Pace {}) {
     ingest.add_lines returned _ and after ingest.add_lines returned _ { io.File.sync returned _ }
   }
 
+  // What's saved reads back as the catalog that the lines were added to.
+  claim before io.save(_, saved, _) {
+    any ingest.add_lines returned catalog { holds_catalog(saved, catalog) }
+  }
+
   size_before = @catalog.block_bytes
   catalog = ingest.add_lines(lines, take @catalog, @file, pace) catch e {
     free_space_after(size_before, @file)
@@ -110,12 +117,28 @@ fn read_catalog(folder: Path) -> Catalog {
   decode_catalog(saved) else fail RecordingError.damaged_catalog
 }
 
+spec fn holds_catalog(saved: [u8], catalog: Catalog) -> Bool {
+  opaque
+
+  at = signature.size + 4
+  saved.size >= at
+    and saved[..signature.size] == signature
+    and saved.load_le32(signature.size) == crc.crc32c(0, saved[at..])
+    and bytes.spells(saved[at..], catalog)
+}
+
 fn encode_catalog(catalog: Catalog) -> List<u8> {
+  claim holds_catalog(result, catalog)
+
   body = bytes.encode(catalog)
   concat([signature, crc.crc32c(0, body).le_bytes(), body])
 }
 
 fn decode_catalog(saved: [u8]) -> Catalog? {
+  claim every catalog: Catalog {
+    if holds_catalog(saved, catalog) { result == catalog }
+  }
+
   rest = try saved.strip_prefix(signature)
   checksum = try rest.le32(0)
   body = rest[4..]
