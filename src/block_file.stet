@@ -32,6 +32,20 @@ pub fn Writer.new(offset: Size) -> Writer { Writer { offset } }
 // Returns where the next block will go.
 pub fn Writer.end(self) -> Size { @offset + @buffer.size }
 
+// Whether the writer is `before` with one more block, which the span's link names.
+spec fn Writer.has_added(self, before: Writer, span: Span) -> Bool {
+  @offset == before.offset
+    and before.buffer.is_prefix_of(@buffer)
+    and span.detail is some(link)
+    and link.offset == before.offset + before.buffer.size
+    and link.size == @added_to(before).size
+    and link.checksum == crc.crc32c(0, @added_to(before))
+}
+
+spec fn Writer.added_to(self, before: Writer) -> [u8] {
+  @buffer[min(before.buffer.size, @buffer.size)..]
+}
+
 pub fn Writer.waiting_bytes(self) -> Size { @buffer.size }
 
 // Adds a block that covers the ticks from `start` to `end`, and returns the span that stands for
@@ -39,6 +53,7 @@ pub fn Writer.waiting_bytes(self) -> Size { @buffer.size }
 pub fn Writer.add(edit self, block: Block, start: Tick, end: Tick) -> Span {
   proved require start < end and block.covers(start, end)
   claim if succeeds { result.start == start and result.end == end }
+  claim @has_added(old self, result) and bytes.spells(@added_to(old self), block)
   claim every samples: List<Sample> {
     if succeeds and block.is_true_of(samples) { result.is_true_of(samples) }
   }
@@ -52,6 +67,7 @@ pub fn Writer.add(edit self, block: Block, start: Tick, end: Tick) -> Span {
 pub fn Writer.add_samples(edit self, start: Tick, values: [i32]) -> Span {
   require 1 <= values.size <= 1 << 31
   claim result.start == start and result.end == start + values.size
+  claim @has_added(old self, result) and packed.is_block_of(@added_to(old self), start, values)
   claim every samples: List<Sample> {
     if are_recorded(samples, start, values) { result.is_true_of(samples) }
   }

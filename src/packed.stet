@@ -3,7 +3,7 @@
 import ./spans { Run, are_samples_from, summary_is_exact }
 import ./summary { Sample, Summary, combine, is_exact, summarizes }
 import ./timing { Tick }
-import ./wire
+import ./wire { extra_bytes, has_number }
 
 part proofs/packed
 
@@ -68,9 +68,60 @@ spec fn bits64(samples: [u8], i: Int) -> u64 {
   if 0 <= i < samples.size / 8 { samples.load_le64(8 * i) } else { 0 }
 }
 
+// Whether `buffer[from..to]` is a block of these values, in this packing, from tick `start` on.
+spec fn is_packed(
+  buffer: [u8],
+  from: Int,
+  to: Int,
+  start: Int,
+  values: [i32],
+  packing: Packing,
+) -> Bool {
+  tag_at = from + 9 + extra_bytes(start)
+  count_at = if packing is :unsigned8 { tag_at } else { tag_at + 1 }
+  at = count_at + 1 + extra_bytes(values.size)
+  0 <= from
+    and at + values.size * packing.width == to
+    and to <= buffer.size
+    and (every k in 0..8 { buffer[from + k] == opening[k] })
+    and has_number(buffer, from + 8, :natural, start)
+    and (packing is :unsigned8 or buffer[tag_at] == packing.tag)
+    and has_number(
+      buffer,
+      count_at,
+      if packing is :unsigned8 { :byte_string } else { :natural },
+      values.size,
+    )
+    and every i in 0..values.size { packing.value_at(buffer[at..], i) == values[i] }
+}
+
+pub spec fn is_block_of(saved: [u8], start: Int, values: [i32]) -> Bool {
+  any packing: Packing { is_packed(saved, 0, saved.size, start, values, packing) }
+}
+
 // Finds the samples of the block that's in `buffer[from..to]`. Returns none unless it's laid out as
 // a writer lays out samples.
 pub fn find(buffer: [u8], from: Size, to: Size) -> Packed? {
+  // Wherever a block from `put_block` lies, it's found, and has the values that it was given.
+  claim every start: Tick, values: List<i32> {
+    if from <= to <= buffer.size
+        and start + values.size <= Int.max_value()
+        and is_block_of(buffer[from..to], start, values) {
+      result is some(found)
+        and found.start == start
+        and found.end == start + values.size
+        and every i in 0..values.size { found.values(buffer)[i] == values[i] }
+    }
+  } by {
+    prove every packing: Packing {
+      if is_packed(buffer[from..to], 0, to - from, start, values, packing) {
+        is_packed(buffer[..to], from, to, start, values, packing)
+      }
+    } by {
+      packed_in_place(buffer, from, to, start, values, packing)
+    }
+  }
+
   saved = buffer[..to]
   if not saved[from..].starts_with(opening) { return none }
   var at: Size = from + opening.size
@@ -88,6 +139,10 @@ pub fn find(buffer: [u8], from: Size, to: Size) -> Packed? {
 }
 
 fn packing_with(tag: u8) -> Packing? {
+  claim every packing: Packing {
+    if packing.tag == tag { result == packing }
+  }
+
   for packing in Packing.all {
     if packing.tag == tag { return packing }
   }
@@ -98,6 +153,10 @@ fn packing_with(tag: u8) -> Packing? {
 // Adds the block of these samples, which begin at tick `start`, to the end of the buffer. `found`
 // is their summary.
 pub simd fn put_block(start: Tick, values: [i32], found: Summary, edit buffer: List<u8>) {
+  proved require every value in values { found.min <= value <= found.max }
+  claim buffer.size > old buffer.size and buffer[..old buffer.size] == old buffer
+  claim is_block_of(buffer[old buffer.size..], start, values)
+
   packing = narrowest(found.min, found.max)
   buffer.extend(opening)
   wire.put_number(edit buffer, :natural, start)
@@ -110,16 +169,59 @@ pub simd fn put_block(start: Tick, values: [i32], found: Summary, edit buffer: L
 
   at = buffer.size
   buffer.grow_by(values.size * packing.width, 0)
-  edit samples = buffer[at..]
+  put_values(values, packing, edit buffer[at..])
+  prove is_packed(
+    buffer[old buffer.size..],
+    0,
+    buffer.size - old buffer.size,
+    start,
+    values,
+    packing,
+  )
+}
+
+inline fn put_values(values: [i32], packing: Packing, edit samples: [u8]) {
+  proved require samples.size == values.size * packing.width
+  proved require every value in values { packing.has_room_for(value) }
+  claim every i in 0..values.size { packing.value_at(samples, i) == values[i] }
+
   match packing.width {
-    1 => for i, value in values { samples[i] = u8.wrap(value) }
-    2 => for i, value in values { samples.store_le16(2 * i, u16.wrap(value)) }
-    else => for i, value in values { samples.store_le32(4 * i, u32.wrap(value)) }
+    1 => for i, value in values {
+      invariant every k in 0..i { samples[k] == u8.wrap(values[k]) }
+
+      samples[i] = u8.wrap(value)
+    }
+    2 => for i, value in values {
+      invariant every k in 0..i { samples.load_le16(2 * k) == u16.wrap(values[k]) }
+
+      samples.store_le16(2 * i, u16.wrap(value))
+    }
+    else => for i, value in values {
+      invariant every k in 0..i { samples.load_le32(4 * k) == u32.wrap(values[k]) }
+
+      samples.store_le32(4 * i, u32.wrap(value))
+    }
+  }
+}
+
+spec fn Packing.has_room_for(self, value: i32) -> Bool {
+  match self {
+    :unsigned8 => 0 <= value < 1 << 8
+    :signed8 => -(1 << 7) <= value < 1 << 7
+    :unsigned16 => 0 <= value < 1 << 16
+    :signed16 => -(1 << 15) <= value < 1 << 15
+    :unsigned32 => 0 <= value
+    :signed32 => true
+    :unsigned64 | :signed64 => false  // `put_values` doesn't write these.
   }
 }
 
 // Both have to fit in an i32.
 fn narrowest(low: Int, high: Int) -> Packing {
+  claim every value: i32 {
+    if low <= value <= high { result.has_room_for(value) }
+  }
+
   if low >= 0 {
     if high < 1 << 8 { :unsigned8 } else if high < 1 << 16 { :unsigned16 } else { :unsigned32 }
   } else {

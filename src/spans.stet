@@ -92,6 +92,7 @@ pub spec fn are_recorded(samples: [Sample], start: Int, values: [i32]) -> Bool {
 }
 
 pub fn plain_summary_of32(values: [i32]) -> Summary? {
+  claim every value in values { result is some(found) and found.min <= value <= found.max }
   claim every samples: List<Sample>, start: Tick {
     if are_recorded(samples, start, values) {
       is_exact(result, samples, start, start + values.size)

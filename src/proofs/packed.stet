@@ -48,3 +48,16 @@ proof fn lanes_add_up(row: [i16; 32], zeros: Int, values: [Int]) {
 
   prove every n in 0..33 { row[..n].sum() == values[..max(n - zeros, 0)].sum() }
 }
+
+proof fn packed_in_place(
+  buffer: [u8],
+  from: Int,
+  to: Int,
+  start: Int,
+  values: [i32],
+  packing: Packing,
+) {
+  require 0 <= from <= to <= buffer.size
+  require is_packed(buffer[from..to], 0, to - from, start, values, packing)
+  claim is_packed(buffer[..to], from, to, start, values, packing)
+}
