@@ -204,6 +204,8 @@ pub fn Reader.load_top(
     if succeeds and result.is_true_of(window, samples) { top.is_true_of(samples) }
   }
 
+  claim if fails Damage(damage) { damage.span == top }
+
   // Apart from what it fetches, it only reads the top span's block.
   claim before Reader.load(_, span) { span == top }
   claim never uses files except [Reader.fetch, Reader.load]

@@ -31,6 +31,12 @@ fn print_outline(saved: Recording, request: Request) {
 }
 
 fn verify_channels(saved: Recording) {
+  // It only passes if every channel was searched, and no damage was found.
+  claim if succeeds {
+    (every _, channel in saved.catalog.channels { verify.find_damage(channel.track) returned _ })
+      and every verify.find_damage(_, _, _) returned found { found.is_empty() }
+  }
+
   var damaged_blocks = 0
   for name, channel in saved.catalog.channels {
     found = verify.find_damage(channel.track, saved)
