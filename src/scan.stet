@@ -4,6 +4,8 @@
 // over, such as a sample that doesn't fit in 32 bits, is left to `input`.
 import masks
 
+part proofs/scan_words
+
 // A stretch has to be worth the call that adds it to its channel.
 const min_samples = 8
 
@@ -203,6 +205,14 @@ inline fn gather_group(near: [u8], edit spaces: u64, first: Size, edit words: [u
 // Works out the samples in a row of words.
 inline fn put_row(words: Words, first: Size, edit values: [i32]) {
   require first + row_words <= max_words, values.size == max_words
+  claim every i in 0..max_words {
+    values[i]
+      == if first <= i < first + row_words {
+        value_of_word(word_at(words, i))
+      } else {
+        (old values)[i]
+      }
+  }
 
   // The last digit goes in the lowest byte.
   var row = [u64(0); row_words], stops = [u64(0); row_words], digits = [u8(0); 64]
@@ -214,20 +224,38 @@ inline fn put_row(words: Words, first: Size, edit values: [i32]) {
     stops[k] = others & (0 -% others)
   }
 
+  prove every k in 0..row_words {
+    row[k] == word_at(words, first + k).swap_bytes() and stops[k] == stop_of(row[k])
+  }
+
   for k in 0..row_words {
+    invariant every j in 0..k { digits.load_le64(word_bytes * j) == digits_of(row[j]) }
+
     digits.store_le64(word_bytes * k, row[k] & 0x0f0f_0f0f_0f0f_0f0f & (stops[k] -% 1))
   }
 
-  var twos = [i16(0); 32], fours = [u8(0); 64]
-  for k in 0..32 { twos[k] = i16(digits[2 * k]) + 10 * i16(digits[2 * k + 1]) }
-  for k in 0..16 {
-    fours.store_le32(4 * k, u32.wrap(i32(twos[2 * k]) + 100 * i32(twos[2 * k + 1])))
-  }
+  fours = in_fours(digits)
 
   // A minus has its lowest bit set, and a space doesn't.
   for k in 0..row_words {
     halves = fours.load_le64(word_bytes * k)
     size = Int(halves & 0xffff_ffff) + 10_000 * Int(halves >> 32)
+    proof fours_make_number(digits, fours, k)
     values[first + k] = i32.wrap(if (row[k] & stops[k]) != 0 { -size } else { size })
   }
+}
+
+// Replaces each four digits, which have the lowest first, with their number.
+inline fn in_fours(digits: [u8; 64]) -> [u8; 64] {
+  claim every k in 0..16 { result.load_le32(4 * k) == four_digits_at(digits, 4 * k) }
+
+  var twos = [i16(0); 32], fours = [u8(0); 64]
+  for k in 0..32 { twos[k] = i16(digits[2 * k]) + 10 * i16(digits[2 * k + 1]) }
+  for k in 0..16 {
+    invariant every j in 0..k { fours.load_le32(4 * j) == four_digits_at(digits, 4 * j) }
+
+    fours.store_le32(4 * k, u32.wrap(i32(twos[2 * k]) + 100 * i32(twos[2 * k + 1])))
+  }
+
+  fours
 }
