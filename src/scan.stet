@@ -4,7 +4,7 @@
 // over, such as a sample that doesn't fit in 32 bits, is left to `input`.
 import masks
 
-part proofs/scan_words
+part proofs/scan_windows, proofs/scan_words
 
 // A stretch has to be worth the call that adds it to its channel.
 const min_samples = 8
@@ -16,6 +16,20 @@ const digit = ascii_set("0123456789")
 // They're in the Scanner from `first` on.
 pub data Stretch { from: Size, to: Size, first: Size, count: Size }
 
+// Whether the text from `from` to `to` is within a line, has white space on both sides, and has
+// just these values, as `words` and `to_int` read it.
+pub spec fn spells(text: [u8], from: Int, to: Int, values: [i32]) -> Bool {
+  opaque
+
+  if not 0 <= from <= to < text.size { return false }
+  words = text[from..to].word_list()
+  text[from].is_space()
+    and text[to].is_space()
+    and not text[from..to].has('\n')
+    and words.size == values.size
+    and every i in 0..values.size { parsed_int(words[i]) == values[i] }
+}
+
 pub type Scanner {
   pub readonly stretches: List<Stretch> = [],
   values: List<i32> = [],
@@ -23,6 +37,19 @@ pub type Scanner {
 }
 
 pub fn Scanner.new() -> Scanner { Scanner {} }
+
+// Whether the stretches are in order, and each has just the samples that its text does.
+pub spec fn Scanner.has_scanned(self, text: [u8]) -> Bool {
+  (every stretch in @stretches {
+    stretch.first + stretch.count <= @values.size
+      and spells(
+        text,
+        stretch.from,
+        stretch.to,
+        @values[stretch.first..stretch.first + stretch.count],
+      )
+  }) and every i in 1..@stretches.size { @stretches[i - 1].to <= @stretches[i].from }
+}
 
 pub fn Scanner.samples_in(self, stretch: Stretch) -> [i32] {
   @values[stretch.first..][..stretch.count]
@@ -33,12 +60,26 @@ data Progress { at: Size, count: Size }
 
 // Replaces the stretches with those of this text.
 pub fn Scanner.scan(edit self, text: [u8]) {
+  claim @has_scanned(text)
+
   @stretches.clear()
   @values.reserve_exact(max(text.size / 2 + spare_values - @values.size, 0))
 
   var at: Size = 0, first: Size = 0
   while next_start(text, at) is some(from) {
+    invariant first <= @values.size and @has_scanned(text)
+    invariant every stretch in @stretches {
+      stretch.to <= at and stretch.first + stretch.count <= first
+    }
+
+    spec before = @values
+    proof spells_nothing(text, from)
     end = read_samples(text, Progress { at: from, count: first }, edit @values, edit @words)
+    prove every stretch in @stretches {
+      @values[stretch.first..stretch.first + stretch.count]
+        == before[stretch.first..stretch.first + stretch.count]
+    }
+
     if end.count - first >= min_samples {
       @stretches.push(Stretch { from, to: end.at, first, count: end.count - first })
       first = end.count
@@ -50,6 +91,8 @@ pub fn Scanner.scan(edit self, text: [u8]) {
 
 // Returns the next blank that a stretch could begin at, passing over prose and short lines.
 fn next_start(text: [u8], start: Size) -> Size? {
+  claim if result is some(from) { start <= from < text.size and blank.has(text[from]) }
+
   var at: Size = start
   loop {
     at += max((try text[at..].find_in(digit)) - " -".size, 0)
@@ -58,6 +101,16 @@ fn next_start(text: [u8], start: Size) -> Size? {
     line_end = shortest.find_last('\n') else return at
     at += line_end
   }
+}
+
+// Whether the text from `start` to `end` has been added to the values, after those that were kept.
+spec fn has_read(text: [u8], start: Progress, end: Progress, before: [i32], after: [i32]) -> Bool {
+  start.count <= before.size
+    and start.count <= end.count <= after.size
+    and after[..start.count] == before[..start.count]
+    and start.at <= end.at < text.size
+    and text[end.at].is_space()
+    and spells(text, start.at, end.at, after[start.count..end.count])
 }
 
 // The list of values grows as it's used, since most text needs less than half of the most room.
@@ -70,29 +123,46 @@ fn read_samples(
   edit values: List<i32>,
   edit words: Words,
 ) -> Progress {
+  proved require start.count <= values.size and spells(text, start.at, start.at, [])
+  claim has_read(text, start, result, old values, values)
+
   var done = start
   loop {
+    invariant has_read(text, start, done, old values, values)
+
+    spec (middle, kept) = (done, values)
+    proof spells_nothing(text, done.at)
     done = read_windows(text, done, edit values, edit words)
     values.grow_to(done.count + spare_values, 0)
+    proof has_read_both(text, start, middle, done, old values, kept, values)
 
     // The room has run out, or something unusual is near. Go one sample at a time until it's
     // passed.
     resume_at = done.at + 2 * window_bytes
     while done.at < resume_at {
+      invariant has_read(text, start, done, old values, values)
+
       (value, end) = sample_after(text, done.at) else return done
+      spec (last, earlier) = (done, values)
       values[done.count] = value
       done = Progress { at: end, count: done.count + 1 }
+      prove values[last.count..done.count] == [value]
+      proof has_read_both(text, start, last, done, old values, earlier, values)
     }
   }
 }
 
 // Returns the sample that follows the blanks at `at`, and where it ends.
 fn sample_after(text: [u8], at: Size) -> (i32, Size)? {
+  claim if result is some((value, end)) { spells(text, at, end, [value]) }
+
   start = text.skip(at, blank)
   sign = try text.get(start)
   end = text.skip(start + Int(sign == '-' or sign == '+'), digit)
   if start == at or not (try text.get(end)).is_space() { return none }
-  (try i32.of(try text[start..end].to_int()), end)
+  value = try i32.of(try text[start..end].to_int())
+  proof spells_one(text, at, start, end, value)
+  (value, end)
 }
 
 // Text is read in windows that overlap. Each has the whole of any sample of up to eight bytes that
@@ -104,6 +174,8 @@ const own_bytes: u64 = (1 << stride) - 1
 // Returns a bit for each space, if the window is all samples of up to eight bytes with one space
 // between them. What its first and last bytes are next to is checked in the windows on either side.
 inline fn spaces_in(window: [u8; window_bytes]) -> u64? {
+  claim if result is some(spaces) { is_usual(window, spaces) }
+
   spaces = masks.bitmask_x64(k => window[k] == ' ')
   minuses = masks.bitmask_x64(k => window[k] == '-')
   digits = masks.bitmask_x64(k => window[k] -% '0' < 10)
@@ -119,11 +191,19 @@ inline fn spaces_in(window: [u8; window_bytes]) -> u64? {
   misplaced = (~digits & (spaces >> 1)) | (~spaces & (minuses >> 1))
   others = ~(digits | spaces | minuses)
   if (others | misplaced | (~near_space <<% 8)) != 0 { return none }
+  prove every k in 0..64 {
+    has_bit(spaces, k) or has_bit(minuses, k) or has_bit(digits, k)
+  } by bits
+
+  prove every k in 1..64 { not has_bit(spaces, k) or has_bit(digits, k - 1) } by bits
+  prove every k in 1..64 { not has_bit(minuses, k) or has_bit(spaces, k - 1) } by bits
+  prove every k in 0..56 { (spaces >> k) & 0x1ff != 0 } by bits
   spaces
 }
 
 inline fn window_at(text: [u8], at: Size) -> [u8; window_bytes] {
   require at + window_bytes <= text.size
+  claim result == text[at..at + window_bytes]
 
   var window = [u8(0); window_bytes]
   for k in 0..window_bytes { window[k] = text[at + k] }
@@ -156,36 +236,81 @@ simd fn read_windows(
   edit values: [i32],
   edit words: Words,
 ) -> Progress {
+  proved require start.count <= values.size and spells(text, start.at, start.at, [])
+  claim has_read(text, start, result, old values, values)
+
   if start.at < word_bytes or text.get(start.at) != ' ' { return start }
   var at: Size = start.at, count: Size = start.count
   while count + max_words <= values.size {
+    invariant start.at <= at <= text.size and start.count <= count <= values.size
+    invariant (at > start.at or count == start.count) and space_from(text, at) < text.size
+    invariant values[..start.count] == (old values)[..start.count]
+    invariant spells(text, start.at, space_from(text, at), values[start.count..count])
+
+    spec (from, before) = (space_from(text, at), values)
     found = gather_words(text, edit at, edit words)
     if found == 0 { break }
 
     // What's written past the last sample is nonsense, which the next batch writes over.
-    edit room = values[count..][..max_words]
-    for first in 0..found by row_words { put_row(words, first, edit room) }
+    put_rows(words, found, edit values[count..][..max_words])
+    prove values[..count] == before[..count]
+    prove values[start.count..count + found]
+      == before[start.count..count] + values_of(words, 0, found)
+    proof spells_both(
+      text,
+      start.at,
+      from,
+      space_from(text, at),
+      before[start.count..count],
+      values_of(words, 0, found),
+    )
     count += found
   }
 
   after_windows(text, start, at, count)
 }
 
+inline fn put_rows(words: Words, count: Size, edit values: [i32]) {
+  require values.size == max_words
+  proved require count + row_words <= max_words
+  claim values[..count] == values_of(words, 0, count)
+
+  var first: Size = 0
+  while first < count {
+    invariant first <= max_words
+      and every i in 0..first { values[i] == value_of_word(word_at(words, i)) }
+
+    put_row(words, first, edit values)
+    first += row_words
+  }
+}
+
 // Moves past a batch of usual windows, and returns how many samples they have.
 inline fn gather_words(text: [u8], edit at: Size, edit words: Words) -> Size {
+  proved require word_bytes <= at <= text.size and space_from(text, at) < text.size
+  spec from = space_from(text, old at)
+  claim old at <= at <= text.size
+    and (at == old at) == (result == 0)
+    and result + row_words <= max_words
+  claim space_from(text, at) < text.size
+  claim spells(text, from, space_from(text, at), values_of(words, 0, result))
+
+  proof spells_nothing(text, from)
   var count: Size = 0
   while count < batch_words and at + window_bytes <= text.size {
+    invariant old at <= at <= text.size
+      and (at == old at) == (count == 0)
+      and count + row_words <= max_words
+    invariant space_from(text, at) < text.size
+    invariant spells(text, from, space_from(text, at), values_of(words, 0, count))
+
     near = text[at - word_bytes..][..word_bytes + window_bytes]
     spaces = spaces_in(window_at(near, word_bytes)) else break
-    found = (spaces & own_bytes).count_ones()
-    edit room = words[word_bytes * count..][..word_bytes * max_window_words]
-    var ends = spaces
-    gather_group(near, edit ends, 0, edit room)
-    if found > group_words {
-      gather_group(near, edit ends, group_words, edit room)
-      if found > 2 * group_words { gather_group(near, edit ends, 2 * group_words, edit room) }
-    }
-
+    spec before = words
+    prove near[word_bytes..word_bytes + window_bytes] == text[at..at + window_bytes]
+    found =
+      gather_window(near, spaces, edit words[word_bytes * count..][..word_bytes * max_window_words])
+    proof batch_grows(text, from, at, spaces, before, words, count, found)
     count += found
     at += stride
   }
@@ -193,10 +318,41 @@ inline fn gather_words(text: [u8], edit at: Size, edit words: Words) -> Size {
   count
 }
 
+// Gathers the word of each sample that follows one of the window's own spaces, and counts them.
+inline fn gather_window(near: [u8], spaces: u64, edit words: [u8]) -> Size {
+  require near.size == word_bytes + window_bytes, words.size == word_bytes * max_window_words
+  claim result == (spaces & own_bytes).count_ones()
+  claim has_gathered(near, spaces, words, min(result, max_window_words))
+
+  found = (spaces & own_bytes).count_ones()
+  var ends = spaces
+  gather_group(near, edit ends, 0, edit words, proof_only(spaces))
+  if found > group_words {
+    gather_group(near, edit ends, group_words, edit words, proof_only(spaces))
+    if found > 2 * group_words {
+      gather_group(near, edit ends, 2 * group_words, edit words, proof_only(spaces))
+    }
+  }
+
+  found
+}
+
 // The lowest of `spaces` is the one before sample number `first`. `near` begins a word before the
 // window, so a space's place in the window is where the word before it is in `near`.
-inline fn gather_group(near: [u8], edit spaces: u64, first: Size, edit words: [u8]) {
+inline fn gather_group(
+  near: [u8],
+  edit spaces: u64,
+  first: Size,
+  edit words: [u8],
+  all: ProofOnly<u64>,
+) {
+  proved require spaces == without_first(all, first) and has_gathered(near, all, words, first)
+  claim spaces == without_first(all, first + group_words)
+  claim has_gathered(near, all, words, first + group_words)
+
   for k in 0..group_words {
+    invariant spaces == without_first(all, first + k) and has_gathered(near, all, words, first + k)
+
     spaces = masks.clear_first_set_bit(spaces)
     words.store_le64(word_bytes * (first + k), near.load_le64(masks.first_set_bit(spaces)))
   }

@@ -64,7 +64,7 @@ spec fn is_short_sample(text: [u8], space: Int, count: Int, end: Int) -> Bool {
     and every i in end - count..end { '0' <= text[i] <= '9' }
 }
 
-pub proof fn word_has_value(text: [u8], space: Int, count: Int, end: Int) {
+proof fn word_has_value(text: [u8], space: Int, count: Int, end: Int) {
   require is_short_sample(text, space, count, end)
 
   spec word = text.load_le64(end - 8)
