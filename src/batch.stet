@@ -6,7 +6,7 @@ import ./block_file { Writer }
 import ./catalog { Catalog, ChannelError }
 import ./channel { TimeError }
 import ./input { Line, SyntaxError }
-import ./scan { Scanner }
+import ./scan { Scanner, spells }
 
 pub data BadLine { number: Int, message: LogLine }
 
@@ -23,6 +23,12 @@ pub fn Batch.new(take catalog: Catalog) -> Batch { Batch { catalog } }
 
 // Adds the next piece, which the scanner has just scanned.
 pub fn Batch.add(edit self, text: [u8], scanned: Scanner, edit out: Writer) {
+  claim before Batch.add_samples(_, values, _) {
+    if scanned.has_scanned(text) {
+      any stretch in scanned.stretches { spells(text, stretch.from, stretch.to, values) }
+    }
+  }
+
   var at: Size = 0
   for stretch in scanned.stretches {
     @add_text(text[at..stretch.from], edit out)

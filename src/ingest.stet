@@ -82,6 +82,8 @@ fn add_file(take file: io.File, blocks: io.File, pace: Pace) {
 }
 
 fn add_stream(take lines: io.Reader, blocks: io.File) {
+  claim before Pieces.add(text, scanned, _) { scanned.has_scanned(text) }
+
   var scanner = Scanner(), out = Writer(0)
   _ = tasks.all(
     () => {
@@ -101,6 +103,8 @@ fn add_stream(take lines: io.Reader, blocks: io.File) {
 
 // Does one core's share of the file's first `size` bytes.
 fn add_in_turns(file: io.File, size: Int, blocks: io.File, pace: Pace) {
+  claim before Pieces.add(text, scanned, _) { scanned.has_scanned(text) }
+
   var scanner = Scanner(), out = Writer(0)
   var buffer = List<u8>.filled(pace.piece_bytes, 0)
   out.reserve(pace.piece_bytes)
