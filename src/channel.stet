@@ -96,6 +96,12 @@ pub spec fn is_continued_by(before: Track, start: Tick, values: [Int], samples: 
 
 // Returns the time of the first sample, and the time at which the next would be due.
 pub fn Channel.extent(self) -> (Time, Time)? {
+  claim if result is some((first, end)) {
+    @rate.first_tick_from(first) == @track.start and @rate.first_tick_from(end) == @track.end()
+  } else {
+    @track.start == @track.end()
+  }
+
   if @track.is_empty() { return none }
   (@rate.time_of(@track.start), @rate.time_of(@track.end()))
 }

@@ -150,6 +150,51 @@ pub fn Outline.next(edit self, blocks: Reader) -> Column? {
   Column { from, to, summary, missing: end - start - (summary?.count else 0), is_gap }
 }
 
+// The harm that must never happen. A sample in the range, however brief a spike, is in just one of
+// a table's columns, lies between that one's minimum and maximum, and isn't marked as a gap.
+pub proof fn no_spike_is_lost(
+  table: [Column],
+  columns: Columns,
+  rate: Rate,
+  samples: [Sample],
+  spike: Sample,
+) {
+  require table.size == columns.count and are_columns_from(0, table, columns)
+  require every column in table { column.is_true_of(samples, rate) }
+  require samples.has(spike)
+  require not rate.is_before(spike.tick, columns.from) and rate.is_before(spike.tick, columns.to)
+  claim any column in table {
+    column.covers(spike, rate)
+      and not column.is_gap
+      and column.summary is some(found)
+      and found.min <= spike.value <= found.max
+  }
+
+  claim every j in 0..table.size {
+    every i in 0..j {
+      not (table[i].covers(spike, rate) and table[j].covers(spike, rate))
+    }
+  }
+
+  prove every n in 0..table.size + 1 {
+    not rate.is_before(spike.tick, columns.edge(n))
+      or any i in 0..n { table[i].covers(spike, rate) }
+  }
+
+  prove every j in 0..table.size {
+    every i in 0..j {
+      not (table[i].covers(spike, rate) and table[j].covers(spike, rate))
+    }
+  } by {
+    edges_are_in_order(columns, i + 1, j)
+  }
+}
+
+// Whether the sample's time is in the column, with no rounding.
+pub spec fn Column.covers(self, sample: Sample, rate: Rate) -> Bool {
+  not rate.is_before(sample.tick, @from) and rate.is_before(sample.tick, @to)
+}
+
 proof fn ticks_are_in_order(rate: Rate, earlier: Time, later: Time) {
   require earlier <= later
   claim rate.first_tick_from(earlier) <= rate.first_tick_from(later)

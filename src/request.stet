@@ -47,6 +47,17 @@ pub fn Request.channels_in(self, catalog: Catalog) -> List<(Text, Channel)> {
 
 // The channels share their columns, so that their rows can be compared.
 pub fn Request.columns_for(self, channels: [Channel]) -> Columns {
+  // An end of the range that isn't given leaves out no channel's samples.
+  claim every channel in channels {
+    if succeeds and channel.extent() is some((first, end)) {
+      (@from is not none or result.from <= first) and (@to is not none or end <= result.to)
+    }
+  }
+
+  claim if succeeds and @from is some(wanted) { result.from == wanted.time }
+  claim if succeeds and @to is some(wanted) { result.to == wanted.time }
+  claim if succeeds and @columns is some(wanted) { result.count == wanted }
+
   extents = channels.filter_map(channel => channel.extent())
   from = @from?.time else extents.map(extent => extent.0).min() else fail RequestError.no_samples
   to = @to?.time else extents.map(extent => extent.1).max() else fail RequestError.no_samples

@@ -96,6 +96,7 @@ pub fn Rate.last_tick(self) -> Tick {
 // Rounds down to a nanosecond, which is never as far back as the tick before.
 pub fn Rate.time_of(self, tick: Tick) -> Time {
   require tick <= @last_tick()
+  claim @first_tick_from(result) == tick
 
   Int(i128(tick) * @nanos() / @samples)
 }
