@@ -77,6 +77,12 @@ fn work_out(part: Part, channels: [(Text, Channel)], columns: Columns, blocks: R
     }
   }
 
+  // So `Outline.next`'s claims cover all that's read.
+  claim never uses files except [Outline.next]
+  claim before Outline.next(reading, _) {
+    reading.columns == columns and reading.rate == wanted.rate
+  }
+
   (name, channel) = channels[part.start.channel]
   first = part.start.column
   var outline = Outline(channel, columns, first, part.end), found = List<Column>()
