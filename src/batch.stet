@@ -29,6 +29,13 @@ pub fn Batch.add(edit self, text: [u8], scanned: Scanner, edit out: Writer) {
     }
   }
 
+  // Those are the only samples that reach a channel without being parsed by `input`.
+  claim before Catalog.add_line(_, _, _, more) {
+    if scanned.has_scanned(text) and not more.is_empty() {
+      any stretch in scanned.stretches { spells(text, stretch.from, stretch.to, more) }
+    }
+  }
+
   var at: Size = 0
   for stretch in scanned.stretches {
     @add_text(text[at..stretch.from], edit out)
