@@ -26,6 +26,13 @@ test "in whatever order the cores run, they write what one stream does" {
   simulate(only: [], () => { expect result_of(open("input"), small_pieces) == expected })
 }
 
+test "so they do with a few lines, which leaves time to try more orders" {
+  io.save("input", "a 1Hz 1\na @3 2\na @5 3 4\n")
+  expected = result_of(:stream(io.reader("input")), Pace {})
+  bytewise = Pace { piece_bytes: 1, sync_bytes: 1, workers: 3 }
+  simulate(only: [], () => { expect result_of(open("input"), bytewise) == expected })
+}
+
 test "the first bad line stops every core" {
   io.save("input", long_input() + "b 1 x\n" + line_of("a", 500) + "c 1\n" + line_of("a", 500))
   simulate(only: [], () => {
@@ -45,6 +52,17 @@ test "a sync that fails along the way fails the batch" {
   blocks = io.open_to_write("blocks")
   Disk.sync.answer_next(:failed(:full))
   expect add_lines(open("input"), Catalog {}, blocks, small_pieces) fails io.Error {
+    reason: :full,
+    ..,
+  }
+}
+
+test "so does one while a stream is read" {
+  io.save("input", line_of("a 9Hz", 1100) + "# {"-".repeat(1 << 18)}\n")
+  io.save("blocks", "")
+  (lines, blocks) = (io.reader("input"), io.open_to_write("blocks"))
+  Disk.sync_yielding.answer_next(:failed(:full))
+  expect add_lines(:stream(lines), Catalog {}, blocks, small_pieces) fails io.Error {
     reason: :full,
     ..,
   }

@@ -1,6 +1,7 @@
 // These tests run the real main on a simulated machine.
 import server/scenarios {
-  CommandResult, check_all_or_nothing, check_concurrent, read_file_bytes, run_command, write_file,
+  CommandResult, check_all_or_nothing, check_concurrent, read_file_bytes, remove_file, run_command,
+  write_file,
 }
 import ./model { Burst, Model, seconds_text }
 
@@ -191,6 +192,14 @@ test "verify passes an intact recording" with scenarios {
   })
 }
 
+test "verify passes a channel that has no samples yet" with scenarios {
+  with_tool(() => {
+    expect run_command("import run", input: "a 1Hz") == CommandResult {}
+    expect run_command("verify run")
+      == CommandResult { stdout: "channel a is intact: 0 samples at 1 Hz\n" }
+  })
+}
+
 fn flip_byte(path: Str, at: Int) {
   var contents = read_file_bytes(path) else panic("the file is there")
   contents[at] ^= 1
@@ -218,6 +227,15 @@ test "every command refuses a damaged catalog" with scenarios {
     flip_byte("run/overview.catalog", 40)
     command = each("verify", "outline", "append")
     expect run_command("{command} run") == failure(3, "the catalog is damaged")
+  })
+}
+
+test "every command refuses a recording that has lost its block file" with scenarios {
+  with_rig(() => {
+    remove_file("run/overview.blocks")
+    command = each("verify", "outline", "append")
+    expect run_command("{command} run") == failure(3, "the block file is missing")
+    expect read_file_bytes("run/overview.blocks") is none
   })
 }
 

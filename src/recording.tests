@@ -45,6 +45,14 @@ test "a core's own reader is of the same file, even if another has taken its nam
   expect saved.with_own_reader(blocks => blocks.load(span).summary()) == span.summary
 }
 
+test "a core still reads a file that has lost its name" {
+  import_line(List.filled(1030, 7))
+  saved = open("run")
+  io.remove("run/overview.blocks")
+  span = saved.catalog.channels.get("a")?.track.top[0] else panic("it was imported")
+  expect saved.with_own_reader(blocks => blocks.load(span).summary()) == span.summary
+}
+
 test "real lines meet the premises of the proof about batches" {
   texts = ["a 2Hz 1 2", "b 1Hz @3", "a", "a @4.1 5"]
   additions = texts.map(text => Addition {

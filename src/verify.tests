@@ -67,6 +67,20 @@ test "the check goes on past damage" {
   expect damage_in(track, layer).map(damage => damage.span) == track.top
 }
 
+test "a file that's cut short after it was opened isn't taken for a whole one" {
+  (track, layer) = (deep_track(), each(u8(2), 9))
+  saved = Recording { catalog: Catalog {}, blocks: saved_blocks(), folder: "run" }
+  file = io.open_to_write("run/overview.blocks")
+  file.resize(file.size() - 1)
+  expect find_damage(track, saved, layer).map(damage => damage.problem) == [:missing]
+}
+
+test "a block that can't be read is neither intact nor damaged" {
+  track = deep_track()
+  Disk.read_at.answer_next(:failed(:denied))
+  expect damage_in(track, each(2, 9)) fails io.Error { reason: :denied, .. }
+}
+
 test "the cores find the same damage as one would, in the same order" (places: List<u16>) {
   track = deep_track()
   var changed = io.read("run/overview.blocks")
