@@ -108,3 +108,29 @@ test "a forged sample that's too large for an Int isn't read as a negative one" 
     ..,
   }
 }
+
+test "a block is still read if the one that's fetched with it was cut short" {
+  var writer = Writer(0), window = Window()
+  first = writer.add(three_samples(), 10, 13)
+  second = writer.add_samples(13, [1, 2])
+  writer.flush(io.open_to_write("blocks"))
+  io.open_to_write("blocks").resize(writer.end() - 1)
+
+  blocks = Reader(io.open("blocks"))
+  :samples(found) = blocks.load_top([second, first], edit window, _ => true) else panic("it's raw")
+  expect [10, 11, 12].map(tick => found.summary(window.bytes, tick, tick + 1).sum) == [3, -8, 4]
+  expect blocks.load_top([second], edit window, _ => true) fails Damage { problem: :missing, .. }
+}
+
+test "one read fetches only as many blocks as fit in its limit" {
+  (block_count, fitting) = (5, 4)
+  size = read_ahead_bytes / fitting
+  stack = List.filled_by(block_count, i => Span {
+    start: i,
+    end: i + 1,
+    summary: summary.of_sample(0),
+    detail: Link { layer: 1, offset: i * size, size, checksum: 0 },
+  })
+
+  expect first_to_fetch(stack.reversed(), _ => true) == block_count - fitting
+}

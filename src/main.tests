@@ -112,6 +112,8 @@ test "an outline that makes no sense is refused" with scenarios {
 
     expect run_command("import idle", input: "a 1Hz") == CommandResult {}
     expect run_command("outline idle") == failure(1, "there are no samples to take a range from")
+    expect run_command("outline idle --from 0")
+      == failure(1, "there are no samples to take a range from")
     expect run_command("outline idle --from 0 --to 1 -n 1").stdout.ends_with("| gap\n")
   })
 }
