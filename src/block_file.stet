@@ -96,6 +96,12 @@ pub fn Writer.move_to(edit self, offset: Size) {
 pub fn Writer.reserve(edit self, size: Size) { @buffer.reserve(size) }
 
 pub fn Writer.flush(edit self, file: io.File) {
+  // Each block goes to the place that its link names, and the next will follow them.
+  claim before io.File.write_at(_, at, written) { at == old @offset and written == old @buffer }
+  claim if succeeds {
+    io.File.write_at returned _ and @waiting_bytes() == 0 and @end() == old @end()
+  }
+
   file.write_at(@offset, @buffer)
   @offset += @buffer.size
   @buffer.clear()

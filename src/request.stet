@@ -36,6 +36,20 @@ pub RequestError is Shown {
 }
 
 pub fn Request.channels_in(self, catalog: Catalog) -> List<(Text, Channel)> {
+  // Each channel is shown under its own name, and none that's wanted is left out.
+  claim succeeds == every name in @channels { catalog.channels.has(name) }
+  claim if succeeds {
+    every shown in result { catalog.channels.get(shown.0) == shown.1 }
+  }
+
+  claim if succeeds and @channels.is_empty() {
+    every name, _ in catalog.channels {
+      any shown in result { shown.0 == name }
+    }
+  }
+
+  claim if succeeds and not @channels.is_empty() { result.map(shown => shown.0) == @channels }
+
   if @channels.is_empty() {
     return catalog.channels.map((name, channel) => (Text(name), channel))
   }
