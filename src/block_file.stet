@@ -239,9 +239,6 @@ fn first_to_fetch(stack: [Span], is_needed: fn(Span) -> Bool) -> Size {
 
   var first: Size = stack.size - 1
   while first > 0 {
-    invariant first < stack.size and are_neighbors(stack[first..])
-    invariant every i in first..stack.size - 1 { is_needed(stack[i]) }
-
     next = stack[first - 1]
     if next.detail is none or next.offset() != stack[first].end_offset() { break }
     if next.end_offset() - stack[stack.size - 1].offset() > read_ahead_bytes { break }

@@ -202,6 +202,4 @@ pub fn Stops.fall_inside(self, span: Span) -> Bool {
 proof fn stack_is_in_order(stack: [Span], from: Int, to: Int) {
   require is_stacked(stack, from, to)
   claim every i in 0..stack.size - 1 { stack[stack.size - 1].end <= stack[i].start }
-
-  prove every n in 1..stack.size { stack[stack.size - 1].end <= stack[stack.size - 1 - n].start }
 }

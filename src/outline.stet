@@ -83,7 +83,6 @@ pub fn Outline.new(channel: Channel, columns: Columns, first: Int, end: Int) -> 
     last: rate.first_tick_from(columns.edge(end)),
   }
 
-  proof edges_are_in_order(columns, end, columns.count)
   proof ticks_are_in_order(rate, columns.edge(end), columns.to)
   prove every index in 0..columns.count {
     edge_tick(columns, rate, index + 1) - edge_tick(columns, rate, index) <= stops.ticks
@@ -198,18 +197,11 @@ pub spec fn Column.covers(self, sample: Sample, rate: Rate) -> Bool {
 proof fn ticks_are_in_order(rate: Rate, earlier: Time, later: Time) {
   require earlier <= later
   claim rate.first_tick_from(earlier) <= rate.first_tick_from(later)
-
-  prove not rate.is_before(rate.first_tick_from(later), later)
-  prove not rate.is_before(rate.first_tick_from(later), earlier)
 }
 
 proof fn ticks_in_width(rate: Rate, from: Time, to: Time, width: Time) {
   require to - from <= width
   claim rate.first_tick_from(to) - rate.first_tick_from(from) <= rate.first_tick_from(width)
-
-  (before, within) = (rate.first_tick_from(from), rate.first_tick_from(width))
-  prove not rate.is_before(before, from) and not rate.is_before(within, width)
-  prove not rate.is_before(before + within, to)
 }
 
 proof fn promised_spans_have_edges(stops: Stops, columns: Columns, rate: Rate, index: Int) {

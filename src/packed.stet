@@ -170,14 +170,6 @@ pub simd fn put_block(start: Tick, values: [i32], found: Summary, edit buffer: L
   at = buffer.size
   buffer.grow_by(values.size * packing.width, 0)
   put_values(values, packing, edit buffer[at..])
-  prove is_packed(
-    buffer[old buffer.size..],
-    0,
-    buffer.size - old buffer.size,
-    start,
-    values,
-    packing,
-  )
 }
 
 inline fn put_values(values: [i32], packing: Packing, edit samples: [u8]) {
@@ -186,21 +178,9 @@ inline fn put_values(values: [i32], packing: Packing, edit samples: [u8]) {
   claim every i in 0..values.size { packing.value_at(samples, i) == values[i] }
 
   match packing.width {
-    1 => for i, value in values {
-      invariant every k in 0..i { samples[k] == u8.wrap(values[k]) }
-
-      samples[i] = u8.wrap(value)
-    }
-    2 => for i, value in values {
-      invariant every k in 0..i { samples.load_le16(2 * k) == u16.wrap(values[k]) }
-
-      samples.store_le16(2 * i, u16.wrap(value))
-    }
-    else => for i, value in values {
-      invariant every k in 0..i { samples.load_le32(4 * k) == u32.wrap(values[k]) }
-
-      samples.store_le32(4 * i, u32.wrap(value))
-    }
+    1 => for i, value in values { samples[i] = u8.wrap(value) }
+    2 => for i, value in values { samples.store_le16(2 * i, u16.wrap(value)) }
+    else => for i, value in values { samples.store_le32(4 * i, u32.wrap(value)) }
   }
 }
 
@@ -262,7 +242,6 @@ pub fn Packed.summary(self, buffer: [u8], start: Tick, end: Tick) -> Summary {
   if end - start > max_batch {
     middle = start + (end - start) / 2
     (earlier, later) = (@summary(buffer, start, middle), @summary(buffer, middle, end))
-    proof halves_combine(earlier, later, values, middle - start)
     return combine(earlier, later) else panic("both halves have samples")
   }
 
@@ -389,7 +368,6 @@ inline fn total_of_rows(samples: [u8], bias: u16) -> (i16, i16, Int) {
   }
 
   for k in 0..16 { sum += sums[k] }
-  prove every i in 0..32 * rows { low <= values[i] <= high }
   prove every i in count - 32..count {
     values[i] == last[i - (count - 32)] and low <= values[i] <= high
   }
@@ -427,7 +405,6 @@ inline fn summarize_each(count: Size, value_at: fn(Size) -> Within32Bits) -> Sum
 
   var low = Int.max_value(), high = Int.min_value(), sum = 0
   for i in 0..count {
-    invariant -(i << 32) <= sum <= i << 32
     invariant is_total_of(low, high, sum, values[..i])
 
     value = value_at(i)

@@ -113,9 +113,7 @@ fn Output.add_parts(edit self, parts: [List<Column>], layout: Layout) {
   proved require every part in parts { are_consecutive(part) }
   claim @rows == old @rows + parts.flat_map(part => part) and @tables == old @tables
 
-  for done, part in parts {
-    invariant @rows == old @rows + parts[..done].flat_map(each => each) and @tables == old @tables
-
+  for part in parts {
     spec before = @rows
     var at: Size = 0
     while at < part.size {

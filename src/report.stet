@@ -88,7 +88,6 @@ fn work_out(part: Part, channels: [(Text, Channel)], columns: Columns, blocks: R
   var outline = Outline(channel, columns, first, part.end), found = List<Column>()
   found.reserve(part.end - first)
   while outline.done < part.end {
-    invariant outline.rate == channel.rate and outline.columns == columns
     invariant outline.done == first + found.size <= part.end
       and are_columns_from(first, found, columns)
     invariant every samples: List<Sample> {

@@ -67,18 +67,11 @@ pub fn Scanner.scan(edit self, text: [u8]) {
 
   var at: Size = 0, first: Size = 0
   while next_start(text, at) is some(from) {
-    invariant first <= @values.size and @has_scanned(text)
     invariant every stretch in @stretches {
       stretch.to <= at and stretch.first + stretch.count <= first
     }
 
-    spec before = @values
-    proof spells_nothing(text, from)
     end = read_samples(text, Progress { at: from, count: first }, edit @values, edit @words)
-    prove every stretch in @stretches {
-      @values[stretch.first..stretch.first + stretch.count]
-        == before[stretch.first..stretch.first + stretch.count]
-    }
 
     if end.count - first >= min_samples {
       @stretches.push(Stretch { from, to: end.at, first, count: end.count - first })
@@ -131,7 +124,6 @@ fn read_samples(
     invariant has_read(text, start, done, old values, values)
 
     spec (middle, kept) = (done, values)
-    proof spells_nothing(text, done.at)
     done = read_windows(text, done, edit values, edit words)
     values.grow_to(done.count + spare_values, 0)
     proof has_read_both(text, start, middle, done, old values, kept, values)
@@ -140,13 +132,10 @@ fn read_samples(
     // passed.
     resume_at = done.at + 2 * window_bytes
     while done.at < resume_at {
-      invariant has_read(text, start, done, old values, values)
-
       (value, end) = sample_after(text, done.at) else return done
       spec (last, earlier) = (done, values)
       values[done.count] = value
       done = Progress { at: end, count: done.count + 1 }
-      prove values[last.count..done.count] == [value]
       proof has_read_both(text, start, last, done, old values, earlier, values)
     }
   }
@@ -161,7 +150,6 @@ fn sample_after(text: [u8], at: Size) -> (i32, Size)? {
   end = text.skip(start + Int(sign == '-' or sign == '+'), digit)
   if start == at or not (try text.get(end)).is_space() { return none }
   value = try i32.of(try text[start..end].to_int())
-  proof spells_one(text, at, start, end, value)
   (value, end)
 }
 
@@ -197,6 +185,8 @@ inline fn spaces_in(window: [u8; window_bytes]) -> u64? {
 
   prove every k in 1..64 { not has_bit(spaces, k) or has_bit(digits, k - 1) } by bits
   prove every k in 1..64 { not has_bit(minuses, k) or has_bit(spaces, k - 1) } by bits
+
+  // Any nine bytes have a space, so no sample is longer than a word.
   prove every k in 0..56 { (spaces >> k) & 0x1ff != 0 } by bits
   spaces
 }
@@ -243,8 +233,8 @@ simd fn read_windows(
   var at: Size = start.at, count: Size = start.count
   while count + max_words <= values.size {
     invariant start.at <= at <= text.size and start.count <= count <= values.size
-    invariant (at > start.at or count == start.count) and space_from(text, at) < text.size
-    invariant values[..start.count] == (old values)[..start.count]
+
+    // Windows can end partway through a sample, so what's been read goes on to the next space.
     invariant spells(text, start.at, space_from(text, at), values[start.count..count])
 
     spec (from, before) = (space_from(text, at), values)
@@ -253,9 +243,6 @@ simd fn read_windows(
 
     // What's written past the last sample is nonsense, which the next batch writes over.
     put_rows(words, found, edit values[count..][..max_words])
-    prove values[..count] == before[..count]
-    prove values[start.count..count + found]
-      == before[start.count..count] + values_of(words, 0, found)
     proof spells_both(
       text,
       start.at,
@@ -277,9 +264,6 @@ inline fn put_rows(words: Words, count: Size, edit values: [i32]) {
 
   var first: Size = 0
   while first < count {
-    invariant first <= max_words
-      and every i in 0..first { values[i] == value_of_word(word_at(words, i)) }
-
     put_row(words, first, edit values)
     first += row_words
   }
@@ -295,19 +279,11 @@ inline fn gather_words(text: [u8], edit at: Size, edit words: Words) -> Size {
   claim space_from(text, at) < text.size
   claim spells(text, from, space_from(text, at), values_of(words, 0, result))
 
-  proof spells_nothing(text, from)
   var count: Size = 0
   while count < batch_words and at + window_bytes <= text.size {
-    invariant old at <= at <= text.size
-      and (at == old at) == (count == 0)
-      and count + row_words <= max_words
-    invariant space_from(text, at) < text.size
-    invariant spells(text, from, space_from(text, at), values_of(words, 0, count))
-
     near = text[at - word_bytes..][..word_bytes + window_bytes]
     spaces = spaces_in(window_at(near, word_bytes)) else break
     spec before = words
-    prove near[word_bytes..word_bytes + window_bytes] == text[at..at + window_bytes]
     found =
       gather_window(near, spaces, edit words[word_bytes * count..][..word_bytes * max_window_words])
     proof batch_grows(text, from, at, spaces, before, words, count, found)
@@ -408,8 +384,6 @@ inline fn in_fours(digits: [u8; 64]) -> [u8; 64] {
   var twos = [i16(0); 32], fours = [u8(0); 64]
   for k in 0..32 { twos[k] = i16(digits[2 * k]) + 10 * i16(digits[2 * k + 1]) }
   for k in 0..16 {
-    invariant every j in 0..k { fours.load_le32(4 * j) == four_digits_at(digits, 4 * j) }
-
     fours.store_le32(4 * k, u32.wrap(i32(twos[2 * k]) + 100 * i32(twos[2 * k + 1])))
   }
 

@@ -68,11 +68,7 @@ fn spans_down_to(layer: u8, spans: [Span], blocks: Reader) -> List<Span> {
   }
 
   var parts = List<Span>()
-  for done, span in spans {
-    invariant every trail: List<Span> {
-      if meets(spans[..done], trail) and is_unfinished(trail) { meets(parts, trail) }
-    }
-
+  for span in spans {
     block = if span.layer() > layer {
       blocks.load(span) catch Damage(_) { none }
     } else {
@@ -118,9 +114,6 @@ fn damage_below(spans: [Span], blocks: Reader) -> List<Damage> {
 
       unchecked.push(later)
     }
-
-    prove (every kept in rest { unchecked.has(kept) })
-      and every later in below { unchecked.has(later) }
   }
 
   found

@@ -63,13 +63,11 @@ pub inline fn read_number(saved: [u8], edit at: Size) -> Int? {
   size = short - 23
   if size > saved.size - at { return none }
   word = if at + 8 <= saved.size { saved.load_le64(at) } else { saved[at..].load_le64_padded() }
-  prove every k in 0..8 { k >= size or u8.wrap(word >> (8 * k)) == saved[at + k] }
   prove every kind: Kind, wanted: Int {
     if has_number(saved, at - 1, kind, wanted) {
       size == extra_bytes(wanted) and (word & (u64.max_value() >> (64 - 8 * size))) == wanted
     }
   } by {
-    prove size == extra_bytes(wanted) by { cases kind }
     low_bytes_are_number(word, size, wanted)
   }
 
@@ -105,7 +103,6 @@ pub inline fn put_number(edit out: List<u8>, kind: Kind, number: Int) {
 
   if number < 24 { return out.push(kind.bits + u8(number)) }
   size = (number.bit_width() + 7) / 8
-  prove size == extra_bytes(number)
   out.push(kind.bits + u8(23 + size))
   out.put_le64(u64(number))
   out.truncate(out.size - (8 - size))

@@ -1,33 +1,18 @@
 // Lemmas for the proofs in packed.stet.
 part of packed
 
-proof fn halves_combine(earlier: Summary, later: Summary, values: [Int], middle: Int) {
-  require 0 <= middle <= values.size
-  require summarizes(earlier, values[..middle]) and summarizes(later, values[middle..])
-  claim combine(earlier, later) is some(both) and summarizes(both, values)
-}
-
 proof fn values_of_part(packing: Packing, samples: [u8], count: Int, from: Int, to: Int) {
   require 0 <= from <= to <= count and to * packing.width <= samples.size
 
   spec part = samples[from * packing.width..to * packing.width]
   claim packing.values_in(part, part.size / packing.width)
     == packing.values_in(samples, count)[from..to]
-
-  prove part.size / packing.width == to - from by { cases packing }
-  prove every i in 0..to - from {
-    packing.value_at(part, i) == packing.value_at(samples, from + i)
-  } by {
-    cases packing
-  }
 }
 
 proof fn moves_back(low: Int, high: Int, sum: Int, moved: [Int], values: [Int], shift: Int) {
   require not moved.is_empty() and is_total_of(low, high, sum, moved)
   require values.size == moved.size and every i in 0..values.size { values[i] == moved[i] + shift }
   claim is_total_of(low + shift, high + shift, sum + values.size * shift, values)
-
-  prove every n in 0..values.size + 1 { values[..n].sum() == moved[..n].sum() + n * shift }
 }
 
 proof fn pairs_add_up(before: [i32; 16], row: [i16; 32], after: [i32; 16]) {
@@ -45,8 +30,6 @@ proof fn lanes_add_up(row: [i16; 32], zeros: Int, values: [Int]) {
   }
 
   claim row.sum() == values.sum()
-
-  prove every n in 0..33 { row[..n].sum() == values[..max(n - zeros, 0)].sum() }
 }
 
 proof fn packed_in_place(

@@ -1,38 +1,18 @@
 // Why the words that are gathered from windows are those of the text's samples, in order.
 part of scan
 
-proof fn spells_nothing(text: [u8], at: Int) {
-  require 0 <= at < text.size and text[at].is_space()
-  claim spells(text, at, at, [])
-}
-
 proof fn spells_one(text: [u8], from: Int, start: Int, to: Int, value: i32) {
   require 0 <= from < start <= to < text.size and text[to].is_space()
   require every i in from..start { blank.has(text[i]) }
   require parsed_int(text[start..to]) == value
   claim spells(text, from, to, [value])
-
-  part = text[from..to]
-  number_has_no_space(text[start..to])
-  prove every i in start - from..part.size { not part[i].is_space() }
-  prove part.word_start(0) == start - from
-  prove part.word_end(start - from + 1) == part.size
-  prove part.word_list() == [text[start..to]]
-}
-
-proof fn number_has_no_space(word: [u8]) {
-  require parsed_int(word) is not none
-  claim word.size > 0 and every c in word { not c.is_space() }
 }
 
 proof fn spells_both(text: [u8], from: Int, middle: Int, to: Int, first: [i32], second: [i32]) {
   require spells(text, from, middle, first) and spells(text, middle, to, second)
   claim spells(text, from, to, first + second)
 
-  prove 0 <= from <= middle <= to < text.size
-
   words_join(text[from..middle], text[middle..to])
-  prove text[from..to] == text[from..middle] + text[middle..to]
 }
 
 proof fn has_read_both(
@@ -49,7 +29,6 @@ proof fn has_read_both(
   claim has_read(text, start, end, before, after)
 
   (first, second) = (between[start.count..middle.count], after[middle.count..end.count])
-  prove after[start.count..end.count] == first + second
   spells_both(text, start.at, middle.at, end.at, first, second)
 }
 
@@ -59,18 +38,8 @@ proof fn words_join(a: [u8], b: [u8]) {
   decreases a.size
 
   start = a.word_start(0)
-  if start == a.size {
-    prove (a + b).word_start(0) == a.size + b.word_start(0)
-    if b.word_start(0) < b.size {
-      end = b.word_end(b.word_start(0) + 1)
-      prove (a + b).word_end(a.size + b.word_start(0) + 1) == a.size + end
-      prove (a + b)[a.size + end..] == b[end..]
-    }
-  } else {
+  if start < a.size {
     end = a.word_end(start + 1)
-    prove (a + b).word_start(0) == start
-    prove (a + b).word_end(start + 1) == end
-    prove (a + b)[end..] == a[end..] + b
     words_join(a[end..], b)
   }
 }
@@ -212,12 +181,10 @@ proof fn window_spells(text: [u8], at: Int, spaces: u64, values: [i32]) {
   last = values.size - 1
   if values.size == 0 {
     spaces_passed(text[at..at + window_bytes], spaces, 0)
-    spells_nothing(text, from)
   } else {
     window_spells(text, at, spaces, values[..last])
     sample_between(text, at, spaces, last)
     spells_both(text, from, at + place_of(spaces, last), to, values[..last], [values[last]])
-    prove values == values[..last] + [values[last]]
   }
 }
 
@@ -233,9 +200,7 @@ proof fn windows_meet(text: [u8], at: Int, spaces: u64) {
   window = text[at..at + window_bytes]
   spaces_passed(window, spaces, 0)
   spaces_passed(window, spaces, found)
-  prove (spaces >> 0) & 0x1ff != 0
   first_space(spaces)
-  prove every i in at..at + window_bytes { text[i] == window[i - at] }
 }
 
 proof fn batch_grows(
@@ -267,7 +232,6 @@ proof fn batch_grows(
 
   windows_meet(text, at, spaces)
   (earlier, added) = (values_of(before, 0, count), values_of(after, count, found))
-  prove every i in 0..count { word_at(after, i) == word_at(before, i) }
   prove every i in 0..found { word_at(after, count + i) == word_at(room, i) }
   prove every i in 0..found {
     word_at(room, i) == text.load_le64(at + place_of(spaces, i + 1) - 8)

@@ -48,10 +48,6 @@ proof fn fours_make_number(digits: [u8; 64], fours: [u8; 64], k: Int) {
 
   spec halves = fours.load_le64(8 * k)
   claim Int(halves & 0xffff_ffff) + 10_000 * Int(halves >> 32) == number_of(digits.load_le64(8 * k))
-
-  loaded_word_has_bytes(digits, 8 * k)
-  prove (halves & 0xffff_ffff) == fours.load_le32(4 * (2 * k))
-  prove halves >> 32 == fours.load_le32(4 * (2 * k + 1))
 }
 
 // Whether the text has a space, perhaps a minus, and then `count` digits that end at `end`.
@@ -71,12 +67,9 @@ proof fn word_has_value(text: [u8], space: Int, count: Int, end: Int) {
   claim parsed_int(text[space + 1..end]) == value_of_word(word)
 
   row = word.swap_bytes()
-  loaded_word_has_bytes(text, end - 8)
-  prove every k in 0..8 { byte_of(row, k) == byte_of(word, 7 - k) } by bits
   prove every k in 0..8 { byte_of(row, k) == text[end - 1 - k] }
   stop_follows_digits(row, count)
   digits_make_number(text[end - count..end], digits_of(row))
-  unfold value_of_word(word)
 }
 
 proof fn stop_follows_digits(row: u64, count: Int) {
@@ -101,7 +94,4 @@ proof fn digits_make_number(text: [u8], digits: u64) {
   }
 
   claim value_of_digits(text, 10) == number_of(digits) and number_of(digits) < 100_000_000
-
-  unfold value_of_digits(text, 10) 9
-  cases text.size
 }
