@@ -69,3 +69,36 @@ test "real lines meet the premises of the proof about batches" {
   expect add_in_batches(additions, [1, 2, 3]).channels == whole.channels
   claim whole.channels.get("a") is some(channel) and channel.track.holds(samples)
 }
+
+fn files_in(folder: Path) -> List<List<u8>> {
+  [io.read("{folder}/overview.catalog"), io.read("{folder}/overview.blocks")]
+}
+
+fn samples_in(folder: Path) -> Int? { open(folder).catalog.channels.get("a")?.track.end() }
+
+test "a change goes to the folder that it began in, even if another has taken its name" {
+  is_append = each(false, true)
+  if is_append { import_line([1, 2]) }
+  change = if is_append { begin_append("run") } else { begin_import("run") }
+  io.rename("run", "moved")
+  import_line(List.filled(2500, 7))
+  other = files_in("run")
+
+  change.commit(lines_of("a 10Hz @1 5"))
+  expect files_in("run") == other
+  expect samples_in("moved") == 11
+}
+
+test "a change fails if another recording's files have been moved into its folder" {
+  import_line([1, 2])
+  begin_import("other").commit(lines_of("a 10Hz{" 7".repeat(2500)}"))
+  other = files_in("other")
+  change = begin_append("run")
+  for name in ["overview.catalog", "overview.blocks"] {
+    io.rename("run/{name}", "./{name}")
+    io.rename("other/{name}", "run/{name}")
+  }
+
+  expect change.commit(lines_of("a 5")) fails io.Error { reason: :changed, .. }
+  expect files_in("run") == other
+}
