@@ -22,4 +22,6 @@
 - `import` never replaces a recording. A folder with no catalog isn't one, so a block file there is taken for the remains of a failed import, and is overwritten.
 - A refused import leaves its folder behind, with an empty block file.
 - Imports and appends to one recording wait their turn. `outline` and `verify` never wait, and see the last change that was completed.
+- A command stays with the folder that it opened, even if that's renamed or a link to it is changed. A change fails if the block file is moved or replaced meanwhile.
+- The folder may be reached through a symbolic link, but its two files can't be such links.
 - An outline only notices damage in the blocks that it reads. It then stops, having printed only the channels before the damaged one.

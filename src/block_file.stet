@@ -114,9 +114,9 @@ pub fn Reader.new(take file: io.File) -> Reader {
   Reader { file, size }
 }
 
-// Returns none if the path has come to name some other file.
-pub fn Reader.reopen(self, path: Path) -> Reader? {
-  file = io.open(path)
+// Returns none if some other file has taken the name.
+pub fn Reader.reopen(self, folder: io.Folder, name: Str) -> Reader? {
+  file = folder.open(name)
   if file.stat().is_same_file(@file.stat()) { Reader { file, size: @size } } else { none }
 }
 

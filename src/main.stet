@@ -59,11 +59,28 @@ fn run(command: Command, pace: Pace) {
   // A path may come to name another recording at any time. So it's only used to open the folder,
   // and all else goes through what's open.
   claim never uses files except [
-    ingest.open, io.Folder.open_to_read, io.Folder.open_to_edit, io.Folder.open_or_create,
-    io.Folder.lock, io.Folder.exists, io.Folder.stat, io.Folder.read, io.Folder.save,
-    io.Folder.open, io.Folder.open_to_write, io.File.stat, io.File.size, io.File.read_at,
-    io.File.read_exact, io.File.write_at, io.File.resize, io.File.sync, io.File.into_reader,
-    io.Reader.fill, Disk.read_at, Disk.sync,
+    ingest.open,
+    io.Folder.open_to_read,
+    io.Folder.open_to_edit,
+    io.Folder.open_or_create,
+    io.Folder.lock,
+    io.Folder.exists,
+    io.Folder.stat,
+    io.Folder.read,
+    io.Folder.save,
+    io.Folder.open,
+    io.Folder.open_to_write,
+    io.File.stat,
+    io.File.size,
+    io.File.read_at,
+    io.File.read_exact,
+    io.File.write_at,
+    io.File.resize,
+    io.File.sync,
+    io.File.into_reader,
+    io.Reader.fill,
+    Disk.read_at,
+    Disk.sync,
   ]
 
   match command {

@@ -23,15 +23,19 @@ pub table RecordingError | message: LogLine {
   short_blocks           | "the block file has been cut short"
 }
 
-pub data Recording { catalog: Catalog, blocks: Reader, folder: Path }
+const catalog_name = "overview.catalog"
+const blocks_name = "overview.blocks"
 
-fn catalog_path(folder: Path) -> Path { "{folder}/overview.catalog" }
-fn blocks_path(folder: Path) -> Path { "{folder}/overview.blocks" }
+pub data Recording { catalog: Catalog, blocks: Reader, folder: io.Folder }
 
-pub fn open(folder: Path) -> Recording {
+pub fn open(path: Path) -> Recording {
+  folder = io.Folder.open_to_read(path) catch io.Error { reason: :missing | :not_folder, .. } {
+    fail RecordingError.missing
+  }
+
   // The catalog comes first, so that the file has all of its blocks, even during an append.
   catalog = read_catalog(folder)
-  file = io.open(blocks_path(folder)) catch io.Error { reason: :missing, .. } {
+  file = folder.open(blocks_name) catch io.Error { reason: :missing, .. } {
     fail RecordingError.missing_blocks
   }
 
@@ -40,30 +44,29 @@ pub fn open(folder: Path) -> Recording {
 
 // Cores that share one open file slow each other's reads, so this opens it again if it still can.
 pub fn Recording.with_own_reader<T: Owned, E>(self, use: fn(Reader) -> T fails E) -> T {
-  own = @blocks.reopen(blocks_path(@folder)) catch _ { none }
+  own = @blocks.reopen(@folder, blocks_name) catch _ { none }
   if own is some(blocks) { use(blocks) } else { use(@blocks) }
 }
 
 // An import or an append. It keeps other changes out, and nobody sees it until it's committed.
-pub type Change { folder: Path, lock: io.Lock, catalog: Catalog, file: io.File }
+pub type Change { folder: io.Folder, lock: io.Lock, catalog: Catalog, file: io.File }
 
-pub fn begin_import(folder: Path) -> Change {
-  io.make_folders(folder)
-  lock = io.lock("{folder}/")
-  if io.exists(catalog_path(folder)) { fail RecordingError.exists }
-  Change(folder, lock, Catalog {}, io.open_to_write(blocks_path(folder)))
+pub fn begin_import(path: Path) -> Change {
+  folder = io.Folder.open_or_create(path)
+  lock = folder.lock()
+  if folder.exists(catalog_name) { fail RecordingError.exists }
+  file = folder.open_to_write(blocks_name)
+  Change(folder, lock, Catalog {}, file)
 }
 
-pub fn begin_append(folder: Path) -> Change {
-  lock = io.lock("{folder}/") catch io.Error { reason: :missing | :not_folder, .. } {
+pub fn begin_append(path: Path) -> Change {
+  folder = io.Folder.open_to_edit(path) catch io.Error { reason: :missing | :not_folder, .. } {
     fail RecordingError.missing
   }
 
+  lock = folder.lock()
   catalog = read_catalog(folder)
-  file = io.open_to_write(
-    blocks_path(folder),
-    create: false,
-  ) catch io.Error { reason: :missing, .. } {
+  file = folder.open_to_write(blocks_name, create: false) catch io.Error { reason: :missing, .. } {
     fail RecordingError.missing_blocks
   }
 
@@ -73,7 +76,7 @@ pub fn begin_append(folder: Path) -> Change {
 
 // Cuts the file to the bytes that are in use, dropping what an unfinished run left there.
 fn Change.new(
-  folder: Path,
+  take folder: io.Folder,
   take lock: io.Lock,
   take catalog: Catalog,
   take file: io.File,
@@ -85,12 +88,12 @@ fn Change.new(
 // Adds every line to the recording, or none of them.
 pub fn Change.commit(take self, take lines: Source, pace: Pace = Pace {}) {
   // The catalog is only replaced once the blocks have been synced, after the last was written.
-  claim before io.save(_, _, _) {
+  claim before io.Folder.save(_, _, _, _, _) {
     ingest.add_lines returned _ and after ingest.add_lines returned _ { io.File.sync returned _ }
   }
 
   // What's saved reads back as the catalog that the lines were added to.
-  claim before io.save(_, saved, _) {
+  claim before io.Folder.save(_, _, saved, _, _) {
     any ingest.add_lines returned catalog { holds_catalog(saved, catalog) }
   }
 
@@ -101,7 +104,11 @@ pub fn Change.commit(take self, take lines: Source, pace: Pace = Pace {}) {
   }
 
   @file.sync()
-  io.save(catalog_path(@folder), encode_catalog(catalog))
+
+  // The lock doesn't stop someone from moving another recording's files in.
+  named = @folder.stat(blocks_name) else fail RecordingError.missing_blocks
+  if not named.is_same_file(@file.stat()) { fail @file.error(:changed) }
+  @folder.save(catalog_name, encode_catalog(catalog))
 }
 
 // If this fails, the next change does it.
@@ -109,8 +116,8 @@ fn free_space_after(size: Size, file: io.File) {
   file.resize(size) catch e { Log.line("overview: couldn't free unused space: {e}") }
 }
 
-fn read_catalog(folder: Path) -> Catalog {
-  saved = io.read(catalog_path(folder)) catch io.Error { reason: :missing | :not_folder, .. } {
+fn read_catalog(folder: io.Folder) -> Catalog {
+  saved = folder.read(catalog_name) catch io.Error { reason: :missing, .. } {
     fail RecordingError.missing
   }
 

@@ -25,13 +25,13 @@ fn deep_track() -> Track {
 
 fn saved_blocks() -> Reader { Reader(io.open("run/overview.blocks")) }
 
+fn saved_recording() -> Recording {
+  Recording { catalog: Catalog {}, blocks: saved_blocks(), folder: io.Folder.open_to_read("run") }
+}
+
 // At layer 2 the track is shared among the cores, and at 9 it isn't.
 fn damage_in(track: Track, layer: u8) -> List<Damage> {
-  find_damage(
-    track,
-    Recording { catalog: Catalog {}, blocks: saved_blocks(), folder: "run" },
-    layer,
-  )
+  find_damage(track, saved_recording(), layer)
 }
 
 fn read_each_tick(track: Track) -> List<Summary?> {
@@ -69,7 +69,7 @@ test "the check goes on past damage" {
 
 test "a file that's cut short after it was opened isn't taken for a whole one" {
   (track, layer) = (deep_track(), each(u8(2), 9))
-  saved = Recording { catalog: Catalog {}, blocks: saved_blocks(), folder: "run" }
+  saved = saved_recording()
   file = io.open_to_write("run/overview.blocks")
   file.resize(file.size() - 1)
   expect find_damage(track, saved, layer).map(damage => damage.problem) == [:missing]
