@@ -1,3 +1,4 @@
+import file_details
 import system { FakeDisk }
 
 with Fs, Disk, FileInfo, FileControl = FakeDisk.new()
@@ -101,4 +102,23 @@ test "a change fails if another recording's files have been moved into its folde
 
   expect change.commit(lines_of("a 5")) fails io.Error { reason: :changed, .. }
   expect files_in("run") == other
+}
+
+// Copies a recording as `cp -al` does.
+fn link_copy(from: Path, to: Path) {
+  io.make_folders(to)
+  for name in ["overview.catalog", "overview.blocks"] {
+    file_details.make_hard_link("{from}/{name}", "{to}/{name}")
+  }
+}
+
+test "appending to a copy that's made of hard links leaves the original's samples alone" {
+  import_line(List.filled(1030, 7))
+  link_copy("run", "copy")
+  begin_append("run").commit(lines_of("a{" 8".repeat(2500)}"))
+  original = files_in("run")
+
+  begin_append("copy").commit(lines_of("a 9"))
+  expect files_in("run") == original
+  expect samples_in("copy") == 1031
 }
