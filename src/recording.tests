@@ -1,5 +1,6 @@
 import file_details
 import system { FakeDisk }
+import ./batch { BadLine }
 
 with Fs, Disk, FileInfo, FileControl = FakeDisk.new()
 
@@ -121,4 +122,39 @@ test "appending to a copy that's made of hard links leaves the original's sample
   begin_append("copy").commit(lines_of("a 9"))
   expect files_in("run") == original
   expect samples_in("copy") == 1031
+}
+
+table Step       | text: Str {
+  append_few     | "a 10Hz 1"
+  append_block   | "a 10Hz @LATER 2 3\na @LATER.9 4"
+  refused_append | "a 10Hz @LATER 5 6\na @LATER.9 7\noops"
+  import_again   | "a 10Hz 8\na @1 9"
+}
+
+type CopyNumber = Int where 0 <= it <= 2
+type Steps = List<(CopyNumber, Step)> where it.size <= 6
+
+fn take_step(step: Step, number: Int, folder: Path) {
+  lines = lines_of(step.text.replace("LATER", "{10 * (number + 1)}"))
+  match step {
+    :append_few | :append_block => begin_append(folder).commit(lines)
+    :refused_append => expect begin_append(folder).commit(lines) fails BadLine { number: 3, .. }
+    :import_again => {
+      io.remove("{folder}/overview.catalog")
+      begin_import(folder).commit(lines)
+    }
+  }
+}
+
+test "recordings that share their files act as if each had its own" (steps: Steps) {
+  for folder in ["linked0", "own0", "own1", "own2"] {
+    begin_import("./{folder}").commit(lines_of("a 10Hz 1 2\na @1 3"))
+  }
+
+  for i in 1..=2 { link_copy("linked0", "./linked{i}") }
+  for number, (changed, step) in steps {
+    take_step(step, number, "./linked{changed}")
+    take_step(step, number, "./own{changed}")
+    for i in 0..=2 { expect files_in("./linked{i}") == files_in("./own{i}") }
+  }
 }
