@@ -1,5 +1,6 @@
 // The `overview` command: its arguments, its messages and its exit codes.
 import cli
+import file_details
 import io
 import system { Disk }
 import ./batch { BadLine }
@@ -68,17 +69,20 @@ fn run(command: Command, pace: Pace) {
     io.Folder.stat,
     io.Folder.read,
     io.Folder.save,
+    io.Folder.save_with,
     io.Folder.open,
     io.Folder.open_to_write,
     io.File.stat,
     io.File.size,
     io.File.read_at,
     io.File.read_exact,
+    io.File.read_with,
     io.File.write_at,
     io.File.resize,
     io.File.sync,
     io.File.into_reader,
     io.Reader.fill,
+    file_details.metadata_of,
     Disk.read_at,
     Disk.sync,
   ]

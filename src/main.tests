@@ -1,7 +1,8 @@
 // These tests run the real main on a simulated machine.
+import file_details
 import server/scenarios {
-  CommandResult, check_all_or_nothing, check_concurrent, read_file_bytes, remove_file, run_command,
-  write_file,
+  CommandResult, check_all_or_nothing, check_concurrent, main_host, read_file_bytes, remove_file,
+  run_command, write_file,
 }
 import ./model { Burst, Model, seconds_text }
 
@@ -152,6 +153,22 @@ test "whatever fails, a change is made whole or not at all" with scenarios {
       reads: ["outline {folder} -n 7"],
     )
   )
+}
+
+test "so is one to a block file that has another hard link" with scenarios {
+  with_rig(() => {
+    before = read_file_bytes("run/overview.blocks") else panic("it was imported")
+    main_host().edit_disk(disk => {
+      with Fs, Disk, FileInfo, FileControl = edit disk {
+        file_details.make_hard_link("run/overview.blocks", "snapshot")
+      }
+    })
+
+    check_all_or_nothing("append run", input: "vibration @9{many(5)}\n", reads: [
+      "outline run -n 7", "verify run",
+    ])
+    expect read_file_bytes("snapshot") == before
+  })
 }
 
 fn main_on_cores() -> u8 {

@@ -5,6 +5,7 @@
 // no lock.
 import bytes
 import crc
+import file_details
 import io
 import ./block_file { Reader }
 import ./catalog { Catalog }
@@ -81,8 +82,17 @@ fn Change.new(
   take catalog: Catalog,
   take file: io.File,
 ) -> Change {
-  file.resize(catalog.block_bytes)
-  Change { folder, lock, catalog, file }
+  own = unshared(file, catalog.block_bytes, folder)
+  own.resize(catalog.block_bytes)
+  Change { folder, lock, catalog, file: own }
+}
+
+// A block file with another hard link may be another recording's too, so it's replaced by a copy
+// of its first `size` bytes.
+fn unshared(take file: io.File, size: Size, folder: io.Folder) -> io.File {
+  if file_details.metadata_of(file).links <= 1 { return file }
+  folder.save_with(blocks_name, fill: add => file.read_with(max_bytes: size, f: add))
+  folder.open_to_write(blocks_name, create: false)
 }
 
 // Adds every line to the recording, or none of them.
