@@ -126,6 +126,15 @@ fn saved_files(folder: Str) -> List<List<u8>?> {
 // Enough samples to fill a block.
 fn many(value: Int) -> Text { " {value}".repeat(1100) }
 
+test "files with byte-order marks can be joined and imported at once" with scenarios {
+  with_tool(() => {
+    joined = "\u{feff}a 1Hz 1 2 3\r\n\u{feff}a 1Hz 4 5 6\r\n"
+    expect run_command("import run", input: joined) == CommandResult {}
+    expect run_command("verify run").stdout
+      == "channel a is intact: 6 samples at 1 Hz, from 0 to 6 s\n"
+  })
+}
+
 test "a refused append changes nothing" with scenarios {
   with_rig(() => {
     before = saved_files("run")
