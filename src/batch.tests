@@ -22,17 +22,22 @@ fn plain_outcome(text: [u8]) -> Outcome {
   :added(catalog, out.end())
 }
 
-fn outcome(text: [u8], piece_bytes: Int) -> Outcome {
-  var batch = Batch(Catalog {}), scanner = Scanner(), out = Writer(0)
-  catalog = {
-    for piece in text.chunks(piece_bytes) {
-      scanner.scan(piece)
-      batch.add(piece, scanner, edit out)
+fn outcome(batches: [List<u8>], piece_bytes: Int) -> Outcome {
+  var catalog = Catalog {}, scanner = Scanner(), out = Writer(0), earlier_lines = 0
+  for text in batches {
+    var batch = Batch(catalog)
+    catalog = {
+      for piece in text.chunks(piece_bytes) {
+        scanner.scan(piece)
+        batch.add(piece, scanner, edit out)
+      }
+
+      batch.finish(edit out)
+    } catch bad {
+      return :refused("{earlier_lines + bad.number}: {bad.message}")
     }
 
-    batch.finish(edit out)
-  } catch bad {
-    return :refused("{bad.number}: {bad.message}")
+    earlier_lines += text.count(byte => byte == '\n')
   }
 
   :added(catalog, out.end())
@@ -100,7 +105,7 @@ test "however a batch is cut, it has the same blocks or the same mistake" (
   piece_bytes: PieceBytes,
 ) {
   text = any_input(line_count, seed)
-  expect outcome(text, piece_bytes) == plain_outcome(text)
+  expect outcome([text], piece_bytes) == plain_outcome(text)
 }
 
 test "each start of a line, and each pair of mistakes, is handled as in a whole line" {
@@ -108,7 +113,24 @@ test "each start of a line, and each pair of mistakes, is handled as in a whole 
   for start in starts + odd_starts {
     for word in odd_words + [['5'], ['#']] {
       text = concat(["a 10Hz 1\n{start}{run} ", word, run, " ", [last_word], run])
-      expect outcome(text, piece_bytes) == plain_outcome(text)
+      expect outcome([text], piece_bytes) == plain_outcome(text)
     }
   }
+}
+
+// Makes the files that an editor or a logger might, some of which are empty.
+fn any_files(seed: u64) -> List<List<u8>> {
+  var rng = random.new(seed)
+  List.filled_by(3, _ => {
+    text = any_input(rng.below(3), u64(rng.below(1 << 30)))
+    if text is [] or text == "\u{feff}" { text } else { concat([text, "\n"]) }
+  })
+}
+
+test "whatever their text, batches have the same blocks or the same mistake when they're joined" (
+  seed: u64,
+  piece_bytes: PieceBytes,
+) {
+  files = any_files(seed)
+  expect outcome([files.flatten()], piece_bytes) == outcome(files, piece_bytes)
 }
