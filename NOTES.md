@@ -18,6 +18,7 @@
 - Times are whole nanoseconds, up to about 292 years, so Unix times work. A finer time, a rate above 1 GHz and a column narrower than a nanosecond are refused.
 - A channel's rate never changes, though a later line may repeat it.
 - A channel's name is one word with no `#` or control characters. Names are compared byte for byte, and channels are listed in the order that they first appeared.
+- Byte-order marks before a line's first word are ignored.
 - The time before a channel's first sample, and after its last, is a gap.
 - `import` never replaces a recording. A folder with no catalog isn't one, so a block file there is taken for the remains of a failed import, and is overwritten.
 - A refused import leaves its folder behind, with an empty block file.

@@ -65,11 +65,10 @@ fn Batch.add_text(edit self, text: [u8], edit out: Writer) {
 // samples where it stands, or may not be.
 fn Batch.add_samples(edit self, values: [i32], edit out: Writer) -> Bool {
   if @holds_rest { return false }
-  text = without_mark(@held, @is_at_start())
-  parsed = if text.has('#') {
+  parsed = if @held.has('#') {
     none
   } else {
-    parse_part(text, @channel) catch _ { none }
+    parse_part(@held, @channel) catch _ { none }
   }
 
   line = parsed else {
@@ -86,7 +85,7 @@ fn Batch.add_samples(edit self, values: [i32], edit out: Writer) -> Bool {
 // Adds the held text, and the rest of its line.
 fn Batch.end_line(edit self, ending: [u8], edit out: Writer) {
   if not @held.is_empty() { @held.extend(ending) }
-  text = without_mark(if @held.is_empty() { ending } else { @held }, @is_at_start())
+  text = if @held.is_empty() { ending } else { @held[..] }
   parsed = (if @channel is some(name) {
     input.parse_rest(name, text)
   } else {
@@ -102,13 +101,6 @@ fn Batch.end_line(edit self, ending: [u8], edit out: Writer) {
   if @refusal is some(message) { fail BadLine { number: @line_number, message } }
   @held.clear()
   (@line_number, @channel, @holds_rest) = (@line_number + 1, none, false)
-}
-
-fn Batch.is_at_start(self) -> Bool { @line_number == 1 and @channel is none }
-
-// The input may begin with a byte-order mark.
-fn without_mark(text: [u8], is_at_start: Bool) -> [u8] {
-  if is_at_start { text.strip_prefix("\u{feff}") else text } else { text }
 }
 
 fn parse_part(text: [u8], channel: Text?) -> Line? {

@@ -5,7 +5,7 @@ type Outcome = added(Catalog, block_bytes: Int) | refused(Text)
 
 fn plain_outcome(text: [u8]) -> Outcome {
   var catalog = Catalog {}, out = Writer(0)
-  for index, each_line in (text.strip_prefix("\u{feff}") else text).lines() {
+  for index, each_line in text.lines() {
     {
       if input.parse_line(each_line) is some(line) { catalog.add_line(line, edit out) }
     } catch e {

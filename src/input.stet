@@ -26,7 +26,7 @@ pub fn parse_line(bytes: [u8]) -> Line? {
 
 // Parses the first words of a line, whose samples may all be still to come.
 pub fn parse_start(bytes: [u8]) -> Line? {
-  var words = before_comment(bytes).words()
+  var words = before_comment(from_first_word(bytes)).words()
   var line = Line { channel: try words.next() }
   var next = words.next()
 
@@ -51,6 +51,13 @@ pub fn parse_start(bytes: [u8]) -> Line? {
 // Parses more words of a line that has had a sample already.
 pub fn parse_rest(channel: Str, bytes: [u8]) -> Line {
   Line { channel, values: before_comment(bytes).words().map(word => parse_sample(word)) }
+}
+
+// A file may begin with a byte-order mark, so once files are joined any line may have some.
+fn from_first_word(bytes: [u8]) -> [u8] {
+  var rest = bytes.trim_start()
+  while rest.strip_prefix("\u{feff}") is some(later) { rest = later.trim_start() }
+  rest
 }
 
 fn before_comment(bytes: [u8]) -> Str { bytes.cut('#').0.utf8() else fail SyntaxError.not_utf8 }
