@@ -40,6 +40,19 @@ test "a bad line is named, and nothing is imported" with scenarios {
   })
 }
 
+test "a line is never swallowed by a comment or by the line before" with scenarios {
+  lone_return = "line 1: lines have to end with LF or CR LF, and not with CR alone"
+  (input, message) = each(
+    ("# rig 4\ra 1Hz 1 2 3\r", lone_return),
+    ("1 1Hz 5 6\r1 7 8\r", lone_return),
+    ("t 1Hz 1 2\nt#2 1Hz 5 6 7\n", "line 2: a name can't have a #, since that starts a comment"),
+  )
+
+  with_tool(() => {
+    expect run_command("import run", input: input) == failure(1, message)
+  })
+}
+
 const rig = """
   vibration 4Hz 3 -2 1 0 2 -3 90 1 0 0 0 0
   temperature 0.5Hz 215 216
