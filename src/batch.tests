@@ -134,3 +134,46 @@ test "whatever their text, batches have the same blocks or the same mistake when
   files = any_files(seed)
   expect outcome([files.flatten()], piece_bytes) == outcome(files, piece_bytes)
 }
+
+table Ending | text: Str | is_allowed: Bool {
+  lf         | "\n"      | true
+  cr_lf      | "\r\n"    | true
+  cr_cr_lf   | "\r\r\n"  | true
+  lf_cr      | "\n\r"    | true
+  cr         | "\r"      | false
+}
+
+table Label | text: Str | is_allowed: Bool {
+  word      | "t"       | true
+  number    | "7"       | true
+  with_hash | "t#2"     | false
+}
+
+// A line of samples, as its writer meant it.
+data Meant { label: Label, count: SampleCount, has_comment: Bool, ending: Ending }
+type SampleCount = Int where 1 <= it <= 20
+type Script = List<Meant> where it.size <= 4
+
+test "a batch records just the samples that its writer meant, or else it's refused" (
+  script: Script,
+  piece_bytes: PieceBytes,
+) {
+  var text = "t 1Hz\n7 1Hz\n", meant = Map<Text, List<Int>>()
+  for line in script {
+    values = List.filled_by(line.count, i => 3 * i - 5)
+    meant.get_or_insert(line.label.text, []).extend(values)
+    text.add("{line.label.text} {values.map(value => "{value}").join(" ")}")
+    text.add("{if line.has_comment { " # 1 2" } else { "" }}{line.ending.text}")
+  }
+
+  match outcome([text.into_bytes()], piece_bytes) {
+    :added(catalog, _) => {
+      for name, values in meant {
+        expect catalog.channels.get(name)?.track.open.values == values
+      }
+
+      for name, channel in catalog.channels { expect meant.has(name) or channel.track.is_empty() }
+    }
+    :refused(_) => expect script.any(line => not (line.label.is_allowed and line.ending.is_allowed))
+  }
+}
