@@ -19,6 +19,7 @@
 - A channel's rate never changes, though a later line may repeat it.
 - A channel's name is one word with no `#` or control characters. Names are compared byte for byte, and channels are listed in the order that they first appeared.
 - Byte-order marks before a line's first word are ignored.
+- A line is refused if a `#` touches the end of its name, or if it has a CR between two words, even in a comment.
 - The time before a channel's first sample, and after its last, is a gap.
 - `import` never replaces a recording. A folder with no catalog isn't one, so a block file there is taken for the remains of a failed import, and is overwritten.
 - A refused import leaves its folder behind, with an empty block file.

@@ -15,7 +15,7 @@ pub type Batch {
   line_number: Int = 1,
   held: List<u8> = [],       // the text of this line that hasn't been added yet
   channel: Text? = none,     // this line's channel, once the start of the line has been added
-  holds_rest: Bool = false,  // whether this line has reached a comment or a mistake
+  holds_rest: Bool = false,  // whether this line has reached a comment, a CR or a mistake
   refusal: LogLine? = none,  // waits for the line's end, since a syntax error there comes first
 }
 
@@ -65,7 +65,7 @@ fn Batch.add_text(edit self, text: [u8], edit out: Writer) {
 // samples where it stands, or may not be.
 fn Batch.add_samples(edit self, values: [i32], edit out: Writer) -> Bool {
   if @holds_rest { return false }
-  parsed = if @held.has('#') {
+  parsed = if @held.has('#') or @held.has('\r') {
     none
   } else {
     parse_part(@held, @channel) catch _ { none }

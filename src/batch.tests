@@ -63,11 +63,12 @@ const odd_starts: List<Text> = [
   "a#",
 ]
 
-const words: List<Text> = ["+4", "9223372036854775807", "-2147483649", "\t8", "\r", "\u{c}", "# é"]
+const words: List<Text> = ["+4", "9223372036854775807", "-2147483649", "\t8", "\u{c}", "# é"]
 
 const odd_words: List<List<u8>> = [
   ['x'],
   ['-'],
+  ['\r'],
   ['@', '5'],
   ['1', 'H', 'z'],
   [0xff],

@@ -3,12 +3,21 @@ import ./timing { Rate, Time }
 
 pub data Line { channel: Str, rate: Rate? = none, time: Time? = none, values: List<Int> = [] }
 
-pub type SyntaxError = not_utf8 | bad_rate(Text) | bad_time(Text) | bad_sample(Text) | lone_time
+pub type SyntaxError =
+  | not_utf8
+  | lone_return
+  | hash_in_name
+  | bad_rate(Text)
+  | bad_time(Text)
+  | bad_sample(Text)
+  | lone_time
 
 pub SyntaxError is Shown {
   fn text(self) -> LogLine {
     match self {
       :not_utf8 => "this isn't UTF-8 text"
+      :lone_return => "lines have to end with LF or CR LF, and not with CR alone"
+      :hash_in_name => "a name can't have a #, since that starts a comment"
       :bad_rate(word) => "expected a rate such as 100Hz, 0.5Hz or 1/60Hz, up to 1 GHz, not {word}"
       :bad_time(word) => "expected seconds from 0, to at most 9 places, such as @12.5, not {word}"
       :bad_sample(word) => "expected a sample, which is a 64-bit integer, not {word}"
@@ -26,8 +35,10 @@ pub fn parse_line(bytes: [u8]) -> Line? {
 
 // Parses the first words of a line, whose samples may all be still to come.
 pub fn parse_start(bytes: [u8]) -> Line? {
-  var words = before_comment(from_first_word(bytes)).words()
+  text = from_first_word(bytes)
+  var words = before_comment(text).words()
   var line = Line { channel: try words.next() }
+  if text.get(line.channel.size) == '#' { fail SyntaxError.hash_in_name }
   var next = words.next()
 
   if next is some(word) and word.strip_suffix("Hz") is some(number) {
@@ -60,7 +71,11 @@ fn from_first_word(bytes: [u8]) -> [u8] {
   rest
 }
 
-fn before_comment(bytes: [u8]) -> Str { bytes.cut('#').0.utf8() else fail SyntaxError.not_utf8 }
+fn before_comment(bytes: [u8]) -> Str {
+  // What follows a CR was meant as another line, even in a comment.
+  if bytes.trim_end().has('\r') { fail SyntaxError.lone_return }
+  bytes.cut('#').0.utf8() else fail SyntaxError.not_utf8
+}
 
 fn parse_sample(word: Str) -> Int { word.to_int() else fail SyntaxError.bad_sample(word) }
 
