@@ -82,3 +82,11 @@ with open("whole/overview.blocks", "r+b") as blocks:
     blocks.write(bytes([byte ^ 1]))
 assert outline("vibration") == intact
 assert "vibration is damaged in layer 1, from 0 to 0.4 s" in overview("verify", "whole", exit_code=3)
+
+# A report that can't be written has the exit code of any other file that can't be.
+for command in ["outline", "verify"]:
+    with open("/dev/full", "w") as full:
+        done = subprocess.run(
+            [os.environ["PROGRAM"], command, "parts"], stdout=full, stderr=subprocess.PIPE
+        )
+    assert done.returncode == 2, (command, done.returncode, done.stderr)
