@@ -32,6 +32,9 @@ fn print_outline(saved: Recording, request: Request) {
   report.print(saved, channels, columns)
 }
 
+// Unlike `Console.print`, this fails if the line can't be written.
+fn print_line(line: Str) { io.with_stdout(add => add("{line}\n")) }
+
 fn verify_channels(saved: Recording) {
   // It only passes if every channel was searched, and no damage was found.
   claim if succeeds {
@@ -43,11 +46,11 @@ fn verify_channels(saved: Recording) {
   for name, channel in saved.catalog.channels {
     found = verify.find_damage(channel.track, saved)
     if found.is_empty() {
-      Console.print("channel {name} is intact: {channel.description()}")
+      print_line("channel {name} is intact: {channel.description()}")
     }
 
     for damage in found {
-      Console.print("{DamagedChannel { name, rate: channel.rate, damage }}")
+      print_line("{DamagedChannel { name, rate: channel.rate, damage }}")
     }
 
     damaged_blocks += found.size
