@@ -178,6 +178,7 @@ test "whatever fails, a change is made whole or not at all" with scenarios {
 }
 
 test "so is one to a block file that has another hard link" with scenarios {
+  set_time_limit(120s)
   with_rig(() => {
     before = read_file_bytes("run/overview.blocks") else panic("it was imported")
     main_host().edit_disk(disk => {
