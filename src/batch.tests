@@ -113,7 +113,7 @@ test "each start of a line, and each pair of mistakes, is handled as in a whole 
   (run, last_word, piece_bytes) = (" 1 2 3 4 5 6 7 8 9", each(u8(0xff), '6'), each(30, 1000))
   for start in starts + odd_starts {
     for word in odd_words + [['5'], ['#']] {
-      text = concat(["a 10Hz 1\n{start}{run} ", word, run, " ", [last_word], run])
+      text = concat(["a 10Hz 1\n{start}{run} ", word, run, " ", [last_word], run, "\n"])
       expect outcome([text], piece_bytes) == plain_outcome(text)
     }
   }

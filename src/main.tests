@@ -58,6 +58,7 @@ const rig = """
   temperature 0.5Hz 215 216
   vibration @5.5 -1 2 4 -4 1 3 -2 0 1 -1
   temperature @6 219
+
   """
 
 fn with_rig(scene: fn()) {
@@ -124,7 +125,7 @@ test "an outline that makes no sense is refused" with scenarios {
     expect run_command("outline run -n 0").exit_code == 2
     expect run_command("outline run --from -1").exit_code == 2
 
-    expect run_command("import idle", input: "a 1Hz") == CommandResult {}
+    expect run_command("import idle", input: "a 1Hz\n") == CommandResult {}
     expect run_command("outline idle") == failure(1, "there are no samples to take a range from")
     expect run_command("outline idle --from 0")
       == failure(1, "there are no samples to take a range from")
@@ -154,14 +155,15 @@ test "a refused append changes nothing" with scenarios {
     expect run_command("append run", input: "vibration{many(1)}\ntemperature @6 1\n")
       == failure(1, "line 2: the channel has samples up to 6 s, and can only grow after that")
     expect saved_files("run") == before
-    expect run_command("append other", input: "a 1Hz 1") == failure(1, "there's no recording here")
+    expect run_command("append other", input: "a 1Hz 1\n")
+      == failure(1, "there's no recording here")
   })
 }
 
 test "append doesn't build on a block file that was cut short" with scenarios {
   with_rig(() => {
     write_file("run/overview.blocks", "")
-    expect run_command("append run", input: "vibration 1")
+    expect run_command("append run", input: "vibration 1\n")
       == failure(3, "the block file has been cut short")
   })
 }
@@ -217,8 +219,8 @@ table Concurrent | arguments: Str {
 test "two commands at once act as if one ran after the other" with scenarios {
   (first, second) = (each(Concurrent.all), each(Concurrent.all))
   with_rig(() => {
-    write_file("one", "vibration 4Hz{many(1)}")
-    write_file("two", "vibration 4Hz{many(2)}")
+    write_file("one", "vibration 4Hz{many(1)}\n")
+    write_file("two", "vibration 4Hz{many(2)}\n")
     check_concurrent(first.arguments, second.arguments, reads: [
       "outline run -n 7", "outline new -n 7",
     ])
@@ -236,7 +238,7 @@ test "verify passes an intact recording" with scenarios {
 
 test "verify passes a channel that has no samples yet" with scenarios {
   with_tool(() => {
-    expect run_command("import run", input: "a 1Hz") == CommandResult {}
+    expect run_command("import run", input: "a 1Hz\n") == CommandResult {}
     expect run_command("verify run")
       == CommandResult { stdout: "channel a is intact: 0 samples at 1 Hz\n" }
   })

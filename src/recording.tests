@@ -4,8 +4,9 @@ import ./batch { BadLine }
 
 with Fs, Disk, FileInfo, FileControl = FakeDisk.new()
 
+// Gives each line its ending.
 fn lines_of(text: Str) -> Source {
-  io.save("input", text)
+  io.save("input", text.lines().map(line => "{line}\n").join(""))
   ingest.open("input")
 }
 
