@@ -53,6 +53,28 @@ test "a line is never swallowed by a comment or by the line before" with scenari
   })
 }
 
+const cut_off = "this line has no newline, and may have been cut off"
+
+test "input that's cut off is refused, and an earlier bad line is still named" with scenarios {
+  (input, message) = each(
+    ("p 1Hz 12340 12350 12", "line 1: {cut_off}"),
+    ("p 1Hz 12340 12350\np 12", "line 2: {cut_off}"),
+    ("p 1Hz 1\r\np 2\r", "line 2: {cut_off}"),
+    ("p 1Hz 1\n\n# end of the te", "line 3: {cut_off}"),
+    ("p 1Hz 1\n ", "line 2: {cut_off}"),
+    ("\u{feff}", "line 1: {cut_off}"),
+    ("p 1Hz x\np 12", "line 1: expected a sample, which is a 64-bit integer, not x"),
+  )
+
+  with_tool(() => {
+    write_file("in", input)
+    expect run_command("import run", input: input) == failure(1, message)
+    expect run_command("import run") == CommandResult {}  // No bytes at all are still accepted.
+    expect run_command("append run in") == failure(1, message)
+    expect run_command("verify run") == CommandResult {}
+  })
+}
+
 const rig = """
   vibration 4Hz 3 -2 1 0 2 -3 90 1 0 0 0 0
   temperature 0.5Hz 215 216
