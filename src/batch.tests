@@ -178,3 +178,31 @@ test "a batch records just the samples that its writer meant, or else it's refus
     :refused(_) => expect script.any(line => not (line.label.is_allowed and line.ending.is_allowed))
   }
 }
+
+type Log = List<(SampleCount, Bool, Bool)> where 1 <= it.size <= 3
+
+test "wherever its writer stops, a batch records whole lines or is refused" (
+  log: Log,
+  piece_bytes: PieceBytes,
+) {
+  var written = "", meant = List<Int>()
+  for index, (count, has_comment, has_return) in log {
+    values = List.filled_by(count, i => 12340 * (i - 2))
+    line = "p 1Hz{values.map(value => " {value}").join("")}"
+      + (if has_comment { " # 1 2" } else { "" })
+      + (if has_return { "\r\n" } else { "\n" })
+
+    for size in 1..line.size {
+      :refused(message) = outcome([concat([written, line[..size]])], piece_bytes) else {
+        panic("{line[..size]} was accepted")
+      }
+
+      expect message.starts_with("{index + 1}: ")
+    }
+
+    written.add(line)
+    meant.extend(values)
+    :added(catalog, _) = outcome([concat([written])], piece_bytes) else panic("it was refused")
+    expect catalog.channels.get("p")?.track.open.values == meant
+  }
+}
