@@ -4,7 +4,6 @@
 - **What if a channel resumes between two ticks of its sample clock?** The spec doesn't say. A channel's clock ticks from time 0 at its rate, and a time in the input goes to the nearest tick (the later one, in a tie). That absorbs jitter and rounded timestamps, but can move a sample by up to half a period: 30 s for a channel sampled once a minute.
 - **Can a pause be filled in later?** Taken as no. A channel only grows at its end, so a batch that goes back in time is refused.
 - **Are there times before 0, as before a trigger?** Taken as no.
-- **Must the last line of a batch end with a newline?** Taken as no. So input that's cut off inside a number, by a writer that died or is still writing, is accepted: `12345` cut to `12` is stored for good as a false dip. Requiring the newline would catch that, and refuse files that merely lack one.
 - **Should `import` refuse a folder that has a block file but no catalog?** Taken as no, since a killed import leaves just that. But so does a recording whose catalog was mislaid or hasn't been copied yet. `verify` then says there's no recording, and even a refused import empties the block file. Refusing would mean removing a killed import's folder by hand.
 - **Should a comment need a space after its `#`?** Taken as no. So in `a 1 2 #N/A 4 5`, from a spreadsheet, the 4 and the 5 are dropped with no warning, and the channel's next line comes too early unless it has a time.
 - **Should each appended batch have to give a time?** Taken as no. So a batch with none is recorded twice if it's appended twice, as when it's retried after a kill that came once it was saved.
@@ -18,12 +17,13 @@
 6. A damaged recording never gives a wrong outline, and `verify` finds the damage.
 7. An outline reads raw samples only at the edges of its columns.
 8. A change to one recording never alters another.
+9. A batch that's cut off anywhere but at the end of a line is refused, and adds nothing.
 
 ## Other rules
 - Times are whole nanoseconds, up to about 292 years, so Unix times work. A finer time, a rate above 1 GHz and a column narrower than a nanosecond are refused.
 - A channel's rate never changes, though a later line may repeat it.
 - A channel's name is one word with no `#` or control characters. Names are compared byte for byte, and channels are listed in the order that they first appeared.
-- Byte-order marks before a line's first word are ignored.
+- Byte-order marks before a line's first word are ignored. One with no newline after it still counts as a line that was cut off.
 - A line is refused if a `#` touches the end of its name, or if it has a CR between two words, even in a comment.
 - The time before a channel's first sample, and after its last, is a gap.
 - `import` never replaces a recording that has a catalog.

@@ -21,8 +21,15 @@ pub type Batch {
 
 pub fn Batch.new(take catalog: Catalog) -> Batch { Batch { catalog } }
 
+// Whether anything has come since the last LF.
+fn Batch.is_mid_line(self) -> Bool { not @held.is_empty() or @channel is not none }
+
 // Adds the next piece, which the scanner has just scanned.
 pub fn Batch.add(edit self, text: [u8], scanned: Scanner, edit out: Writer) {
+  claim if succeeds and scanned.has_scanned(text) {
+    @is_mid_line() == if text.last() is some(byte) { byte != '\n' } else { old @is_mid_line() }
+  }
+
   claim before Batch.add_samples(_, values, _) {
     if scanned.has_scanned(text) {
       any stretch in scanned.stretches { spells(text, stretch.from, stretch.to, values) }
@@ -38,6 +45,10 @@ pub fn Batch.add(edit self, text: [u8], scanned: Scanner, edit out: Writer) {
 
   var at: Size = 0
   for stretch in scanned.stretches {
+    invariant if scanned.has_scanned(text) {
+      at < text.size or (text.is_empty() and @is_mid_line() == old @is_mid_line())
+    }
+
     @add_text(text[at..stretch.from], edit out)
     at = if @add_samples(scanned.samples_in(stretch), edit out) { stretch.to } else { stretch.from }
   }
@@ -45,15 +56,31 @@ pub fn Batch.add(edit self, text: [u8], scanned: Scanner, edit out: Writer) {
   @add_text(text[at..], edit out)
 }
 
-// Adds the last line, which needn't have a line ending.
-pub fn Batch.finish(take self, edit out: Writer) -> Catalog {
-  @end_line([], edit out)
+// Refuses a last line with no ending, since it may stop inside a number.
+pub fn Batch.finish(take self) -> Catalog {
+  claim fails == old @is_mid_line()
+
+  if @is_mid_line() {
+    fail BadLine { number: @line_number, message: "{input.unended_error(@held)}" }
+  }
+
   @catalog
 }
 
 fn Batch.add_text(edit self, text: [u8], edit out: Writer) {
+  claim if succeeds {
+    @is_mid_line() == if text.last() is some(byte) { byte != '\n' } else { old @is_mid_line() }
+  }
+
   var rest = text
   while rest.cut('\n') is (ending, some(later)) {
+    invariant rest.size <= text.size and rest == text[text.size - rest.size..]
+    invariant if rest.size == text.size {
+      @is_mid_line() == old @is_mid_line()
+    } else {
+      text[text.size - rest.size - 1] == '\n' and not @is_mid_line()
+    }
+
     @end_line(ending, edit out)
     rest = later
   }

@@ -5,9 +5,15 @@ type Outcome = added(Catalog, block_bytes: Int) | refused(Text)
 
 fn plain_outcome(text: [u8]) -> Outcome {
   var catalog = Catalog {}, out = Writer(0)
-  for index, each_line in text.lines() {
+  for index, each_line in text.split_inclusive('\n').list() {
+    if not each_line.ends_with("\n") {
+      return :refused("{index + 1}: {input.unended_error(each_line)}")
+    }
+
     {
-      if input.parse_line(each_line) is some(line) { catalog.add_line(line, edit out) }
+      if input.parse_line(each_line[..each_line.size - 1]) is some(line) {
+        catalog.add_line(line, edit out)
+      }
     } catch e {
       message: LogLine = match e {
         SyntaxError(cause) => "{cause}"
@@ -32,7 +38,7 @@ fn outcome(batches: [List<u8>], piece_bytes: Int) -> Outcome {
         batch.add(piece, scanner, edit out)
       }
 
-      batch.finish(edit out)
+      batch.finish()
     } catch bad {
       return :refused("{earlier_lines + bad.number}: {bad.message}")
     }
@@ -124,7 +130,7 @@ fn any_files(seed: u64) -> List<List<u8>> {
   var rng = random.new(seed)
   List.filled_by(3, _ => {
     text = any_input(rng.below(3), u64(rng.below(1 << 30)))
-    if text is [] or text == "\u{feff}" { text } else { concat([text, "\n"]) }
+    if text is [] { text } else { concat([text, "\n"]) }
   })
 }
 
@@ -175,7 +181,8 @@ test "a batch records just the samples that its writer meant, or else it's refus
 
       for name, channel in catalog.channels { expect meant.has(name) or channel.track.is_empty() }
     }
-    :refused(_) => expect script.any(line => not (line.label.is_allowed and line.ending.is_allowed))
+    :refused(_) => expect script.last()?.ending == Ending.lf_cr
+      or script.any(line => not (line.label.is_allowed and line.ending.is_allowed))
   }
 }
 

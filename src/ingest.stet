@@ -52,10 +52,7 @@ pub fn add_lines(
       :file(file) => add_file(file, blocks, pace)
     }
 
-    var out = Writer(0)
-    finished = Pieces.finish(edit out)
-    out.flush(blocks)
-    finished
+    Pieces.finish()
   }
 }
 
@@ -143,10 +140,9 @@ fn Adding.add(edit self, text: [u8], scanned: Scanner, edit out: Writer) fails B
   @offset = out.end()
 }
 
-fn Adding.finish(edit self, edit out: Writer) -> Catalog fails BadLine {
-  out.move_to(@offset)
-  catalog = replace(edit @batch, Batch(Catalog {})).finish(edit out)
-  Catalog { ..catalog, block_bytes: out.end() }
+fn Adding.finish(edit self) -> Catalog fails BadLine {
+  catalog = replace(edit @batch, Batch(Catalog {})).finish()
+  Catalog { ..catalog, block_bytes: @offset }
 }
 
 // Pieces are handed out in order, and added in that order.

@@ -40,6 +40,11 @@ test "the first bad line stops every core" {
   })
 }
 
+test "a file that's cut off is refused on many cores too" {
+  io.save("input", long_input().trim_end())
+  expect result_of(open("input"), small_pieces) fails BadLine { number: 4, .. }
+}
+
 test "a file that becomes shorter isn't taken for a whole one" {
   io.save("input", long_input())
   Disk.read_at_yielding.answer_next(:ok(0))

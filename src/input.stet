@@ -6,6 +6,7 @@ pub data Line { channel: Str, rate: Rate? = none, time: Time? = none, values: Li
 pub type SyntaxError =
   | not_utf8
   | lone_return
+  | no_newline
   | hash_in_name
   | bad_rate(Text)
   | bad_time(Text)
@@ -17,6 +18,7 @@ pub SyntaxError is Shown {
     match self {
       :not_utf8 => "this isn't UTF-8 text"
       :lone_return => "lines have to end with LF or CR LF, and not with CR alone"
+      :no_newline => "this line has no newline, and may have been cut off"
       :hash_in_name => "a name can't have a #, since that starts a comment"
       :bad_rate(word) => "expected a rate such as 100Hz, 0.5Hz or 1/60Hz, up to 1 GHz, not {word}"
       :bad_time(word) => "expected seconds from 0, to at most 9 places, such as @12.5, not {word}"
@@ -64,6 +66,14 @@ pub fn parse_rest(channel: Str, bytes: [u8]) -> Line {
   Line { channel, values: before_comment(bytes).words().map(word => parse_sample(word)) }
 }
 
+// Says what's wrong with a last line that no LF follows.
+pub fn unended_error(bytes: [u8]) -> SyntaxError {
+  if has_lone_return(bytes) { :lone_return } else { :no_newline }
+}
+
+// What follows a CR was meant as another line, even in a comment.
+fn has_lone_return(bytes: [u8]) -> Bool { bytes.trim_end().has('\r') }
+
 // A file may begin with a byte-order mark, so once files are joined any line may have some.
 fn from_first_word(bytes: [u8]) -> [u8] {
   var rest = bytes.trim_start()
@@ -72,8 +82,7 @@ fn from_first_word(bytes: [u8]) -> [u8] {
 }
 
 fn before_comment(bytes: [u8]) -> Str {
-  // What follows a CR was meant as another line, even in a comment.
-  if bytes.trim_end().has('\r') { fail SyntaxError.lone_return }
+  if has_lone_return(bytes) { fail SyntaxError.lone_return }
   bytes.cut('#').0.utf8() else fail SyntaxError.not_utf8
 }
 
