@@ -53,6 +53,29 @@ test "a line is never swallowed by a comment or by the line before" with scenari
   })
 }
 
+test "a word with a # is refused, and doesn't swallow the samples after it" with scenarios {
+  (line, word) = each(
+    ("p 1Hz 1 2 #N/A 4 5", "#N/A"),
+    ("p 1Hz 1 2#3 4", "2#3"),
+    ("p 1Hz 1 2# warm", "2#"),
+    ("p 1Hz 1 2 ## warm", "##"),
+    ("p 1Hz#2 1", "1Hz#2"),
+    ("p 1Hz @9 #N/A 4", "#N/A"),
+    ("p 1Hz{many(1)} #DIV/0!{many(2)} # warm", "#DIV/0!"),
+  )
+
+  with_tool(() => {
+    expect run_command(
+      "import run",
+      input: "p 1Hz 12340 12350 # warm, see #4\n#N/A 1 2\np 12345 #\r\n",
+    ) == CommandResult {}
+    expect run_command("append run", input: "p 5\n{line}\np 6\n")
+      == failure(1, "line 2: a # has to be a word by itself to start a comment, unlike \"{word}\"")
+    expect run_command("verify run")
+      == CommandResult { stdout: "channel p is intact: 3 samples at 1 Hz, from 0 to 3 s\n" }
+  })
+}
+
 const cut_off = "this line has no newline, and may have been cut off"
 
 test "input that's cut off is refused, and an earlier bad line is still named" with scenarios {
