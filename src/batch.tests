@@ -213,3 +213,49 @@ test "wherever its writer stops, a batch records whole lines or is refused" (
     expect catalog.channels.get("p")?.track.open.values == meant
   }
 }
+
+table Mark | text: Str {
+  hash     | "#"
+  digit    | "3"
+  letters  | "N/A"
+  rate     | "Hz"
+  time     | "@"
+}
+
+table Space | text: Str {
+  space     | " "
+  tab       | "\t"
+  form_feed | "\u{c}"
+}
+
+// Some samples, and then a word that has a # between these marks.
+data Phrase { count: PhraseSamples, space: Space, before: Marks, after: Marks }
+type PhraseSamples = Int where 0 <= it <= 20
+type Marks = List<Mark> where it.size <= 2
+type Phrases = List<Phrase> where 1 <= it.size <= 3
+
+fn Phrase.word(self) -> Text {
+  (@before + [Mark.hash] + @after).map(mark => Text(mark.text)).join("")
+}
+
+test "only a # by itself hides the rest of a line, and any other is named" (
+  phrases: Phrases,
+  piece_bytes: PieceBytes,
+) {
+  var text = "p 1Hz"
+  for phrase in phrases {
+    text.add("{" 7".repeat(phrase.count)}{phrase.space.text}{phrase.word()}{phrase.space.text}")
+  }
+
+  first = phrases[0]
+  match outcome([concat([text.trim_end(), "\np 6\n"])], piece_bytes) {
+    :added(catalog, _) => {
+      expect first.word() == "#"
+      expect catalog.channels.get("p")?.track.open.values == List.filled(first.count, 7) + [6]
+    }
+    :refused(message) => {
+      expect first.word() != "#"
+      expect message.starts_with("1: ") and message.ends_with(" \"{first.word()}\"")
+    }
+  }
+}
