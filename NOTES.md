@@ -5,7 +5,6 @@
 - **Can a pause be filled in later?** Taken as no. A channel only grows at its end, so a batch that goes back in time is refused.
 - **Are there times before 0, as before a trigger?** Taken as no.
 - **Should `import` refuse a folder that has a block file but no catalog?** Taken as no, since a killed import leaves just that. But so does a recording whose catalog was mislaid or hasn't been copied yet. `verify` then says there's no recording, and even a refused import empties the block file. Refusing would mean removing a killed import's folder by hand.
-- **Should a comment need a space after its `#`?** Taken as no. So in `a 1 2 #N/A 4 5`, from a spreadsheet, the 4 and the 5 are dropped with no warning, and the channel's next line comes too early unless it has a time.
 - **Should each appended batch have to give a time?** Taken as no. So a batch with none is recorded twice if it's appended twice, as when it's retried after a kill that came once it was saved.
 
 ## Rules that must always hold
@@ -24,7 +23,7 @@
 - A channel's rate never changes, though a later line may repeat it.
 - A channel's name is one word with no `#` or control characters. Names are compared byte for byte, and channels are listed in the order that they first appeared.
 - Byte-order marks before a line's first word are ignored. One with no newline after it still counts as a line that was cut off.
-- A line is refused if a `#` touches the end of its name, or if it has a CR between two words, even in a comment.
+- A line is refused if it has a CR between two words, even in a comment.
 - The time before a channel's first sample, and after its last, is a gap.
 - `import` never replaces a recording that has a catalog.
 - A refused import leaves its folder behind, with an empty block file.

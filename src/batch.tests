@@ -79,6 +79,8 @@ const odd_words: List<List<u8>> = [
   ['1', 'H', 'z'],
   [0xff],
   ['1', '#', 0xff],
+  ['#', 'N', '/', 'A'],
+  ['#', ' ', 0xff],
 ]
 
 fn any_input(line_count: Int, seed: u64) -> List<u8> {
