@@ -328,6 +328,35 @@ test "every command refuses a recording that has lost its block file" with scena
   })
 }
 
+const lost_catalog = "the catalog is missing, though the block file isn't empty"
+
+// Every file on the machine, with its contents.
+fn all_files() -> Map<Text, List<u8>> {
+  var files = Map<Text, List<u8>>()
+  main_host().edit_disk(disk => { files = disk.files })
+  files
+}
+
+test "every command refuses a recording whose catalog is mislaid, until it's put back"
+    with scenarios {
+  with_rig(() => {
+    intact = run_command("verify run")
+    catalog = read_file_bytes("run/overview.catalog") else panic("it was imported")
+    remove_file("run/overview.catalog")
+    before = all_files()
+    for command in ["import", "append", "outline", "verify"] {
+      for input in ["v oops\n", "p 1Hz 1 2 3\n"] {
+        result = run_command("{command} run", input: input)
+        expect all_files() == before
+        expect result == failure(3, lost_catalog)
+      }
+    }
+
+    write_file("run/overview.catalog", catalog)
+    expect run_command("verify run") == intact
+  })
+}
+
 type Bursts = List<(Burst, Bool)> where 1 <= it.size <= 6
 type HalfPeriods = Int where 0 <= it <= 9000
 type ColumnCount = Int where 1 <= it <= 7
