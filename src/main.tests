@@ -4,6 +4,7 @@ import server/scenarios {
   CommandResult, check_all_or_nothing, check_concurrent, main_host, read_file_bytes, remove_file,
   run_command, write_file,
 }
+import sim
 import ./model { Burst, Model, seconds_text }
 
 fn with_tool(scene: fn()) { scenarios.run(main, autostart: false, scene) }
@@ -337,23 +338,69 @@ fn all_files() -> Map<Text, List<u8>> {
   files
 }
 
+fn check_mislaid_catalog() {
+  intact = run_command("verify run")
+  expect intact.exit_code == 0
+  catalog = read_file_bytes("run/overview.catalog") else panic("it's intact")
+  remove_file("run/overview.catalog")
+  before = all_files()
+  for command in ["import", "append", "outline", "verify"] {
+    for input in ["v oops\n", "p 1Hz 1 2 3\n"] {
+      result = run_command("{command} run", input: input)
+      expect all_files() == before
+      expect result == failure(3, lost_catalog)
+    }
+  }
+
+  write_file("run/overview.catalog", catalog)
+  expect run_command("verify run") == intact
+}
+
 test "every command refuses a recording whose catalog is mislaid, until it's put back"
     with scenarios {
-  with_rig(() => {
-    intact = run_command("verify run")
-    catalog = read_file_bytes("run/overview.catalog") else panic("it was imported")
-    remove_file("run/overview.catalog")
-    before = all_files()
-    for command in ["import", "append", "outline", "verify"] {
-      for input in ["v oops\n", "p 1Hz 1 2 3\n"] {
-        result = run_command("{command} run", input: input)
-        expect all_files() == before
-        expect result == failure(3, lost_catalog)
+  with_rig(check_mislaid_catalog)
+}
+
+const last_import_operation = 60
+
+// Runs an import, and kills it if it gets as far as this file operation.
+fn kill_import_at(operation: Int, input: Str) {
+  (_, killed) = sim.pause_at_file_operation(
+    operation,
+    1m,
+    () => run_command("import run", input: input),
+    caller => sim.kill(caller),
+  )
+
+  if operation == last_import_operation { expect killed is none }  // So none was left out.
+}
+
+// How a recording comes to be in a folder, and its input. The copies are much like the import's.
+table Arrival    | input: Str {
+  imported       | "a 1Hz 1 2\na @5 3\n"
+  copy_same_size | "a 1Hz 2 1\na @5 3\n"
+  copy_longer    | "a 1Hz 1 2\na @5 3\na @9 4\n"
+}
+
+test "whatever an earlier import left in its folder, a recording outlives a mislaid catalog"
+    with scenarios {
+  (operation, arrival) = (each(1..=last_import_operation), each(Arrival.all))
+  with_tool(() => {
+    kill_import_at(operation, Arrival.imported.input)
+    match arrival {
+      :imported => if read_file_bytes("run/overview.catalog") is none {
+        expect run_command("verify run") == failure(1, "there's no recording here")
+        expect run_command("import run", input: arrival.input) == CommandResult {}
+      }
+      :copy_same_size | :copy_longer => {
+        expect run_command("import other", input: arrival.input) == CommandResult {}
+        for name in ["overview.blocks", "overview.catalog"] {
+          write_file("run/{name}", read_file_bytes("other/{name}") else panic("it was imported"))
+        }
       }
     }
 
-    write_file("run/overview.catalog", catalog)
-    expect run_command("verify run") == intact
+    check_mislaid_catalog()
   })
 }
 
