@@ -4,7 +4,6 @@
 - **What if a channel resumes between two ticks of its sample clock?** The spec doesn't say. A channel's clock ticks from time 0 at its rate, and a time in the input goes to the nearest tick (the later one, in a tie). That absorbs jitter and rounded timestamps, but can move a sample by up to half a period: 30 s for a channel sampled once a minute.
 - **Can a pause be filled in later?** Taken as no. A channel only grows at its end, so a batch that goes back in time is refused.
 - **Are there times before 0, as before a trigger?** Taken as no.
-- **Should `import` refuse a folder that has a block file but no catalog?** Taken as no, since a killed import leaves just that. But so does a recording whose catalog was mislaid or hasn't been copied yet. `verify` then says there's no recording, and even a refused import empties the block file. Refusing would mean removing a killed import's folder by hand.
 - **Should each appended batch have to give a time?** Taken as no. So a batch with none is recorded twice if it's appended twice, as when it's retried after a kill that came once it was saved.
 
 ## Rules that must always hold
@@ -17,6 +16,7 @@
 7. An outline reads raw samples only at the edges of its columns.
 8. A change to one recording never alters another.
 9. A batch that's cut off anywhere but at the end of a line is refused, and adds nothing.
+10. No command destroys the samples of a recording just because its catalog is missing.
 
 ## Other rules
 - Times are whole nanoseconds, up to about 292 years, so Unix times work. A finer time, a rate above 1 GHz and a column narrower than a nanosecond are refused.
@@ -26,9 +26,10 @@
 - A line is refused if it has a CR between two words, even in a comment.
 - The time before a channel's first sample, and after its last, is a gap.
 - `import` never replaces a recording that has a catalog.
-- A refused import leaves its folder behind, with an empty block file.
+- A refused import leaves its folder behind, with an empty block file. One that failed or was killed may also leave drafts, which the next import removes.
+- What an import left when it was killed, before imports wrote drafts, counts as a damaged recording if its block file isn't empty. Remove that file to try again.
 - Imports and appends to one recording wait their turn. `outline` and `verify` never wait, and see the last change that was completed.
-- A command stays with the folder that it opened, even if that's renamed or a link to it is changed. A change fails if the block file is moved or replaced meanwhile.
+- A command stays with the folder that it opened, even if that's renamed or a link to it is changed. A change fails if the block file is moved meanwhile, or another recording's is put in its place.
 - The folder may be reached through a symbolic link, but its two files can't be such links.
 - If the block file has another hard link, as after `cp -al`, the next change begins by copying it, which takes time and space.
 - An outline only notices damage in the blocks that it reads. It then stops, having printed only the channels before the damaged one.

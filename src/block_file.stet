@@ -107,7 +107,7 @@ pub fn Writer.flush(edit self, file: io.File) {
   @buffer.clear()
 }
 
-pub type Reader { file: io.File, size: Size }
+pub type Reader { file: io.File, pub readonly size: Size }
 
 pub fn Reader.new(take file: io.File) -> Reader {
   size = file.size()

@@ -75,6 +75,9 @@ fn run(command: Command, pace: Pace) {
     io.Folder.save_with,
     io.Folder.open,
     io.Folder.open_to_write,
+    io.Folder.create_new,
+    io.Folder.rename,
+    io.Folder.remove,
     io.File.stat,
     io.File.size,
     io.File.read_at,
@@ -106,8 +109,9 @@ fn run(command: Command, pace: Pace) {
 }
 
 table exit_code(error: RecordingError) -> u8 {
-  :missing or :exists                                  => refused
-  :damaged_catalog or :missing_blocks or :short_blocks => damaged
+  :missing or :exists                  => refused
+  :missing_catalog or :damaged_catalog => damaged
+  :missing_blocks or :short_blocks     => damaged
 }
 
 fn main() -> u8 { main_at(Pace {}) }

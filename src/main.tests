@@ -331,10 +331,11 @@ test "every command refuses a recording that has lost its block file" with scena
 
 const lost_catalog = "the catalog is missing, though the block file isn't empty"
 
-// Every file on the machine, with its contents.
-fn all_files() -> Map<Text, List<u8>> {
+// Every file in the recording's folder, with its contents.
+fn files_in_run() -> Map<Text, List<u8>> {
   var files = Map<Text, List<u8>>()
   main_host().edit_disk(disk => { files = disk.files })
+  files.retain((path, _) => path.starts_with("run/"))
   files
 }
 
@@ -343,11 +344,11 @@ fn check_mislaid_catalog() {
   expect intact.exit_code == 0
   catalog = read_file_bytes("run/overview.catalog") else panic("it's intact")
   remove_file("run/overview.catalog")
-  before = all_files()
+  before = files_in_run()
   for command in ["import", "append", "outline", "verify"] {
     for input in ["v oops\n", "p 1Hz 1 2 3\n"] {
       result = run_command("{command} run", input: input)
-      expect all_files() == before
+      expect files_in_run() == before
       expect result == failure(3, lost_catalog)
     }
   }
@@ -361,7 +362,7 @@ test "every command refuses a recording whose catalog is mislaid, until it's put
   with_rig(check_mislaid_catalog)
 }
 
-const last_import_operation = 60
+const last_import_operation = 100
 
 // Runs an import, and kills it if it gets as far as this file operation.
 fn kill_import_at(operation: Int, input: Str) {
@@ -401,6 +402,51 @@ test "whatever an earlier import left in its folder, a recording outlives a misl
     }
 
     check_mislaid_catalog()
+  })
+}
+
+test "a refused import leaves a recording that's all in its mislaid catalog alone" with scenarios {
+  with_tool(() => {
+    expect run_command("import run", input: "a 1Hz 1 2 3\n") == CommandResult {}
+    catalog = read_file_bytes("run/overview.catalog") else panic("it was imported")
+    remove_file("run/overview.catalog")
+    before = files_in_run()
+    expect run_command("import run", input: "a 1Hz{many(1)}\noops\n").exit_code == 1
+    expect files_in_run() == before
+    expect run_command("{each("append", "outline", "verify")} run")
+      == failure(1, "there's no recording here")
+
+    write_file("run/overview.catalog", catalog)
+    expect run_command("verify run").exit_code == 0
+  })
+}
+
+// Leaves the rig's import as if it had been killed just before its last rename.
+fn with_unfinished_rig(scene: fn()) {
+  with_rig(() => {
+    catalog = read_file_bytes("run/overview.catalog") else panic("it was imported")
+    remove_file("run/overview.catalog")
+    write_file("run/overview.catalog.draft", catalog)
+    expect run_command("verify run") == failure(1, "there's no recording here")
+    scene()
+  })
+}
+
+test "an import that follows a killed one is also made whole or not at all" with scenarios {
+  with_unfinished_rig(() => check_all_or_nothing("import run", input: "a 1Hz{many(5)}\n", reads: [
+    "verify run",
+  ]))
+}
+
+test "a reader never takes an import that's under way for a damaged recording" with scenarios {
+  folder = each("new", "run")
+  input = "a 1Hz{many(5)}\n{each("", "oops\n")}"
+  with_unfinished_rig(() => {
+    if each(true, false) {
+      check_concurrent("import {folder}", "verify {folder}", first_input: input)
+    } else {
+      check_concurrent("verify {folder}", "import {folder}", second_input: input)
+    }
   })
 }
 

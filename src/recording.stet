@@ -3,11 +3,14 @@
 // A change adds blocks past the end that the catalog knows of, syncs them, and only then replaces
 // the catalog, in one step. So a crash leaves the old recording or the new one, and readers need
 // no lock.
+//
+// An import writes both files as drafts, and then renames them, the catalog last. So blocks with no
+// catalog are a recording that has lost it, unless the draft of the catalog describes just those.
 import bytes
 import crc
 import file_details
 import io
-import ./block_file { Reader }
+import ./block_file { Damage, Reader }
 import ./catalog { Catalog }
 import ./ingest { Pace, Source }
 
@@ -19,6 +22,7 @@ const signature = "overview recording 1\n"
 pub table RecordingError | message: LogLine {
   missing                | "there's no recording here"
   exists                 | "there's a recording here already, which append can add to"
+  missing_catalog        | "the catalog is missing, though the block file isn't empty"
   damaged_catalog        | "the catalog is damaged"
   missing_blocks         | "the block file is missing"
   short_blocks           | "the block file has been cut short"
@@ -26,6 +30,8 @@ pub table RecordingError | message: LogLine {
 
 const catalog_name = "overview.catalog"
 const blocks_name = "overview.blocks"
+const draft_catalog_name = "overview.catalog.draft"
+const draft_blocks_name = "overview.blocks.draft"
 
 pub data Recording { catalog: Catalog, blocks: Reader, folder: io.Folder }
 
@@ -50,14 +56,36 @@ pub fn Recording.with_own_reader<T: Owned, E>(self, use: fn(Reader) -> T fails E
 }
 
 // An import or an append. It keeps other changes out, and nobody sees it until it's committed.
-pub type Change { folder: io.Folder, lock: io.Lock, catalog: Catalog, file: io.File }
+pub type Change { kind: Kind, folder: io.Folder, lock: io.Lock, catalog: Catalog, file: io.File }
+
+// The files that each kind of change writes.
+table Kind  | catalog_name: Str  | blocks_name: Str {
+  importing | draft_catalog_name | draft_blocks_name
+  appending | catalog_name       | blocks_name
+}
 
 pub fn begin_import(path: Path) -> Change {
+  // It only replaces blocks that an unfinished import left, and only removes drafts.
+  claim before io.Folder.save(_, _, _, _, _) { is_left_by_import returned true }
+  claim before io.Folder.remove(_, name, _) {
+    name == draft_catalog_name or name == draft_blocks_name
+  }
+
   folder = io.Folder.open_or_create(path)
   lock = folder.lock()
   if folder.exists(catalog_name) { fail RecordingError.exists }
-  file = folder.open_to_write(blocks_name)
-  Change(folder, lock, Catalog {}, file)
+  if filled_blocks(folder) is some(blocks) {
+    if not is_left_by_import(blocks, folder) { fail RecordingError.missing_catalog }
+    folder.save(blocks_name, [])
+  }
+
+  // A short recording is all in its catalog, so its empty block file stays in case that comes back.
+  // Opening it syncs the folder, so that a power cut can't leave the old blocks with no draft.
+  _ = folder.open_to_write(blocks_name)
+  folder.remove(draft_catalog_name)
+  folder.remove(draft_blocks_name)
+  file = folder.create_new(draft_blocks_name, replacing: blocks_name)
+  Change { kind: :importing, folder, lock, catalog: Catalog {}, file }
 }
 
 pub fn begin_append(path: Path) -> Change {
@@ -72,19 +100,11 @@ pub fn begin_append(path: Path) -> Change {
   }
 
   if file.size() < catalog.block_bytes { fail RecordingError.short_blocks }
-  Change(folder, lock, catalog, file)
-}
 
-// Cuts the file to the bytes that are in use, dropping what an unfinished run left there.
-fn Change.new(
-  take folder: io.Folder,
-  take lock: io.Lock,
-  take catalog: Catalog,
-  take file: io.File,
-) -> Change {
+  // Cuts the file to the bytes that are in use, dropping what an unfinished run left there.
   own = unshared(file, catalog.block_bytes, folder)
   own.resize(catalog.block_bytes)
-  Change { folder, lock, catalog, file: own }
+  Change { kind: :appending, folder, lock, catalog, file: own }
 }
 
 // A block file with another hard link may be another recording's too, so it's replaced by a copy
@@ -107,31 +127,84 @@ pub fn Change.commit(take self, take lines: Source, pace: Pace = Pace {}) {
     any ingest.add_lines returned catalog { holds_catalog(saved, catalog) }
   }
 
+  // An import's drafts only take their names once both are whole.
+  claim before io.Folder.rename(_, _, _, _, _) { io.Folder.save returned _ }
+
   size_before = @catalog.block_bytes
   catalog = ingest.add_lines(lines, take @catalog, @file, pace) catch e {
-    free_space_after(size_before, @file)
+    // If this fails, the next change does it.
+    match @kind {
+      :importing => @folder.remove(draft_blocks_name)
+      :appending => @file.resize(size_before)
+    } catch cause {
+      Log.line("overview: couldn't free unused space: {cause}")
+    }
+
     fail e
   }
 
   @file.sync()
 
   // The lock doesn't stop someone from moving another recording's files in.
-  named = @folder.stat(blocks_name) else fail RecordingError.missing_blocks
+  named = @folder.stat(@kind.blocks_name) else fail RecordingError.missing_blocks
   if not named.is_same_file(@file.stat()) { fail @file.error(:changed) }
-  @folder.save(catalog_name, encode_catalog(catalog))
+  @folder.save(@kind.catalog_name, encode_catalog(catalog))
+  if @kind is :importing { rename_drafts(@folder) }
 }
 
-// If this fails, the next change does it.
-fn free_space_after(size: Size, file: io.File) {
-  file.resize(size) catch e { Log.line("overview: couldn't free unused space: {e}") }
+fn rename_drafts(folder: io.Folder) {
+  // Neither replaces a recording's file that has been moved in since the import began.
+  named = folder.stat(blocks_name) else fail RecordingError.missing_blocks
+  if named.size > 0 { fail folder.error(blocks_name, :changed) }
+  if folder.exists(catalog_name) { fail RecordingError.exists }
+
+  folder.rename(draft_blocks_name, blocks_name)
+  folder.rename(draft_catalog_name, catalog_name)
 }
 
 fn read_catalog(folder: io.Folder) -> Catalog {
-  saved = folder.read(catalog_name) catch io.Error { reason: :missing, .. } {
-    fail RecordingError.missing
+  saved = read_if_there(folder, catalog_name) else {
+    // A reader has no lock, so an import may start again or finish while it looks at the blocks.
+    is_lost = filled_blocks(folder) is some(blocks)
+      and not is_left_by_import(blocks, folder)
+      and blocks.reopen(folder, blocks_name) is not none
+
+    read_if_there(folder, catalog_name) else {
+      fail if is_lost { RecordingError.missing_catalog } else { RecordingError.missing }
+    }
   }
 
   decode_catalog(saved) else fail RecordingError.damaged_catalog
+}
+
+fn read_if_there(folder: io.Folder, name: Str) -> List<u8>? {
+  folder.read(name) catch io.Error { reason: :missing, .. } { none }
+}
+
+// Opens the block file, unless it's missing or empty.
+fn filled_blocks(folder: io.Folder) -> Reader? {
+  if (try folder.stat(blocks_name)).kind is not :file { return none }
+  blocks = Reader(folder.open(blocks_name))
+  if blocks.size > 0 { blocks } else { none }
+}
+
+// Whether these are the blocks of an import that stopped between its two renames. A draft alone
+// doesn't show that, since another recording may have been copied in beside it.
+fn is_left_by_import(blocks: Reader, folder: io.Folder) -> Bool {
+  saved = read_if_there(folder, draft_catalog_name) else return false
+  draft = decode_catalog(saved) else return false
+  if draft.block_bytes != blocks.size { return false }
+
+  // Each block has the checksums of those below it, so the topmost stand for all.
+  for _, channel in draft.channels {
+    for span in channel.track.top {
+      if span.detail is not none {
+        _ = blocks.load(span) catch Damage(_) { return false }
+      }
+    }
+  }
+
+  true
 }
 
 spec fn holds_catalog(saved: [u8], catalog: Catalog) -> Bool {

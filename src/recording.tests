@@ -106,6 +106,25 @@ test "a change fails if another recording's files have been moved into its folde
   expect files_in("run") == other
 }
 
+test "an import doesn't replace a file that has been put in its folder meanwhile" {
+  name = each("overview.catalog", "overview.blocks")
+  change = begin_import("run")
+  io.save("run/{name}", "another recording's")
+  expect change.commit(lines_of("a 10Hz{" 7".repeat(2500)}")) fails _
+  expect io.read("run/{name}") == "another recording's".bytes
+}
+
+test "an import doesn't write to a draft that has become another recording's block file" {
+  change = begin_import("run")
+  io.make_folders("copy")
+  file_details.make_hard_link("run/{draft_blocks_name}", "copy/{draft_blocks_name}")
+  change.commit(lines_of("a 10Hz{" 7".repeat(2500)}"))
+  original = files_in("run")
+
+  begin_import("copy").commit(lines_of("a 10Hz{" 8".repeat(1100)}"))
+  expect files_in("run") == original
+}
+
 // Copies a recording as `cp -al` does.
 fn link_copy(from: Path, to: Path) {
   io.make_folders(to)
@@ -142,6 +161,8 @@ fn take_step(step: Step, number: Int, folder: Path) {
     :refused_append => expect begin_append(folder).commit(lines) fails BadLine { number: 3, .. }
     :import_again => {
       io.remove("{folder}/overview.catalog")
+      expect begin_import(folder) fails RecordingError.missing_catalog
+      io.remove("{folder}/overview.blocks")
       begin_import(folder).commit(lines)
     }
   }
