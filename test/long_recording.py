@@ -90,3 +90,29 @@ for command in ["outline", "verify"]:
             [os.environ["PROGRAM"], command, "parts"], stdout=full, stderr=subprocess.PIPE
         )
     assert done.returncode == 2, (command, done.returncode, done.stderr)
+
+# A long file that's cut off adds nothing, though the cores have written most of it by then.
+with open("cut", "w") as file:
+    file.write("".join(lines)[:-2])
+overview("import", "again", "cut", exit_code=1)
+overview("verify", "again", exit_code=1)
+
+# An import is no recording while it runs or once it's killed, and can be tried again.
+running = subprocess.Popen([os.environ["PROGRAM"], "import", "again"], stdin=subprocess.PIPE)
+try:
+    running.stdin.write("".join(lines[:3000]).encode())
+    running.stdin.flush()
+    overview("verify", "again", exit_code=1)
+finally:
+    running.kill()
+    running.wait()
+overview("verify", "again", exit_code=1)
+overview("import", "again", input="".join(lines))
+
+# No command touches a recording whose catalog is mislaid.
+os.rename("again/overview.catalog", "mislaid")
+for command in ["import", "append", "outline", "verify"]:
+    overview(command, "again", input="v oops\n", exit_code=3)
+assert os.listdir("again") == ["overview.blocks"]
+os.rename("mislaid", "again/overview.catalog")
+assert overview("verify", "again") == overview("verify", "parts")
