@@ -1,10 +1,7 @@
 # Notes
 
 ## Open questions about the spec
-- **What if a channel resumes between two ticks of its sample clock?** The spec doesn't say. A channel's clock ticks from time 0 at its rate, and a time in the input goes to the nearest tick (the later one, in a tie). That absorbs jitter and rounded timestamps, but can move a sample by up to half a period: 30 s for a channel sampled once a minute.
-- **Can a pause be filled in later?** Taken as no. A channel only grows at its end, so a batch that goes back in time is refused.
-- **Are there times before 0, as before a trigger?** Taken as no.
-- **Should each appended batch have to give a time?** Taken as no. So a batch with none is recorded twice if it's appended twice, as when it's retried after a kill that came once it was saved.
+None.
 
 ## Rules that must always hold
 1. A column's minimum, maximum and sum are exactly those of the samples that it covers.
@@ -19,6 +16,9 @@
 10. No command destroys the samples of a recording just because its catalog is missing.
 
 ## Other rules
+- A time goes to the nearest tick of its channel's clock, and to the later one in a tie.
+- A pause can't be filled in later, and there are no times before 0.
+- A batch needn't give a time.
 - Times are whole nanoseconds, up to about 292 years, so Unix times work. A finer time, a rate above 1 GHz and a column narrower than a nanosecond are refused.
 - A channel's rate never changes, though a later line may repeat it.
 - A channel's name is one word with no `#` or control characters. Names are compared byte for byte, and channels are listed in the order that they first appeared.
