@@ -232,6 +232,7 @@ simd fn read_windows(
   if start.at < word_bytes or text.get(start.at) != ' ' { return start }
   var at: Size = start.at, count: Size = start.count
   while count + max_words <= values.size {
+    // These bounds are why the slices below are in range.
     invariant start.at <= at <= text.size and start.count <= count <= values.size
 
     // Windows can end partway through a sample, so what's been read goes on to the next space.
