@@ -31,5 +31,5 @@ None.
 - Imports and appends to one recording wait their turn. `outline` and `verify` never wait, and see the last change that was completed.
 - A command stays with the folder that it opened, even if that's renamed or a link to it is changed. A change fails if the block file is moved meanwhile, or another recording's is put in its place.
 - The folder may be reached through a symbolic link, but its two files can't be such links.
-- If the block file has another hard link, as after `cp -al`, the next change begins by copying it, which takes time and space.
+- If the block file has another hard link, as after `cp -al`, the next append begins by copying it, which takes time and space.
 - An outline only notices damage in the blocks that it reads. It then stops, having printed only the channels before the damaged one.
