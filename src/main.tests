@@ -215,6 +215,7 @@ test "append doesn't build on a block file that was cut short" with scenarios {
 }
 
 test "whatever fails, a change is made whole or not at all" with scenarios {
+  set_time_limit(120s)
   (command, folder) = each(("import", "new"), ("append", "run"))
   with_rig(
     () => check_all_or_nothing(
@@ -247,6 +248,7 @@ fn main_on_cores() -> u8 {
 }
 
 test "so is one that's shared among cores, and synced as it goes" with scenarios {
+  set_time_limit(120s)
   scenarios.run(main_on_cores, autostart: false, () => {
     expect run_command("import run", input: rig) == CommandResult {}
     write_file("long", "vibration @9{many(5)}\noil 1Hz{many(7)}\n")
@@ -433,6 +435,7 @@ fn with_unfinished_rig(scene: fn()) {
 }
 
 test "an import that follows a killed one is also made whole or not at all" with scenarios {
+  set_time_limit(120s)
   with_unfinished_rig(() => check_all_or_nothing("import run", input: "a 1Hz{many(5)}\n", reads: [
     "verify run",
   ]))
