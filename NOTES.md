@@ -9,11 +9,13 @@ None.
 3. A pause shows as a gap and never as zeros, and recorded zeros never show as a gap.
 4. Appending in batches gives the same answers as importing everything at once.
 5. An import or an append that fails or is cut off leaves the recording as it was, or else complete.
-6. A damaged recording never gives a wrong outline, and `verify` finds the damage.
+6. A damaged recording never gives a wrong outline or a wrong list of events, and `verify` finds the damage.
 7. An outline reads raw samples only at the edges of its columns.
 8. A change to one recording never alters another.
 9. A batch that's cut off anywhere but at the end of a line is refused, and adds nothing.
 10. No command destroys the samples of a recording just because its catalog is missing.
+11. Each sample in a search's range that's beyond a limit is counted in exactly one event, and no other sample is. Each peak and its time are exact.
+12. A search reads raw samples only at the ends of its range, and from blocks that hold a sample that's beyond.
 
 ## Other rules
 - A time goes to the nearest tick of its channel's clock, and to the later one in a tie.
@@ -28,8 +30,11 @@ None.
 - `import` never replaces a recording that has a catalog.
 - A refused import leaves its folder behind, with an empty block file. One that failed or was killed may also leave drafts, which the next import removes.
 - What an import left when it was killed, before imports wrote drafts, counts as a damaged recording if its block file isn't empty. Remove that file to try again.
-- Imports and appends to one recording wait their turn. `outline` and `verify` never wait, and see the last change that was completed.
+- Imports and appends to one recording wait their turn. `outline`, `find` and `verify` never wait, and see the last change that was completed.
 - A command stays with the folder that it opened, even if that's renamed or a link to it is changed. A change fails if the block file is moved meanwhile, or another recording's is put in its place.
 - The folder may be reached through a symbolic link, but its two files can't be such links.
 - If the block file has another hard link, as after `cp -al`, the next append begins by copying it, which takes time and space.
-- An outline only notices damage in the blocks that it reads. It then stops, having printed only the channels before the damaged one.
+- An outline or a search only notices damage in the blocks that it reads. It then stops, having printed only the channels before the damaged one.
+- A search's `--below` may equal its `--above`. One that's greater is refused before the recording is opened.
+- An event's `edge` mark only looks at the tick on each side of it, even if `--join` reaches further.
+- With `--worst`, only the events that are listed decide a table's widths and decimal places.
