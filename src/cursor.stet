@@ -1,5 +1,6 @@
 // Reads forward through a channel, using the coarsest summaries that fit.
 import ./block_file { Reader, Window }
+import ./limits { Limits }
 import ./packed { Packed }
 import ./spans { Run, Span, are_true_of, is_recorded }
 import ./summary { Sample, Summary, combine, is_exact }
@@ -165,6 +166,53 @@ pub fn Cursor.has_sample_at(edit self, tick: Tick, blocks: Reader) -> Bool {
   }
 
   true
+}
+
+// Ticks that have no samples, or that all have one within the limits, or one tick that's beyond.
+pub type Stretch = pause | within | beyond(value: Int)
+
+// Moves at least one tick toward `end`, and returns what it passed.
+pub fn Cursor.next_stretch(edit self, end: Tick, limits: Limits, blocks: Reader) -> Stretch {
+  require @position < end
+
+  while @position >= @leaf.end {
+    if @ahead.last() is some(next) {
+      if next.summary is none and next.end > end {
+        @position = end
+        return :pause
+      }
+
+      if next.end <= end and as_one_stretch(next, limits) is some(stretch) {
+        @position = next.end
+        _ = @ahead.pop()
+        return stretch
+      }
+
+      @split_next(blocks)
+    } else if @position < @open.end() {
+      @leaf = @window.hold(@open)
+    } else {
+      @position = end
+      return :pause
+    }
+  }
+
+  value = @leaf.value(@window.bytes, @position)
+  if limits.is_beyond(value) {
+    @position += 1
+    return :beyond(value)
+  }
+
+  @position = @leaf.first_beyond(@window.bytes, @position + 1, min(end, @leaf.end), limits)
+  :within
+}
+
+// Returns none if the span's summary doesn't tell enough. It never says where a pause lies.
+fn as_one_stretch(span: Span, limits: Limits) -> Stretch? {
+  found = span.summary else return Stretch.pause
+  if found.count < span.end - span.start { return none }
+  if not limits.has_any_beyond(found) { return Stretch.within }
+  if found.count == 1 { Stretch.beyond(found.min) } else { none }
 }
 
 // Replaces the next span with what its block holds.

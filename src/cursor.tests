@@ -1,22 +1,8 @@
-import io
 import system { FakeDisk }
-import ./block_file { Writer }
 import ./track { Shape }
+import ./tracks { record }
 
 with Fs, Disk, FileInfo, FileControl = FakeDisk.new()
-
-// Records each value at its index, with a pause at each none.
-fn record(values: [Int?], shape: Shape) -> (Track, Reader) {
-  var track = Track(), out = Writer(0)
-  for tick, slot in values {
-    value = slot else continue
-    track.pause_until(tick, edit out, shape)
-    track.push(value, edit out, shape)
-  }
-
-  out.flush(io.open_to_write("blocks"))
-  (track, Reader(io.open("blocks")))
-}
 
 fn plain_summary(values: [Int?], start: Int, end: Int) -> Summary? {
   var found = List<Int>()
@@ -96,4 +82,46 @@ test "a cursor that knows its stops reads neighbors together, but only those tha
   reads = Disk.read_at.calls[before..]
   expect reads.size == read_count
   expect reads.all(call => call.result == :ok(blocks_per_read * block_bytes))
+}
+
+// Returns the stretch that each tick from `start` up to `end` was passed in.
+fn stretches(
+  track: Track,
+  blocks: Reader,
+  start: Tick,
+  end: Tick,
+  limits: Limits,
+) -> List<Stretch> {
+  var cursor = Cursor(track), found = List<Stretch>()
+  _ = cursor.read_to(start, blocks)
+  while cursor.position < end {
+    stretch = cursor.next_stretch(end, limits, blocks)
+    found.grow_to(cursor.position - start, stretch)
+  }
+
+  found
+}
+
+test "each tick is passed as a pause, or as within or beyond the limits" (
+  values: List<Int?>,
+  start: Step,
+  length: Step,
+  limits: Limits,
+  block_samples: Small,
+) {
+  (track, blocks) = record(values, Shape { block_samples, block_spans: 2 })
+  expect stretches(track, blocks, start, start + length, limits) == List.filled_by(length, i => {
+    some(some(value)) = values.get(start + i) else return Stretch.pause
+    if limits.below <= value <= limits.above { Stretch.within } else { Stretch.beyond(value) }
+  })
+}
+
+test "a spike needs one block from each layer, and a quiet track needs none" {
+  var values = List<Int?>.filled(256, 1)
+  values[149] = 9
+  (track, blocks) = record(values, Shape { block_samples: 4, block_spans: 4 })
+  (above, block_count) = each((9, 0), (8, 4))
+  before = Disk.read_at.calls.size
+  _ = stretches(track, blocks, 0, 256, Limits { above })
+  expect Disk.read_at.calls.size - before == block_count
 }

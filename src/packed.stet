@@ -1,5 +1,6 @@
 // Writes and summarizes blocks of raw samples in the form that they're saved in, which is what
 // `bytes.encode` makes of them. Going by way of a Run would take many times as long.
+import ./limits { Limits }
 import ./spans { Run, are_samples_from, summary_is_exact }
 import ./summary { Sample, Summary, combine, is_exact, summarizes }
 import ./timing { Tick }
@@ -224,6 +225,33 @@ pub fn pack(run: Run, edit buffer: List<u8>) -> Packed {
   }
 
   Packed { start: run.start, end: run.end(), packing: :signed64, at: 0 }
+}
+
+// Returns the sample at this tick.
+pub inline fn Packed.value(self, buffer: [u8], tick: Tick) -> Int {
+  require @start <= tick < @end
+
+  (samples, i) = (buffer[@at..], tick - @start)
+  match @packing {
+    :unsigned8 => samples[i]
+    :signed8 => i8.wrap(samples[i])
+    :unsigned16 => samples.load_le16(2 * i)
+    :signed16 => i16.wrap(samples.load_le16(2 * i))
+    :unsigned32 => samples.load_le32(4 * i)
+    :signed32 => i32.wrap(samples.load_le32(4 * i))
+    :unsigned64 | :signed64 => Int.wrap(samples.load_le64(8 * i))
+  }
+}
+
+// Returns the first tick from `start` whose sample is beyond the limits, or else `end`.
+pub fn Packed.first_beyond(self, buffer: [u8], start: Tick, end: Tick, limits: Limits) -> Tick {
+  require @start <= start <= end <= @end
+
+  for tick in start..end {
+    if limits.is_beyond(@value(buffer, tick)) { return tick }
+  }
+
+  end
 }
 
 // Returns the summary of the samples from `start` up to `end`.

@@ -47,6 +47,13 @@ test "any stretch of a saved block has the summary of its samples" (
   expect pack(run, edit other).summary(other, part.start, part.end()) == part.summary()
 }
 
+test "a saved block gives each of its samples" (range: Range, start: u32, count: u8, seed: u64) {
+  run = Run { start, values: range.values(Int(count) + 3, seed) }
+  buffer = concat(["before", saved_form(run)])
+  found = find(buffer, 6, buffer.size) else panic("a writer laid it out")
+  expect List.filled_by(run.values.size, i => found.value(buffer, run.start + i)) == run.values
+}
+
 test "a long block of extreme samples doesn't overflow" {
   range = each(Range.all)
   run = Run { start: 0, values: List.filled(2 * max_batch + 1, each(range.low, range.high)) }
