@@ -62,3 +62,40 @@ pub fn Model.column(self, instrument: Instrument, from: Int, to: Int) -> Text {
   (some(low), some(high)) = (values.min(), values.max()) else return "0 - - -"
   "{values.size} {low} {high} {values.sum(value => i128(value))}"
 }
+
+pub data Reading { tick: Int, value: Int }
+
+// An event, by the ticks of its first and last samples that are beyond.
+pub data Found { first: Int, last: Int, count: Int, peak: Reading, is_edge: Bool }
+
+pub fn Reading.past(self, below: Int, above: Int) -> i128 {
+  max(i128(@value) - above, i128(below) - @value)
+}
+
+// Takes the samples in the range. `is_near` says whether so many ticks fit in the time to join.
+pub fn events_in(
+  readings: [Reading],
+  below: Int,
+  above: Int,
+  is_near: fn(Int) -> Bool,
+) -> List<Found> {
+  ticks = Set.of(readings.map(reading => reading.tick))
+  var groups = List<List<Reading>>()
+  for reading in readings.filter(each => each.value > above or each.value < below) {
+    is_joined = groups.last()?.last() is some(before)
+      and (reading.tick == before.tick + 1 or is_near(reading.tick - before.tick))
+      and (reading.tick - before.tick).all_below(i => ticks.has(before.tick + i))
+    if is_joined { groups[groups.size - 1].push(reading) } else { groups.push([reading]) }
+  }
+
+  groups.map(group => {
+    (first, last) = (group[0].tick, group[group.size - 1].tick)
+    Found {
+      first,
+      last,
+      count: group.size,
+      peak: group.sorted_by(reading => (-reading.past(below, above), reading.tick))[0],
+      is_edge: not ticks.has(first - 1) or not ticks.has(last + 1),
+    }
+  })
+}

@@ -1,0 +1,77 @@
+import system { FakeDisk }
+import ./model { Found, Reading, events_in }
+import ./track { Shape }
+import ./tracks { record }
+
+with Fs, Disk, FileInfo, FileControl = FakeDisk.new()
+
+// Returns the events, and the number of samples in the range.
+fn search_all(track: Track, scope: Scope, blocks: Reader) -> (List<Event>, Int) {
+  var search = Search(track, scope, blocks), events = List<Event>()
+  while search.next(blocks) is some(event) { events.push(event) }
+  (events, search.sample_count)
+}
+
+fn expect_model(values: [Int?], shape: Shape, scope: Scope) {
+  var readings = List<Reading>()
+  for tick, slot in values {
+    if scope.start <= tick < scope.end and slot is some(value) {
+      readings.push(Reading { tick, value })
+    }
+  }
+
+  (track, blocks) = record(values, shape)
+  (events, sample_count) = search_all(track, scope, blocks)
+  expect sample_count == readings.size
+  expect events.map(event => Found {
+    first: event.start,
+    last: event.end - 1,
+    count: event.count,
+    peak: Reading { tick: event.peak_tick, value: event.peak },
+    is_edge: event.is_edge,
+  }) == events_in(readings, scope.limits.below, scope.limits.above, ticks => ticks <= scope.reach)
+}
+
+type Small = Int where 1 <= it <= 4
+type Ticks = Int where 0 <= it <= 40
+
+test "a search finds the model's events" (
+  values: List<Int?>,
+  start: Ticks,
+  length: Ticks,
+  limits: Limits,
+  reach: Small,
+  block_samples: Small,
+) {
+  scope = Scope { start, end: start + length, limits, reach }
+  expect_model(values, Shape { block_samples, block_spans: 2 }, scope)
+}
+
+test "so it does in every short track of pauses, quiet samples and spikes" {
+  slots: List<Int?> = [none, 0, 3, -4]
+  (limits, shape) = (Limits { below: -3, above: 2 }, Shape { block_samples: 2, block_spans: 2 })
+  (reach, (start, end)) = (each(1, 2, 3), each((0, 7), (1, 4)))
+  for code in 0..1 << 10 {
+    values = List.filled_by(5, i => slots[(code >> (2 * i)) & 3])
+    expect_model(values, shape, Scope { start, end, limits, reach })
+  }
+}
+
+// Four layers, with pauses of one tick and of three, and a few spikes of each sign.
+fn deep_values() -> List<Int?> {
+  List.filled_by(60, tick => {
+    if tick % 23 < 3 or tick == 37 { none } else { some(tick * 37 % 101 - 50) }
+  })
+}
+
+const deep_shape = Shape { block_samples: 3, block_spans: 2 }
+const deep_limits = Limits { below: -40, above: 30 }
+
+test "and in every range of a deep track" {
+  reach = each(1, 3, Int.max_value())
+  for start in 0..=62 {
+    for end in start..=62 {
+      expect_model(deep_values(), deep_shape, Scope { start, end, limits: deep_limits, reach })
+    }
+  }
+}
