@@ -7,11 +7,13 @@ const bar_width = 24
 const number_titles: List<Text> = ["samples", "missing", "min", "max", "sum"]
 
 // The least and the greatest of some numbers. One of the two is the longest to write.
-data Range { low: Int = Int.max_value(), high: Int = Int.min_value() }
+pub data Range { low: Int = Int.max_value(), high: Int = Int.min_value() }
 
-fn Range.add(edit self, low: Int, high: Int) { (@low, @high) = (min(@low, low), max(@high, high)) }
+pub fn Range.add(edit self, low: Int, high: Int) {
+  (@low, @high) = (min(@low, low), max(@high, high))
+}
 
-fn Range.width(self) -> Int {
+pub fn Range.width(self) -> Int {
   if @low > @high { 0 } else { max("{@low}".size, "{@high}".size) }
 }
 
@@ -38,13 +40,22 @@ pub fn Extremes.add(edit self, column: Column) {
 
 // Returns how many decimal places it takes to write every edge exactly.
 pub fn places_for(columns: Columns) -> Places {
-  var places: Places = 0, unit = nanos_per_second
+  var places: Places = 0
   for index in 0..=columns.count {
-    time = columns.edge(index)
-    while time % unit != 0 { (places, unit) = (places + 1, unit / 10) }
+    places = places_with(places, columns.edge(index))
     if places == 9 { break }
   }
 
+  places
+}
+
+// The nanoseconds that a time's last digit stands for, by its number of decimal places.
+const last_digit_nanos: List<Int> = List.filled_by(10, places => 10.pow(9 - places))
+
+// Returns how many it takes to write this time exactly, as well as those that took `least`.
+pub inline fn places_with(least: Places, time: Time) -> Places {
+  var places = least
+  while time % last_digit_nanos[places] != 0 { places += 1 }
   places
 }
 
@@ -71,7 +82,7 @@ pub fn Layout.new(extremes: Extremes, places: Places, last: Time) -> Layout {
 }
 
 // Includes the decimal point.
-fn fraction_width(places: Places) -> Int {
+pub fn fraction_width(places: Places) -> Int {
   if places == 0 { 0 } else { 1 + places }
 }
 
@@ -159,9 +170,9 @@ inline fn Range.bar_position(self, value: Int) -> Int {
 }
 
 // A time's whole seconds, and the characters of its nine decimal places.
-data TimeCell { seconds: Int, tenths: u8, rest: u64 }
+pub data TimeCell { seconds: Int, tenths: u8, rest: u64 }
 
-inline fn TimeCell.new(time: Time, places: Places) -> TimeCell {
+pub inline fn TimeCell.new(time: Time, places: Places) -> TimeCell {
   nanos = time % nanos_per_second
   TimeCell {
     seconds: time / nanos_per_second,
@@ -170,7 +181,7 @@ inline fn TimeCell.new(time: Time, places: Places) -> TimeCell {
   }
 }
 
-inline fn TimeCell.put(self, edit row: [u8], end: Int, places: Places) {
+pub inline fn TimeCell.put(self, edit row: [u8], end: Int, places: Places) {
   point = end - fraction_width(places)
   _ = digits.put_natural(edit row, point, u64(@seconds))
   if places == 0 { return }

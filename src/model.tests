@@ -99,3 +99,32 @@ pub fn events_in(
     }
   })
 }
+
+// Returns the heading and the rows, for a channel that has `samples` ticks in `seconds`.
+pub fn table_of(events: [Found], samples: Int, seconds: Int) -> Text {
+  times = events.map(event => {
+    [event.first, event.last + 1, event.peak.tick].map(
+      tick => seconds_text(Int(i128(tick) * seconds * second / samples))
+    )
+  })
+
+  var zeros = 0
+  while zeros < 9 and times.all(row => row.all(time => time.ends_with("0".repeat(zeros + 1)))) {
+    zeros += 1
+  }
+
+  var rows: List<List<Text>> = [["from", "to", "beyond", "peak", "at"]]
+  for i, event in events {
+    short = times[i].map(time => Text(time.first_bytes(time.size - zeros).trim_suffix(".")))
+    rows.push([short[0], short[1], "{event.count}", "{event.peak.value}", short[2]])
+  }
+
+  widths = List.filled_by(5, k => rows.map(row => row[k].size).max() else 0)
+  var text = ""
+  for i, row in rows {
+    text.add(List.filled_by(5, k => row[k].pad_start(widths[k])).join("  "))
+    text.add(if i > 0 and events[i - 1].is_edge { "  edge\n" } else { "\n" })
+  }
+
+  text
+}
