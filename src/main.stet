@@ -4,8 +4,12 @@ import file_details
 import io
 import system { Disk }
 import ./batch { BadLine }
+import ./block_file { Damage }
 import ./channel { DamagedChannel }
 import ./ingest { Pace }
+import ./limits { Limits }
+import ./listing { Listing }
+import ./query { Query }
 import ./recording { Change, Recording, RecordingError }
 import ./report
 import ./request { Request, RequestError }
@@ -16,6 +20,7 @@ type Command =
   | import_samples(recording: cli.File, file: cli.FileOrDash?)  // make a new recording
   | append(recording: cli.File, file: cli.FileOrDash?)  // add later samples, or new channels
   | outline(recording: cli.File, Request)  // print the minimum, maximum and sum of each column
+  | find(recording: cli.File, Query)  // list the samples that are beyond a limit, as events
   | verify(recording: cli.File)  // check every layer against the raw samples
 
 Command is cli.Cli { import_samples as "import" }
@@ -30,6 +35,18 @@ fn print_outline(saved: Recording, request: Request) {
   channels = request.channels_in(saved.catalog)
   columns = request.columns_for(channels.map(((_, channel)) => channel))
   report.print(saved, channels, columns)
+}
+
+fn print_events(saved: Recording, query: Query, limits: Limits) {
+  request = query.as_outline()
+  channels = request.channels_in(saved.catalog)
+  range = request.columns_for(channels.map(((_, channel)) => channel))
+  for i, (name, channel) in channels {
+    listing = Listing { name, channel, scope: query.scope(limits, range, channel.rate) }
+    listing.print(if i == 0 { "" } else { "\n" }, saved.blocks) catch Damage(damage) {
+      fail DamagedChannel { name, rate: channel.rate, damage }
+    }
+  }
 }
 
 // Unlike `Console.print`, this fails if the line can't be written.
@@ -104,6 +121,10 @@ fn run(command: Command, pace: Pace) {
       recording.begin_append(folder.path()).commit(lines, pace)
     }
     :outline(folder, request) => print_outline(recording.open(folder.path()), request)
+    :find(folder, query) => {
+      limits = query.limits()
+      print_events(recording.open(folder.path()), query, limits)
+    }
     :verify(folder) => verify_channels(recording.open(folder.path()))
   }
 }

@@ -179,6 +179,112 @@ test "an outline that makes no sense is refused" with scenarios {
   })
 }
 
+const knocks = """
+  vib 4Hz 3 50 60 -70 70 -50 2 55 0 52
+  vib @3 58 -1 4 -90 1 0
+  oil 1/3Hz 20 21
+  big 3Hz 0 9223372036854775807 -9223372036854775808 0
+
+  """
+
+fn expect_found(options: Str, expected: Str) {
+  with_tool(() => {
+    expect run_command("import run", input: knocks) == CommandResult {}
+    before = files_in_run()
+    expect run_command("find run {options}") == CommandResult { stdout: expected }
+    expect files_in_run() == before
+  })
+}
+
+test "find lists each channel's events, and marks those that may be longer" with scenarios {
+  expect_found(
+    "--above 50 --below -50 -c vib -c oil",
+    """
+      vib at 4 Hz: 5 events in 16 samples, 8 missing
+      from    to  beyond  peak    at
+      0.50  1.25       3   -70  0.75
+      1.75  2.00       1    55  1.75
+      2.25  2.50       1    52  2.25  edge
+      3.00  3.25       1    58  3.00  edge
+      3.75  4.00       1   -90  3.75
+
+      oil at 1/3 Hz: 0 events in 2 samples, 0 missing
+
+      """,
+  )
+}
+
+test "samples that are near each other are joined, but never across a pause" with scenarios {
+  expect_found(
+    "--above 50 --below -50 -c vib --join {each("0.75", "9223372036.854775807")}",
+    """
+      vib at 4 Hz: 2 events in 16 samples, 2 missing
+      from    to  beyond  peak    at
+      0.50  2.50       5   -70  0.75  edge
+      3.00  4.00       2   -90  3.75  edge
+
+      """,
+  )
+}
+
+test "a search keeps to its range, and doesn't round the time to join" with scenarios {
+  expect_found(
+    "--above 50 -c vib --from 0.6 --to 2 --join 0.749999999",
+    """
+      vib at 4 Hz: 2 events in 5 samples, 0 missing
+      from    to  beyond  peak    at
+      1.00  1.25       1    70  1.00
+      1.75  2.00       1    55  1.75  edge
+
+      """,
+  )
+}
+
+test "a search covers every channel by default, and any 64-bit sample" with scenarios {
+  expect_found(
+    "--above 100 --below -100",
+    """
+      vib at 4 Hz: 0 events in 16 samples, 8 missing
+
+      oil at 1/3 Hz: 0 events in 2 samples, 0 missing
+
+      big at 3 Hz: 1 event in 4 samples, 14 missing
+             from           to  beyond                  peak           at
+      0.333333333  1.000000000       2  -9223372036854775808  0.666666666
+
+      """,
+  )
+}
+
+test "a range may have one sample, no ticks, or thousands that are missing" with scenarios {
+  (options, counts) = each(
+    ("--to 0.000000001", "1 sample, 0 missing"),
+    ("--from 0.1 --to 0.2", "0 samples, 0 missing"),
+    ("--from 100 --to 500", "0 samples, 1,600 missing"),
+  )
+
+  expect_found("--above 3 --below 3 -c vib {options}", "vib at 4 Hz: 0 events in {counts}\n")
+}
+
+test "a search that makes no sense is refused" with scenarios {
+  with_rig(() => {
+    expect run_command("find {each("run", "other")} --above 5 --below 6")
+      == failure(1, "--below can't be greater than --above")
+    expect run_command("find run --above 5 -c vibration -c oil")
+      == failure(1, "there's no channel named oil")
+    expect run_command("find run --above 5 --from 8")
+      == failure(1, "the range from 8 to 8 s is empty")
+    expect run_command("find other --above 5") == failure(1, "there's no recording here")
+    for options in ["-c vibration", "--above 9223372036854775808", "--below 1 --join -1"] {
+      expect run_command("find run {options}") is CommandResult { exit_code: 2, stdout: "", .. }
+    }
+
+    expect run_command("import idle", input: "a 1Hz\n") == CommandResult {}
+    expect run_command("find idle --above 5")
+      == failure(1, "there are no samples to take a range from")
+  })
+}
+
 fn saved_files(folder: Str) -> List<List<u8>?> {
   [read_file_bytes("{folder}/overview.catalog"), read_file_bytes("{folder}/overview.blocks")]
 }
@@ -262,6 +368,7 @@ table Concurrent | arguments: Str {
   import_one     | "import new one"
   import_two     | "import new two"
   outline        | "outline run -n 7"
+  find           | "find run --above 0"
 }
 
 test "two commands at once act as if one ran after the other" with scenarios {
@@ -314,10 +421,22 @@ test "verify says where the damage is, and an outline that needs it is refused" 
   })
 }
 
+test "a search that needs a damaged block prints only the channels before it" with scenarios {
+  message = "channel vibration is damaged in layer 1, from 0 to 3 s: its block fails its checksum"
+  with_rig(() => {
+    quiet = run_command("find run --above 90")
+    first = run_command("find run --above 89 -c temperature")
+    flip_byte("run/overview.blocks", 20)
+    expect run_command("find run --above 89 -c temperature -c vibration -c temperature")
+      == CommandResult { ..failure(3, message), stdout: first.stdout }
+    expect run_command("find run --above 90") == quiet  // Nothing in that block is beyond this.
+  })
+}
+
 test "every command refuses a damaged catalog" with scenarios {
   with_rig(() => {
     flip_byte("run/overview.catalog", 40)
-    command = each("verify", "outline", "append")
+    command = each("verify", "outline", "find --above 0", "append")
     expect run_command("{command} run") == failure(3, "the catalog is damaged")
   })
 }
@@ -325,7 +444,7 @@ test "every command refuses a damaged catalog" with scenarios {
 test "every command refuses a recording that has lost its block file" with scenarios {
   with_rig(() => {
     remove_file("run/overview.blocks")
-    command = each("verify", "outline", "append")
+    command = each("verify", "outline", "find --above 0", "append")
     expect run_command("{command} run") == failure(3, "the block file is missing")
     expect read_file_bytes("run/overview.blocks") is none
   })
@@ -347,7 +466,7 @@ fn check_mislaid_catalog() {
   catalog = read_file_bytes("run/overview.catalog") else panic("it's intact")
   remove_file("run/overview.catalog")
   before = files_in_run()
-  for command in ["import", "append", "outline", "verify"] {
+  for command in ["import", "append", "outline", "find --above 0", "verify"] {
     for input in ["v oops\n", "p 1Hz 1 2 3\n"] {
       result = run_command("{command} run", input: input)
       expect files_in_run() == before

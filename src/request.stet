@@ -22,7 +22,12 @@ pub Request is cli.Cli {
   columns as "-n --columns N"
 }
 
-pub type RequestError = unknown_channel(Text) | no_samples | empty_range(Time, Time) | too_narrow
+pub type RequestError =
+  | unknown_channel(Text)
+  | no_samples
+  | empty_range(Time, Time)
+  | too_narrow
+  | crossed_limits
 
 pub RequestError is Shown {
   fn text(self) -> LogLine {
@@ -31,6 +36,7 @@ pub RequestError is Shown {
       :no_samples => "there are no samples to take a range from"
       :empty_range(from, to) => "the range from {time_text(from)} to {time_text(to)} s is empty"
       :too_narrow => "a column can't be narrower than a nanosecond"
+      :crossed_limits => "--below can't be greater than --above"
     }
   }
 }

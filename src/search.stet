@@ -36,8 +36,9 @@ pub fn Search.next(edit self, blocks: Reader) -> Event? {
   while @cursor.position < @scope.end {
     (tick, is_edge) = (@cursor.position, not @follows_sample)
     if @advance(blocks) is :beyond(peak) {
-      first = Event { start: tick, end: tick + 1, count: 1, peak, peak_tick: tick, is_edge }
-      return @complete(first, blocks)
+      var event = Event { start: tick, end: tick + 1, count: 1, peak, peak_tick: tick, is_edge }
+      @complete(edit event, blocks)
+      return event
     }
   }
 
@@ -45,17 +46,20 @@ pub fn Search.next(edit self, blocks: Reader) -> Event? {
 }
 
 // Adds to an event until a pause, the end of the range, or a tick that's out of reach.
-fn Search.complete(edit self, take event: Event, blocks: Reader) -> Event {
+fn Search.complete(edit self, edit event: Event, blocks: Reader) {
   while @cursor.position < @scope.end and @cursor.position - event.end < @scope.reach {
     tick = @cursor.position
     match @advance(blocks) {
       :beyond(value) => event.add(tick, value, @scope.limits)
       :within => {}
-      :pause => return Event { ..event, is_edge: event.is_edge or event.end == tick }
+      :pause => {
+        if event.end == tick { event.is_edge = true }
+        return
+      }
     }
   }
 
-  Event { ..event, is_edge: event.is_edge or event.end == @scope.end }
+  if event.end == @scope.end { event.is_edge = true }
 }
 
 fn Search.advance(edit self, blocks: Reader) -> cursor.Stretch {

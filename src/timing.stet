@@ -66,6 +66,9 @@ pub fn Rate.first_tick_from(self, time: Time) -> Tick {
   divide(i128(time) * @samples + @nanos() - 1, @nanos())
 }
 
+// Returns how many ticks apart two samples can be, and still be at most this long apart.
+pub fn Rate.ticks_within(self, time: Time) -> Int { divide(i128(time) * @samples, @nanos()) }
+
 // Most times and rates are small enough for the processor's own division, which is much quicker.
 inline fn divide(above: i128, below: i128) -> Int {
   if u64.of(above) is some(a) and u64.of(below) is some(b) {

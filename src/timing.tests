@@ -35,6 +35,12 @@ test "a time goes to the nearest tick, and a tie to the later one" {
   expect audio.nearest_tick(23_000) == 1
 }
 
+test "a time that's a nanosecond short of a number of ticks doesn't reach that far" {
+  expect every_minute.ticks_within(120_000_000_000) == 2
+  expect every_minute.ticks_within(119_999_999_999) == 1
+  expect audio.ticks_within(22_675) == 0 and audio.ticks_within(22_676) == 1
+}
+
 test "a tick's time leads back to that tick" (rate: Rate, wanted: Tick) {
   tick = min(wanted, rate.last_tick())
   expect rate.first_tick_from(rate.time_of(tick)) == tick

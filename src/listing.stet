@@ -1,0 +1,66 @@
+// Prints a channel's events.
+//
+// They're counted and measured before anything is printed, which also finds a damaged block in
+// time. If they're too many to keep, they're then found again, so that any number fits in memory.
+import io
+import ./block_file { Reader }
+import ./channel { Channel }
+import ./event_table { Extremes, Table }
+import ./search { Event, Scope, Search }
+
+// Tests pass smaller sizes.
+pub data Sizes { max_kept_events: Int = 1 << 14 }
+
+pub data Listing { name: Str, channel: read Channel, scope: Scope, sizes: Sizes = Sizes {} }
+
+data Totals { events: Int, samples: Int }
+
+const write_bytes = 1 << 15
+
+// The separator goes before the title, unless damage stops it first.
+pub fn Listing.print(self, separator: Str, blocks: Reader) {
+  var extremes = Extremes(@channel.rate), kept = List<Event>(), row_count = 0
+  totals = @each_row(blocks, event => {
+    extremes.add(event)
+    row_count += 1
+    if row_count <= @sizes.max_kept_events { kept.push(event) }
+  })
+
+  table = Table(extremes)
+  var text = concat([separator, @title(totals)])
+  if row_count > 0 { text.extend(table.heading()) }
+  if kept.size == row_count {
+    for event in kept { add_row(event, table, edit text) }
+  } else {
+    _ = @each_row(blocks, event => add_row(event, table, edit text))
+  }
+
+  write(edit text)
+}
+
+// Passes on the events that the table lists, in its order.
+fn Listing.each_row<E>(self, blocks: Reader, handle: fn(Event) fails E) -> Totals {
+  var search = Search(@channel.track, @scope, blocks), events = 0
+  while search.next(blocks) is some(event) {
+    handle(event)
+    events += 1
+  }
+
+  Totals { events, samples: search.sample_count }
+}
+
+fn Listing.title(self, totals: Totals) -> Text {
+  (events, samples) = (totals.events.with_noun("event"), totals.samples.with_noun("sample"))
+  missing = (@scope.end - @scope.start - totals.samples).with_commas()
+  "{@name} at {@channel.rate.text()} Hz: {events} in {samples}, {missing} missing\n"
+}
+
+fn add_row(event: Event, table: Table, edit text: List<u8>) {
+  table.add_row(event, edit text)
+  if text.size >= write_bytes { write(edit text) }
+}
+
+fn write(edit text: List<u8>) {
+  io.with_stdout(add => add(text))
+  text.clear()
+}

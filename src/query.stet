@@ -1,0 +1,45 @@
+// What the user asks to find.
+import cli
+import ./limits { Limits }
+import ./request { Request, RequestError }
+import ./search { Scope }
+import ./timing { Columns, Rate, Seconds }
+
+pub data Query {
+  above: Int?,           // list the samples that are greater than this
+  below: Int?,           // and those that are less than this
+  join: Seconds?,        // put samples at most this far apart in one event (default: 0)
+  from: Seconds?,        // where the range starts (default: the first sample)
+  to: Seconds?,          // where it ends, not included (default: after the last sample)
+  channels: List<Text>,  // search only this channel
+} where above is not none or below is not none, "give --above, --below or both"
+
+pub Query is cli.Cli {
+  above as "--above N"
+  below as "--below N"
+  join as "--join SECONDS"
+  from as "--from SECONDS"
+  to as "--to SECONDS"
+  channels as "-c --channel NAME"
+}
+
+pub fn Query.limits(self) -> Limits {
+  (below, above) = (@below else Limits {}.below, @above else Limits {}.above)
+  if below > above { fail RequestError.crossed_limits }
+  Limits { below, above }
+}
+
+// A search has the channels and the range of an outline with one column.
+pub fn Query.as_outline(self) -> Request {
+  Request { channels: @channels, from: @from, to: @to, columns: 1 }
+}
+
+// Puts the query in terms of one channel's ticks.
+pub fn Query.scope(self, limits: Limits, range: Columns, rate: Rate) -> Scope {
+  Scope {
+    start: rate.first_tick_from(range.from),
+    end: rate.first_tick_from(range.to),
+    limits,
+    reach: max(rate.ticks_within(@join?.time else 0), 1),
+  }
+}
