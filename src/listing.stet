@@ -6,12 +6,24 @@ import io
 import ./block_file { Reader }
 import ./channel { Channel }
 import ./event_table { Extremes, Table }
+import ./ranking { Ranking }
 import ./search { Event, Scope, Search }
 
 // Tests pass smaller sizes.
-pub data Sizes { max_kept_events: Int = 1 << 14 }
+pub data Sizes {
+  max_kept_events: Int = 1 << 14,
+  max_ranked_events: Int = 1 << 17,  // how many of the worst one search can pick
+} where max_ranked_events >= 1
 
-pub data Listing { name: Str, channel: read Channel, scope: Scope, sizes: Sizes = Sizes {} }
+pub type WorstCount = Int where it >= 1
+
+pub data Listing {
+  name: Str,
+  channel: read Channel,
+  scope: Scope,
+  worst: WorstCount?,  // none lists them all, in order of time
+  sizes: Sizes = Sizes {},
+}
 
 data Totals { events: Int, samples: Int }
 
@@ -40,6 +52,22 @@ pub fn Listing.print(self, separator: Str, blocks: Reader) {
 
 // Passes on the events that the table lists, in its order.
 fn Listing.each_row<E>(self, blocks: Reader, handle: fn(Event) fails E) -> Totals {
+  wanted = @worst else return @each_event(blocks, handle)
+
+  // If they're too many to rank at once, each search picks the worst of those that are left.
+  var listed = 0, last: Event? = none
+  loop {
+    room = min(wanted - listed, @sizes.max_ranked_events)
+    var ranking = Ranking(@scope.limits, room, last)
+    totals = @each_event(blocks, event => ranking.add(event))
+    events = ranking.worst_first()
+    for event in events { handle(event) }
+    (listed, last) = (listed + room, events.last())
+    if listed >= min(wanted, totals.events) { return totals }
+  }
+}
+
+fn Listing.each_event<E>(self, blocks: Reader, handle: fn(Event) fails E) -> Totals {
   var search = Search(@channel.track, @scope, blocks), events = 0
   while search.next(blocks) is some(event) {
     handle(event)

@@ -42,7 +42,8 @@ fn print_events(saved: Recording, query: Query, limits: Limits) {
   channels = request.channels_in(saved.catalog)
   range = request.columns_for(channels.map(((_, channel)) => channel))
   for i, (name, channel) in channels {
-    listing = Listing { name, channel, scope: query.scope(limits, range, channel.rate) }
+    scope = query.scope(limits, range, channel.rate)
+    listing = Listing { name, channel, scope, worst: query.worst }
     listing.print(if i == 0 { "" } else { "\n" }, saved.blocks) catch Damage(damage) {
       fail DamagedChannel { name, rate: channel.rate, damage }
     }

@@ -5,7 +5,7 @@ import server/scenarios {
   run_command, write_file,
 }
 import sim
-import ./model { Burst, Model, seconds_text }
+import ./model { Asked, Burst, Model, seconds_text }
 
 fn with_tool(scene: fn()) { scenarios.run(main, autostart: false, scene) }
 
@@ -227,6 +227,36 @@ test "samples that are near each other are joined, but never across a pause" wit
   )
 }
 
+test "the worst events are those furthest past their limits, and the earlier in a tie"
+    with scenarios {
+  expect_found(
+    "--above 50 --below -82 -c vib --worst 3",
+    """
+      vib at 4 Hz: 6 events in 16 samples, 2 missing
+      from    to  beyond  peak    at
+      1.00  1.25       1    70  1.00
+      0.50  0.75       1    60  0.50
+      3.00  3.25       1    58  3.00  edge
+
+      """,
+  )
+}
+
+test "events that aren't listed add no width or decimal places" with scenarios {
+  expected = """
+    a at 4 Hz: 2 events in 8 samples, 0 missing
+    from  to  beyond  peak  at
+       0   1       4  5000   0  edge
+
+    """
+
+  with_tool(() => {
+    expect run_command("import run", input: "a 4Hz 5000 1 1 1 0 -4000 0 0\n") == CommandResult {}
+    expect run_command("find run --above 0 --below 0 --worst 1")
+      == CommandResult { stdout: expected }
+  })
+}
+
 test "a search keeps to its range, and doesn't round the time to join" with scenarios {
   expect_found(
     "--above 50 -c vib --from 0.6 --to 2 --join 0.749999999",
@@ -275,7 +305,12 @@ test "a search that makes no sense is refused" with scenarios {
     expect run_command("find run --above 5 --from 8")
       == failure(1, "the range from 8 to 8 s is empty")
     expect run_command("find other --above 5") == failure(1, "there's no recording here")
-    for options in ["-c vibration", "--above 9223372036854775808", "--below 1 --join -1"] {
+    for options in [
+      "-c vibration",
+      "--above 9223372036854775808",
+      "--below 1 --join -1",
+      "--below 1 --worst 0",
+    ] {
       expect run_command("find run {options}") is CommandResult { exit_code: 2, stdout: "", .. }
     }
 
@@ -576,18 +611,30 @@ type Bursts = List<(Burst, Bool)> where 1 <= it.size <= 6
 type HalfPeriods = Int where 0 <= it <= 9000
 type ColumnCount = Int where 1 <= it <= 7
 
-test "any batches give the model's answers, and the same files as one import" (
-  bursts: Bursts,
-  start: HalfPeriods,
-  length: HalfPeriods,
-  count: ColumnCount,
-) with scenarios {
+fn batches_of(bursts: Bursts) -> (Model, List<Text>) {
   var model = Model {}, batches: List<Text> = [""]
   for (burst, starts_batch) in bursts {
     if starts_batch { batches.push("") }
     batches[batches.size - 1].add(model.add(burst))
   }
 
+  (model, batches)
+}
+
+fn import_in_batches(batches: [Text]) {
+  for i, batch in batches {
+    command = if i == 0 { "import" } else { "append" }
+    expect run_command("{command} parts", input: batch) == CommandResult {}
+  }
+}
+
+test "any batches give the model's answers, and the same files as one import" (
+  bursts: Bursts,
+  start: HalfPeriods,
+  length: HalfPeriods,
+  count: ColumnCount,
+) with scenarios {
+  (model, batches) = batches_of(bursts)
   instrument = bursts[0].0.instrument
   (from, width) = (start * instrument.period() / 2, (length + 1) * instrument.period() / 2)
   range = "--from {seconds_text(from)} --to {seconds_text(from + width)} -n {count}"
@@ -597,16 +644,43 @@ test "any batches give the model's answers, and the same files as one import" (
 
   with_tool(() => {
     expect run_command("import whole", input: batches.join("")) == CommandResult {}
-    for i, batch in batches {
-      command = if i == 0 { "import" } else { "append" }
-      expect run_command("{command} parts", input: batch) == CommandResult {}
-    }
-
+    import_in_batches(batches)
     expect saved_files("parts") == saved_files("whole")
     expect run_command("verify parts").exit_code == 0
 
     output = run_command("outline parts -c {instrument.name} {range}").stdout
     rows = output.lines()[2..].map(row => row.words().list())
     expect rows.map(row => "{row[2]} {row[4]} {row[5]} {row[6]}") == expected
+  })
+}
+
+type Limit = Int where -3 <= it <= 3
+type Periods = Int where 0 <= it <= 4
+type Worst = Int where 1 <= it <= 5
+
+test "any batches give the model's events" (
+  bursts: Bursts,
+  start: u8,
+  length: HalfPeriods,
+  limits: (Limit, Limit),
+  join: Periods,
+  worst: Worst?,
+) with scenarios {
+  (model, batches) = batches_of(bursts)
+  instrument = bursts[0].0.instrument
+  half = instrument.period() / 2
+  asked = Asked {
+    from: start * half,
+    to: (start + length + 1) * half,
+    below: min(limits.0, limits.1),
+    above: max(limits.0, limits.1),
+    join: join * instrument.period(),
+    worst,
+  }
+
+  with_tool(() => {
+    import_in_batches(batches)
+    expect run_command("find parts -c {instrument.name} {asked.options()}")
+      == CommandResult { stdout: model.listing(instrument, asked) }
   })
 }

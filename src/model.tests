@@ -68,7 +68,7 @@ pub data Reading { tick: Int, value: Int }
 // An event, by the ticks of its first and last samples that are beyond.
 pub data Found { first: Int, last: Int, count: Int, peak: Reading, is_edge: Bool }
 
-pub fn Reading.past(self, below: Int, above: Int) -> i128 {
+fn Reading.past(self, below: Int, above: Int) -> i128 {
   max(i128(@value) - above, i128(below) - @value)
 }
 
@@ -127,4 +127,38 @@ pub fn table_of(events: [Found], samples: Int, seconds: Int) -> Text {
   }
 
   text
+}
+
+// A search's options. Its times are in nanoseconds.
+pub data Asked { from: Int, to: Int, below: Int, above: Int, join: Int, worst: Int? }
+
+pub fn Asked.options(self) -> Text {
+  times = "--from {seconds_text(@from)} --to {seconds_text(@to)} --join {seconds_text(@join)}"
+  options = "{times} --below {@below} --above {@above}"
+  if @worst is some(count) { "{options} --worst {count}" } else { options }
+}
+
+// Returns all that a search of one channel prints.
+pub fn Model.listing(self, instrument: Instrument, asked: Asked) -> Text {
+  (samples, period) = (instrument.samples, instrument.seconds * second)
+  var ticks = Set<Int>()
+  for tick in 0..=asked.to * samples / period {
+    if asked.from * samples <= tick * period < asked.to * samples { _ = ticks.add(tick) }
+  }
+
+  readings = @recorded
+    .filter(sample => sample.instrument == instrument and ticks.has(sample.tick))
+    .map(sample => Reading { tick: sample.tick, value: sample.value })
+  var events =
+    events_in(readings, asked.below, asked.above, apart => apart * period <= asked.join * samples)
+
+  counts = "{events.size.with_noun("event")} in {readings.size.with_noun("sample")}"
+  missing = (ticks.size - readings.size).with_commas()
+  title = "{instrument.name} at {instrument.rate} Hz: {counts}, {missing} missing\n"
+  if asked.worst is some(count) {
+    events.sort_by(event => (-event.peak.past(asked.below, asked.above), event.first))
+    events.truncate(count)
+  }
+
+  if events.is_empty() { title } else { title + table_of(events, samples, instrument.seconds) }
 }

@@ -1,6 +1,7 @@
 // What the user asks to find.
 import cli
 import ./limits { Limits }
+import ./listing { WorstCount }
 import ./request { Request, RequestError }
 import ./search { Scope }
 import ./timing { Columns, Rate, Seconds }
@@ -9,6 +10,7 @@ pub data Query {
   above: Int?,           // list the samples that are greater than this
   below: Int?,           // and those that are less than this
   join: Seconds?,        // put samples at most this far apart in one event (default: 0)
+  worst: WorstCount?,    // list only the K events that are furthest past their limits
   from: Seconds?,        // where the range starts (default: the first sample)
   to: Seconds?,          // where it ends, not included (default: after the last sample)
   channels: List<Text>,  // search only this channel
@@ -18,6 +20,7 @@ pub Query is cli.Cli {
   above as "--above N"
   below as "--below N"
   join as "--join SECONDS"
+  worst as "--worst K"
   from as "--from SECONDS"
   to as "--to SECONDS"
   channels as "-c --channel NAME"
