@@ -1,4 +1,6 @@
+import io
 import system { FakeDisk }
+import ./block_file { Damage }
 import ./model { Found, Reading, events_in }
 import ./track { Shape }
 import ./tracks { record }
@@ -74,4 +76,29 @@ test "and in every range of a deep track" {
       expect_model(deep_values(), deep_shape, Scope { start, end, limits: deep_limits, reach })
     }
   }
+}
+
+test "a changed byte never gives other events, and only matters in raw samples that are needed" {
+  values = deep_values()
+  (track, blocks) = record(values, deep_shape)
+  scope = Scope { start: each(0, 7), end: each(50, 62), limits: deep_limits, reach: each(1, 9) }
+  (intact, expected) = (io.read("blocks"), search_all(track, scope, blocks))
+  var noticed = 0
+  for at in 0..intact.size {
+    var changed = copy intact
+    changed[at] ^= 1
+    io.save("blocks", changed)
+    found = search_all(track, scope, Reader(io.open("blocks"))) catch Damage(damage) {
+      (start, end) = (damage.span.start, damage.span.end)
+      has_spike = values[start..end].any(slot => slot is some(value) and not -40 <= value <= 30)
+      expect start < scope.end and scope.start < end
+      expect damage.span.layer() > 1 or has_spike or start < scope.start or scope.end < end
+      noticed += 1
+      continue
+    }
+
+    expect found == expected
+  }
+
+  expect 0 < noticed < intact.size
 }

@@ -72,6 +72,27 @@ while (peak := max((r for r in rows if r[2] != "0"), key=lambda r: int(r[5])))[2
     expect_exact("vibration", rows)
 assert int(peak[5]) == SPIKE and ceil(Fraction(peak[0]) * 2560) == SPIKE_TICK, peak
 
+# A search goes straight to it, and counts the pause.
+def find(*options):
+    return overview("find", "whole", "-c", "vibration", *options)
+
+
+assert find("--above", "900", "--below", "-900") == (
+    "vibration at 2560 Hz: 1 event in 16,128,000 samples, 2,304,000 missing\n"
+    "          from              to  beyond   peak              at\n"
+    "5432.025000000  5432.025390625       1  31000  5432.025000000\n"
+)
+
+# A search doesn't wait for an append, and doesn't see it until it's complete.
+running = subprocess.Popen([os.environ["PROGRAM"], "append", "parts"], stdin=subprocess.PIPE)
+try:
+    running.stdin.write(b"vibration" + b" 999" * 2_000_000 + b"\n")
+    running.stdin.flush()
+    assert overview("find", "parts", "-c", "vibration", "--above", "900") == find("--above", "900")
+finally:
+    running.kill()
+    running.wait()
+
 # An outline that reads little doesn't meet one damaged byte, but verify does.
 assert overview("verify", "whole").count("is intact") == 3
 intact = outline("vibration")
@@ -81,13 +102,15 @@ with open("whole/overview.blocks", "r+b") as blocks:
     blocks.seek(100)
     blocks.write(bytes([byte ^ 1]))
 assert outline("vibration") == intact
+assert ": 1 event in" in find("--above", "900")
+assert overview("find", "whole", "--above", "0", exit_code=3) == ""
 assert "vibration is damaged in layer 1, from 0 to 0.4 s" in overview("verify", "whole", exit_code=3)
 
 # A report that can't be written has the exit code of any other file that can't be.
-for command in ["outline", "verify"]:
+for command in ["outline", "find --above 0", "verify"]:
     with open("/dev/full", "w") as full:
         done = subprocess.run(
-            [os.environ["PROGRAM"], command, "parts"], stdout=full, stderr=subprocess.PIPE
+            [os.environ["PROGRAM"], *command.split(), "parts"], stdout=full, stderr=subprocess.PIPE
         )
     assert done.returncode == 2, (command, done.returncode, done.stderr)
 
