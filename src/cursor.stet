@@ -2,7 +2,7 @@
 import ./block_file { Reader, Window }
 import ./limits { Limits }
 import ./packed { Packed }
-import ./spans { Run, Span, are_true_of, is_recorded }
+import ./spans { Run, Span, are_true_of, is_recorded, recorded_totals }
 import ./summary { Sample, Summary, combine, is_exact }
 import ./timing { Tick }
 import ./track { Track }
@@ -171,11 +171,55 @@ pub fn Cursor.has_sample_at(edit self, tick: Tick, blocks: Reader) -> Bool {
 // Ticks that have no samples, or that all have one within the limits, or one tick that's beyond.
 pub type Stretch = pause | within | beyond(value: Int)
 
+pub spec fn Stretch.is_true_of(
+  self,
+  samples: [Sample],
+  start: Int,
+  end: Int,
+  limits: Limits,
+) -> Bool {
+  match self {
+    :pause => is_exact(none, samples, start, end)
+    :within => samples.count(sample => sample.is_in(start, end)) == end - start
+      and limits.catches_none(samples, start, end)
+    :beyond(value) => limits.passed_by(value) > 0 and is_recorded(samples, start, value)
+  }
+}
+
+// Whether a search up to `end` has a reason to load the span's block. One that has fewer samples
+// than ticks only holds summaries, since raw samples are on consecutive ticks.
+pub spec fn is_worth_opening(span: Span, end: Int, limits: Limits) -> Bool {
+  found = span.summary else return false
+  span.start < end < span.end
+    or found.max > limits.above
+    or found.min < limits.below
+    or found.count < span.end - span.start
+}
+
 // Moves at least one tick toward `end`, and returns what it passed.
 pub fn Cursor.next_stretch(edit self, end: Tick, limits: Limits, blocks: Reader) -> Stretch {
   require @position < end
+  claim if succeeds { old @position < @position <= end }
+  claim if succeeds and result is :beyond(_) { @position == old @position + 1 }
+  claim every samples: List<Sample> {
+    if succeeds and (old self).is_true_of(samples) and loaded_truly(samples) {
+      result.is_true_of(samples, old @position, @position, limits) and @is_true_of(samples)
+    }
+  }
+
+  claim before Reader.fetch(_, spans, _) {
+    every span in spans {
+      (span.start == old @position and is_worth_opening(span, end, limits))
+        or (old @stops).fall_inside(span)
+    }
+  }
 
   while @position >= @leaf.end {
+    invariant @position == old @position
+    invariant every samples: List<Sample> {
+      if (old self).is_true_of(samples) and loaded_truly(samples) { @is_true_of(samples) }
+    }
+
     if @ahead.last() is some(next) {
       if next.summary is none and next.end > end {
         @position = end
@@ -203,12 +247,20 @@ pub fn Cursor.next_stretch(edit self, end: Tick, limits: Limits, blocks: Reader)
     return :beyond(value)
   }
 
-  @position = @leaf.first_beyond(@window.bytes, @position + 1, min(end, @leaf.end), limits)
+  stop = @leaf.first_beyond(@window.bytes, @position + 1, min(end, @leaf.end), limits)
+  proof values_are_within(@leaf, @window.bytes, @position, stop, limits)
+  @position = stop
   :within
 }
 
 // Returns none if the span's summary doesn't tell enough. It never says where a pause lies.
 fn as_one_stretch(span: Span, limits: Limits) -> Stretch? {
+  claim every samples: List<Sample> {
+    if span.is_true_of(samples) and result is some(stretch) {
+      stretch.is_true_of(samples, span.start, span.end, limits)
+    }
+  }
+
   found = span.summary else return Stretch.pause
   if found.count < span.end - span.start { return none }
   if not limits.has_any_beyond(found) { return Stretch.within }
@@ -250,4 +302,19 @@ pub fn Stops.fall_inside(self, span: Span) -> Bool {
 proof fn stack_is_in_order(stack: [Span], from: Int, to: Int) {
   require is_stacked(stack, from, to)
   claim every i in 0..stack.size - 1 { stack[stack.size - 1].end <= stack[i].start }
+}
+
+proof fn values_are_within(leaf: Packed, buffer: [u8], start: Tick, end: Tick, limits: Limits) {
+  require leaf.start <= start <= end <= leaf.end
+  require every i in start - leaf.start..end - leaf.start {
+    limits.below <= leaf.values(buffer)[i] <= limits.above
+  }
+
+  claim every samples: List<Sample> {
+    if leaf.is_true_of(buffer, samples) { Stretch.within.is_true_of(samples, start, end, limits) }
+  } by {
+    if leaf.is_true_of(buffer, samples) {
+      recorded_totals(leaf.values(buffer)[start - leaf.start..end - leaf.start], samples, start)
+    }
+  }
 }

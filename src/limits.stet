@@ -1,8 +1,20 @@
 // The limits that a search holds samples to.
-import ./summary { Summary }
+import ./summary { Sample, Summary }
 
 // A limit that isn't given is one that no sample can pass.
 pub data Limits { below: Int = Int.min_value(), above: Int = Int.max_value() } where below <= above
+
+// Returns how far past the nearer limit a value is, which is only above 0 if it's beyond.
+pub spec fn Limits.passed_by(self, value: Int) -> Int { max(value - @above, @below - value) }
+
+// Whether the sample is beyond the limits, and on a tick from `start` up to `end`.
+pub spec fn Limits.catches(self, sample: Sample, start: Int, end: Int) -> Bool {
+  sample.is_in(start, end) and (sample.value > @above or sample.value < @below)
+}
+
+pub spec fn Limits.catches_none(self, samples: [Sample], start: Int, end: Int) -> Bool {
+  every sample in samples { not @catches(sample, start, end) }
+}
 
 pub fn Limits.is_beyond(self, value: Int) -> Bool { value > @above or value < @below }
 

@@ -230,6 +230,7 @@ pub fn pack(run: Run, edit buffer: List<u8>) -> Packed {
 // Returns the sample at this tick.
 pub inline fn Packed.value(self, buffer: [u8], tick: Tick) -> Int {
   require @start <= tick < @end
+  claim result == @values(buffer)[tick - @start]
 
   (samples, i) = (buffer[@at..], tick - @start)
   match @packing {
@@ -246,8 +247,12 @@ pub inline fn Packed.value(self, buffer: [u8], tick: Tick) -> Int {
 // Returns the first tick from `start` whose sample is beyond the limits, or else `end`.
 pub fn Packed.first_beyond(self, buffer: [u8], start: Tick, end: Tick, limits: Limits) -> Tick {
   require @start <= start <= end <= @end
+  claim start <= result <= end
+  claim every i in start - @start..result - @start { not limits.is_beyond(@values(buffer)[i]) }
 
   for tick in start..end {
+    invariant every i in start - @start..tick - @start { not limits.is_beyond(@values(buffer)[i]) }
+
     if limits.is_beyond(@value(buffer, tick)) { return tick }
   }
 

@@ -119,7 +119,7 @@ fn followed_by(earlier: Summary?, value: Int) -> Summary? {
   combine(earlier, summary.of_sample(value))
 }
 
-proof fn totals_split(samples: [Sample], start: Int, middle: Int, end: Int) {
+pub proof fn totals_split(samples: [Sample], start: Int, middle: Int, end: Int) {
   require start <= middle <= end
   claim samples.count(sample => sample.is_in(start, end))
     == samples.count(sample => sample.is_in(start, middle))
@@ -137,7 +137,7 @@ pub proof fn summary_is_exact(found: Summary, values: [Int], samples: [Sample], 
   recorded_totals(values, samples, start)
 }
 
-proof fn recorded_totals(values: [Int], samples: [Sample], start: Int) {
+pub proof fn recorded_totals(values: [Int], samples: [Sample], start: Int) {
   require are_samples_from(samples, start, values)
 
   spec end = start + values.size
