@@ -7,7 +7,7 @@ import ./block_file { Reader }
 import ./channel { Channel }
 import ./event_table { Extremes, Table }
 import ./ranking { Ranking }
-import ./search { Event, Scope, Search }
+import ./search { Event, Scope, Totals, each_event }
 
 // Tests pass smaller sizes.
 pub data Sizes {
@@ -24,8 +24,6 @@ pub data Listing {
   worst: WorstCount?,  // none lists them all, in order of time
   sizes: Sizes = Sizes {},
 }
-
-data Totals { events: Int, samples: Int }
 
 const write_bytes = 1 << 15
 
@@ -52,29 +50,19 @@ pub fn Listing.print(self, separator: Str, blocks: Reader) {
 
 // Passes on the events that the table lists, in its order.
 fn Listing.each_row<E>(self, blocks: Reader, handle: fn(Event) fails E) -> Totals {
-  wanted = @worst else return @each_event(blocks, handle)
+  wanted = @worst else return each_event(@channel.track, @scope, blocks, handle)
 
   // If they're too many to rank at once, each search picks the worst of those that are left.
   var listed = 0, last: Event? = none
   loop {
     room = min(wanted - listed, @sizes.max_ranked_events)
     var ranking = Ranking(@scope.limits, room, last)
-    totals = @each_event(blocks, event => ranking.add(event))
+    totals = each_event(@channel.track, @scope, blocks, event => ranking.add(event))
     events = ranking.worst_first()
     for event in events { handle(event) }
     (listed, last) = (listed + room, events.last())
     if listed >= min(wanted, totals.events) { return totals }
   }
-}
-
-fn Listing.each_event<E>(self, blocks: Reader, handle: fn(Event) fails E) -> Totals {
-  var search = Search(@channel.track, @scope, blocks), events = 0
-  while search.next(blocks) is some(event) {
-    handle(event)
-    events += 1
-  }
-
-  Totals { events, samples: search.sample_count }
 }
 
 fn Listing.title(self, totals: Totals) -> Text {

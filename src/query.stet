@@ -39,6 +39,12 @@ pub fn Query.as_outline(self) -> Request {
 
 // Puts the query in terms of one channel's ticks.
 pub fn Query.scope(self, limits: Limits, range: Columns, rate: Rate) -> Scope {
+  // It has just the ticks whose times are in the range.
+  claim every tick: Int {
+    (result.start <= tick < result.end)
+      == (not rate.is_before(tick, range.from) and rate.is_before(tick, range.to))
+  }
+
   Scope {
     start: rate.first_tick_from(range.from),
     end: rate.first_tick_from(range.to),

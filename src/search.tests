@@ -9,9 +9,10 @@ with Fs, Disk, FileInfo, FileControl = FakeDisk.new()
 
 // Returns the events, and the number of samples in the range.
 fn search_all(track: Track, scope: Scope, blocks: Reader) -> (List<Event>, Int) {
-  var search = Search(track, scope, blocks), events = List<Event>()
-  while search.next(blocks) is some(event) { events.push(event) }
-  (events, search.sample_count)
+  var events = List<Event>()
+  totals = each_event(track, scope, blocks, event => events.push(event))
+  expect totals.events == events.size
+  (events, totals.samples)
 }
 
 fn expect_model(values: [Int?], shape: Shape, scope: Scope) {

@@ -67,7 +67,13 @@ pub fn Rate.first_tick_from(self, time: Time) -> Tick {
 }
 
 // Returns how many ticks apart two samples can be, and still be at most this long apart.
-pub fn Rate.ticks_within(self, time: Time) -> Int { divide(i128(time) * @samples, @nanos()) }
+pub fn Rate.ticks_within(self, time: Time) -> Int {
+  claim every ticks: Int {
+    (ticks <= result) == (ticks * @seconds * 1_000_000_000 <= time * @samples)
+  }
+
+  divide(i128(time) * @samples, @nanos())
+}
 
 // Most times and rates are small enough for the processor's own division, which is much quicker.
 inline fn divide(above: i128, below: i128) -> Int {
