@@ -251,8 +251,6 @@ pub fn Packed.first_beyond(self, buffer: [u8], start: Tick, end: Tick, limits: L
   claim every i in start - @start..result - @start { not limits.is_beyond(@values(buffer)[i]) }
 
   for tick in start..end {
-    invariant every i in start - @start..tick - @start { not limits.is_beyond(@values(buffer)[i]) }
-
     if limits.is_beyond(@value(buffer, tick)) { return tick }
   }
 

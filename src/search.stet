@@ -189,7 +189,6 @@ fn Search.next(edit self, blocks: Reader) -> Event? {
   }
 
   while @cursor.position < @scope.end {
-    invariant from <= @position() and @scope == old @scope
     invariant every samples: List<Sample> {
       if (old self).is_true_of(samples) and loaded_truly(samples) {
         @is_true_of(samples) and limits.catches_none(samples, from, @position())
@@ -224,7 +223,6 @@ fn Search.complete(edit self, edit event: Event, blocks: Reader) {
   }
 
   while @cursor.position < @scope.end and @cursor.position - event.end < @scope.reach {
-    invariant old event.start == event.start < event.end <= @position() and @scope == old @scope
     invariant every samples: List<Sample> {
       if (old self).is_true_of(samples)
           and (old event).is_true_of(samples, limits)
