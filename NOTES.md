@@ -8,7 +8,7 @@ None.
 2. No spike is lost or counted twice: each sample in the range is in exactly one column.
 3. A pause shows as a gap and never as zeros, and recorded zeros never show as a gap.
 4. Appending in batches gives the same answers as importing everything at once.
-5. An import or an append that fails or is cut off leaves the recording as it was, or else complete.
+5. An import, with or without `--replace`, or an append that fails or is cut off leaves the recording as it was, or else complete.
 6. A damaged recording never gives a wrong outline or a wrong list of events, and `verify` finds the damage.
 7. An outline reads raw samples only at the edges of its columns.
 8. A change to one recording never alters another.
@@ -16,21 +16,24 @@ None.
 10. No command destroys the samples of a recording just because its catalog is missing.
 11. Each sample in a search's range that's beyond a limit is counted in exactly one event, and no other sample is. Each peak and its time are exact.
 12. A search reads raw samples only at the ends of its range, and from blocks that hold a sample that's beyond.
+13. Once a recording has been replaced, every answer is the one that a first import of the same input would give.
+14. Without `--replace`, an import never replaces a recording.
 
 ## Other rules
 - A time goes to the nearest tick of its channel's clock, and to the later one in a tie.
 - A pause can't be filled in later, and there are no times before 0.
 - A batch needn't give a time.
 - Times are whole nanoseconds, up to about 292 years, so Unix times work. A finer time, a rate above 1 GHz and a column narrower than a nanosecond are refused.
-- A channel's rate never changes, though a later line may repeat it.
+- A channel's rate never changes until the recording is replaced, though a later line may repeat it.
 - A channel's name is one word with no `#` or control characters. Names are compared byte for byte, and channels are listed in the order that they first appeared.
 - Byte-order marks before a line's first word are ignored. One with no newline after it still counts as a line that was cut off.
 - A line is refused if it has a CR between two words, even in a comment.
 - The time before a channel's first sample, and after its last, is a gap.
-- `import` never replaces a recording that has a catalog.
-- A refused import leaves its folder behind, with an empty block file. One that failed or was killed may also leave drafts, which the next import removes.
-- What an import left when it was killed, before imports wrote drafts, counts as a damaged recording if its block file isn't empty. Remove that file to try again.
-- Imports and appends to one recording wait their turn. `outline`, `find` and `verify` never wait, and see the last change that was completed.
+- `--replace` also replaces a recording that has lost its catalog, but only once the input has been accepted.
+- With `--replace`, input that only names channels holds no samples. It's refused even if there's no recording yet. One sample in any channel is enough.
+- A refused import that found no recording leaves its folder behind, with an empty block file. Any import that failed or was killed may leave drafts, which the next import or append removes.
+- What an import left when it was killed, before imports wrote drafts, counts as a damaged recording if its block file isn't empty. Remove that file, or give `--replace`, to try again.
+- Imports and appends to one recording wait their turn. `outline`, `find` and `verify` never wait, and see the last change that was completed. One that has opened a recording goes on reading it, even if it's replaced.
 - A command stays with the folder that it opened, even if that's renamed or a link to it is changed. A change fails if the block file is moved meanwhile, or another recording's is put in its place.
 - The folder may be reached through a symbolic link, but its two files can't be such links.
 - If the block file has another hard link, as after `cp -al`, the next append begins by copying it, which takes time and space.
