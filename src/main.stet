@@ -96,6 +96,7 @@ fn run(command: Command, pace: Pace) {
     io.Folder.create_new,
     io.Folder.rename,
     io.Folder.remove,
+    io.Folder.sync,
     io.File.stat,
     io.File.size,
     io.File.read_at,

@@ -6,6 +6,10 @@
 //
 // An import writes both files as drafts, and then renames them, the catalog last. So blocks with no
 // catalog are a recording that has lost it, unless the draft of the catalog describes just those.
+//
+// Two files can't be replaced in one step. So to replace a recording, its new blocks wait under
+// another name, and the step is to save a pending catalog, which says to look for them there first.
+// Then they take the old blocks' name, and the catalog is saved again as an ordinary one.
 import bytes
 import crc
 import file_details
@@ -16,8 +20,10 @@ import ./ingest { Pace, Source }
 
 part proofs/batches
 
-// The catalog's file is this line, a checksum of the rest, and the encoded Catalog.
+// The catalog's file is one of these lines, which have the same size, a checksum of the rest, and
+// the encoded Catalog.
 const signature = "overview recording 1\n"
+const pending_signature = "overview replacing 1\n"
 
 pub table RecordingError | message: LogLine {
   missing                | "there's no recording here"
@@ -32,6 +38,9 @@ const catalog_name = "overview.catalog"
 const blocks_name = "overview.blocks"
 const draft_catalog_name = "overview.catalog.draft"
 const draft_blocks_name = "overview.blocks.draft"
+const pending_blocks_name = "overview.blocks.pending"
+
+data SavedCatalog { catalog: Catalog, is_pending: Bool }
 
 pub data Recording { catalog: Catalog, blocks: Reader, folder: io.Folder }
 
@@ -41,12 +50,14 @@ pub fn open(path: Path) -> Recording {
   }
 
   // The catalog comes first, so that the file has all of its blocks, even during an append.
-  catalog = read_catalog(folder)
-  file = folder.open(blocks_name) catch io.Error { reason: :missing, .. } {
-    fail RecordingError.missing_blocks
-  }
+  saved = read_catalog(folder)
+  file = open_blocks(folder, saved) else fail RecordingError.missing_blocks
+  Recording { catalog: saved.catalog, blocks: Reader(file), folder }
+}
 
-  Recording { catalog, blocks: Reader(file), folder }
+fn open_blocks(folder: io.Folder, saved: SavedCatalog) -> io.File? {
+  pending = if saved.is_pending { open_if_there(folder, pending_blocks_name) } else { none }
+  pending else open_if_there(folder, blocks_name)
 }
 
 // Cores that share one open file slow each other's reads, so this opens it again if it still can.
@@ -74,6 +85,7 @@ pub fn begin_import(path: Path) -> Change {
   folder = io.Folder.open_or_create(path)
   lock = folder.lock()
   if folder.exists(catalog_name) { fail RecordingError.exists }
+  if has_pending_blocks(folder) { fail RecordingError.missing_catalog }
   if filled_blocks(folder) is some(blocks) {
     if not is_left_by_import(blocks, folder) { fail RecordingError.missing_catalog }
     folder.save(blocks_name, [])
@@ -94,7 +106,9 @@ pub fn begin_append(path: Path) -> Change {
   }
 
   lock = folder.lock()
-  catalog = read_catalog(folder)
+  saved = read_catalog(folder)
+  tidy_up(folder, saved)
+  catalog = take saved.catalog
   file = folder.open_to_write(blocks_name, create: false) catch io.Error { reason: :missing, .. } {
     fail RecordingError.missing_blocks
   }
@@ -105,6 +119,25 @@ pub fn begin_append(path: Path) -> Change {
   own = unshared(file, catalog.block_bytes, folder)
   own.resize(catalog.block_bytes)
   Change { kind: :appending, folder, lock, catalog, file: own }
+}
+
+// Finishes a replacement that stopped after it had saved its catalog, and frees the space of one
+// that stopped sooner.
+fn tidy_up(folder: io.Folder, saved: SavedCatalog) {
+  if saved.is_pending {
+    folder.sync()  // Otherwise a power cut could bring the old catalog back, but not its blocks.
+    settle(folder, saved.catalog)
+  } else {
+    folder.remove(pending_blocks_name, durable: false)
+  }
+
+  folder.remove(draft_blocks_name, durable: false)
+}
+
+// Turns a recording whose catalog is pending into an ordinary one, and so frees the old blocks.
+fn settle(folder: io.Folder, catalog: Catalog) {
+  if folder.exists(pending_blocks_name) { folder.rename(pending_blocks_name, blocks_name) }
+  folder.save(catalog_name, encode_catalog(catalog))
 }
 
 // A block file with another hard link may be another recording's too, so it's replaced by a copy
@@ -162,23 +195,34 @@ fn rename_drafts(folder: io.Folder) {
   folder.rename(draft_catalog_name, catalog_name)
 }
 
-fn read_catalog(folder: io.Folder) -> Catalog {
+fn read_catalog(folder: io.Folder) -> SavedCatalog {
   saved = read_if_there(folder, catalog_name) else {
     // A reader has no lock, so an import may start again or finish while it looks at the blocks.
-    is_lost = filled_blocks(folder) is some(blocks)
-      and not is_left_by_import(blocks, folder)
-      and blocks.reopen(folder, blocks_name) is not none
+    is_lost = has_pending_blocks(folder)
+      or (filled_blocks(folder) is some(blocks)
+        and not is_left_by_import(blocks, folder)
+        and blocks.reopen(folder, blocks_name) is not none)
 
     read_if_there(folder, catalog_name) else {
       fail if is_lost { RecordingError.missing_catalog } else { RecordingError.missing }
     }
   }
 
-  decode_catalog(saved) else fail RecordingError.damaged_catalog
+  catalog = decode_catalog(saved) else fail RecordingError.damaged_catalog
+  SavedCatalog { catalog, is_pending: saved.starts_with(pending_signature) }
+}
+
+fn open_if_there(folder: io.Folder, name: Str) -> io.File? {
+  folder.open(name) catch io.Error { reason: :missing, .. } { none }
 }
 
 fn read_if_there(folder: io.Folder, name: Str) -> List<u8>? {
   folder.read(name) catch io.Error { reason: :missing, .. } { none }
+}
+
+// These may be all the samples of a recording whose catalog is mislaid.
+fn has_pending_blocks(folder: io.Folder) -> Bool {
+  folder.stat(pending_blocks_name) is some(found) and found.size > 0
 }
 
 // Opens the block file, unless it's missing or empty.
@@ -212,16 +256,17 @@ spec fn holds_catalog(saved: [u8], catalog: Catalog) -> Bool {
 
   at = signature.size + 4
   saved.size >= at
-    and saved[..signature.size] == signature
+    and (saved[..signature.size] == signature or saved[..signature.size] == pending_signature)
     and saved.load_le32(signature.size) == crc.crc32c(0, saved[at..])
     and bytes.spells(saved[at..], catalog)
 }
 
-fn encode_catalog(catalog: Catalog) -> List<u8> {
+fn encode_catalog(catalog: Catalog, is_pending: Bool = false) -> List<u8> {
   claim holds_catalog(result, catalog)
 
   body = bytes.encode(catalog)
-  concat([signature, crc.crc32c(0, body).le_bytes(), body])
+  first_line = if is_pending { pending_signature } else { signature }
+  concat([first_line, crc.crc32c(0, body).le_bytes(), body])
 }
 
 fn decode_catalog(saved: [u8]) -> Catalog? {
@@ -229,7 +274,7 @@ fn decode_catalog(saved: [u8]) -> Catalog? {
     if holds_catalog(saved, catalog) { result == catalog }
   }
 
-  rest = try saved.strip_prefix(signature)
+  rest = try (saved.strip_prefix(signature) else saved.strip_prefix(pending_signature))
   checksum = try rest.le32(0)
   body = rest[4..]
   if crc.crc32c(0, body) != checksum { return none }

@@ -180,3 +180,46 @@ test "recordings that share their files act as if each had its own" (steps: Step
     for i in 0..=2 { expect files_in("./linked{i}") == files_in("./own{i}") }
   }
 }
+
+const new_line = "a 20Hz" + " 8".repeat(1100)
+
+// Leaves "run" as if a replacement had stopped just after it saved its catalog, and imports the
+// same line into "fresh".
+fn stop_while_pending(old_samples: Size) {
+  import_line(List.filled(old_samples, 7))
+  begin_import("fresh").commit(lines_of(new_line))
+  io.copy_file("fresh/{blocks_name}", "run/{pending_blocks_name}")
+  io.save("run/{catalog_name}", encode_catalog(open("fresh").catalog, is_pending: true))
+}
+
+test "a pending catalog finds its blocks under either name, and an append settles it" {
+  stop_while_pending(old_samples: 2500)
+  if each(false, true) { io.rename("run/{pending_blocks_name}", "run/{blocks_name}") }
+  saved = open("run")
+  span = saved.catalog.channels.get("a")?.track.top[0] else panic("it was imported")
+  expect saved.with_own_reader(blocks => blocks.load(span).summary())?.max == 8
+
+  for folder in ["run", "fresh"] { begin_append("./{folder}").commit(lines_of("a @99 1")) }
+  expect files_in("run") == files_in("fresh")
+  expect io.list_names("run") == io.list_names("fresh")
+}
+
+test "an ordinary catalog ignores the blocks that a replacement left, and an append frees them" {
+  import_line(List.filled(2500, 7))
+  before = files_in("run")
+  io.save("run/{each(draft_blocks_name, pending_blocks_name)}", "left over")
+  expect open("run").blocks.size == before[1].size
+
+  begin_append("run").commit(lines_of(""))
+  expect files_in("run") == before
+  expect io.list_names("run") == [blocks_name, catalog_name]
+}
+
+test "pending blocks outlive a mislaid catalog, even if the old block file is empty" {
+  stop_while_pending(old_samples: each(1, 2500))
+  io.remove("run/{catalog_name}")
+  expect open("run") fails RecordingError.missing_catalog
+  expect begin_import("run") fails RecordingError.missing_catalog
+  expect begin_append("run") fails RecordingError.missing_catalog
+  expect io.read("run/{pending_blocks_name}") == io.read("fresh/{blocks_name}")
+}
