@@ -17,13 +17,20 @@ import ./verify
 
 // Stores instrument channels beside layered summaries, and outlines any stretch of them.
 type Command =
-  | import_samples(recording: cli.File, file: cli.FileOrDash?)  // make a new recording
+  // make a new recording, or start one again with --replace
+  | import_samples(recording: cli.File, file: cli.FileOrDash?, ImportOptions)
   | append(recording: cli.File, file: cli.FileOrDash?)  // add later samples, or new channels
   | outline(recording: cli.File, Request)  // print the minimum, maximum and sum of each column
   | find(recording: cli.File, Query)  // list the samples that are beyond a limit, as events
   | verify(recording: cli.File)  // check every layer against the raw samples
 
 Command is cli.Cli { import_samples as "import" }
+
+data ImportOptions {
+  replace: Bool,  // throw away the recording that's there, once the input has been accepted
+}
+
+ImportOptions is cli.Cli
 
 const refused: u8 = 1
 const io_failed: u8 = 2
@@ -114,9 +121,15 @@ fn run(command: Command, pace: Pace) {
 
   match command {
     // The input is opened first, so that a wrong name for it leaves nothing behind.
-    :import_samples(folder, file) => {
+    :import_samples(folder, file, options) => {
       lines = ingest.open(file?.path())
-      recording.begin_import(folder.path()).commit(lines, pace)
+      change = if options.replace {
+        recording.begin_replace(folder.path())
+      } else {
+        recording.begin_import(folder.path())
+      }
+
+      change.commit(lines, pace)
     }
     :append(folder, file) => {
       lines = ingest.open(file?.path())

@@ -13,13 +13,15 @@ fn failure(exit_code: u8, message: Str) -> CommandResult {
   CommandResult { exit_code, stderr: "overview: {message}\n" }
 }
 
+const already_here =
+  "there's a recording here already, which append can add to, or --replace can replace"
+
 test "import reads a file or standard input, and never replaces a recording" with scenarios {
   with_tool(() => {
     write_file("in", "a 1Hz 1 2 3\n")
     expect run_command("import one in") == CommandResult {}
     expect run_command("import two", input: "a 1Hz 1 2 3\n") == CommandResult {}
-    expect run_command("import one", input: "b 1Hz 9\n")
-      == failure(1, "there's a recording here already, which append can add to")
+    expect run_command("import one", input: "b 1Hz 9\n") == failure(1, already_here)
     expect read_file_bytes("one/overview.catalog") == read_file_bytes("two/overview.catalog")
     expect run_command("import three nothing") == failure(2, "\"nothing\": no such file or folder")
   })
@@ -607,6 +609,105 @@ test "a reader never takes an import that's under way for a damaged recording" w
   })
 }
 
+test "--replace makes a recording or starts it again, and an append carries on" with scenarios {
+  events = """
+    vib at 4 Hz: 2 events in 5 samples, 2 missing
+    from    to  beyond  peak    at
+    0.25  0.50       1     9  0.25
+    1.50  1.75       1    20  1.50  edge
+
+    """
+
+  with_tool(() => {
+    expect run_command("import run --replace", input: "vib 2Hz 1 9 -3 4\noil 1Hz 70 71\n")
+      == CommandResult {}
+    write_file("fixed.txt", "vib 4Hz 1 9 -3 4\n")
+    expect run_command("import run fixed.txt") == failure(1, already_here)
+    expect run_command("import run fixed.txt --replace") == CommandResult {}
+    expect run_command("verify run")
+      == CommandResult { stdout: "channel vib is intact: 4 samples at 4 Hz, from 0 to 1 s\n" }
+    expect run_command("append run", input: "vib @1.5 20\n") == CommandResult {}
+    expect run_command("find run --above 5") == CommandResult { stdout: events }
+
+    write_file("run/overview.catalog", "not a catalog\n")
+    write_file("run/overview.blocks", "not blocks\n")
+    expect run_command("import run --replace", input: "oil 1Hz @10 7 8 9\n") == CommandResult {}
+    expect run_command("verify run")
+      == CommandResult { stdout: "channel oil is intact: 3 samples at 1 Hz, from 10 to 13 s\n" }
+  })
+}
+
+test "only import takes --replace, and the help says so" with scenarios {
+  with_rig(() => {
+    for command in ["append", "outline", "find --above 0", "verify"] {
+      expect run_command("{command} run --replace")
+        is CommandResult { exit_code: 2, stdout: "", .. }
+    }
+
+    for command in ["--help", "import --help"] {
+      expect run_command(command).stdout.contains("--replace")
+    }
+  })
+}
+
+// What may have become of a recording by the time that it's replaced.
+type Condition = intact | bad_catalog | no_catalog | bad_block | short_blocks | no_blocks | gone
+
+fn with_rig_in(condition: Condition, scene: fn()) {
+  with_rig(() => {
+    write_file("run/notes.txt", "the mount was loose\n")
+    match condition {
+      :intact => {}
+      :bad_catalog => flip_byte("run/overview.catalog", 40)
+      :no_catalog => remove_file("run/overview.catalog")
+      :bad_block => flip_byte("run/overview.blocks", 20)
+      :short_blocks => write_file("run/overview.blocks", "")
+      :no_blocks => remove_file("run/overview.blocks")
+      :gone => {
+        remove_file("run/overview.catalog")
+        write_file("run/overview.blocks", "")
+      }
+    }
+
+    scene()
+  })
+}
+
+// Checks that the folder has just the files of a first import, and the notes.
+fn expect_first_import_of(input: Str) {
+  expect run_command("import fresh", input: input) == CommandResult {}
+  expect saved_files("run") == saved_files("fresh")
+  expect read_file_bytes("run/notes.txt") == "the mount was loose\n".bytes
+  expect files_in_run().size == 3
+}
+
+test "a replacement leaves a first import's files and the user's own, whatever was there"
+    with scenarios {
+  input = "vibration 8Hz{each(" 1", many(1))}\n"
+  with_rig_in(each(Condition.all), () => {
+    expect run_command("import run --replace", input: input) == CommandResult {}
+    expect_first_import_of(input)
+  })
+}
+
+test "a replacement that's refused changes no file, even of a damaged recording" with scenarios {
+  with_rig_in(each(Condition.all), () => {
+    before = files_in_run()
+    for (input, message) in [
+      ("a 1Hz{many(1)}\na x\n", "line 2: expected a sample, which is a 64-bit integer, not x"),
+      ("a 1Hz{many(1)}", "line 1: {cut_off}"),
+      ("vibration @9 1\n", "line 1: channel vibration is new, so it needs a rate such as 100Hz"),
+    ] {
+      expect run_command("import run --replace", input: input) == failure(1, message)
+      expect files_in_run() == before
+    }
+
+    expect run_command("import run nothing --replace")
+      == failure(2, "\"nothing\": no such file or folder")
+    expect files_in_run() == before
+  })
+}
+
 type Bursts = List<(Burst, Bool)> where 1 <= it.size <= 6
 type HalfPeriods = Int where 0 <= it <= 9000
 type ColumnCount = Int where 1 <= it <= 7
@@ -651,6 +752,23 @@ test "any batches give the model's answers, and the same files as one import" (
     output = run_command("outline parts -c {instrument.name} {range}").stdout
     rows = output.lines()[2..].map(row => row.words().list())
     expect rows.map(row => "{row[2]} {row[4]} {row[5]} {row[6]}") == expected
+  })
+}
+
+test "any recording that's replaced has the files of a first import, and so do later appends" (
+  earlier: Bursts,
+  bursts: Bursts,
+) with scenarios {
+  (_, batches) = batches_of(bursts)
+  with_tool(() => {
+    import_in_batches(batches_of(earlier).1)
+    for i, batch in batches.filter(batch => not batch.is_empty()) {
+      command = if i == 0 { "import --replace" } else { "append" }
+      expect run_command("{command} parts", input: batch) == CommandResult {}
+    }
+
+    expect run_command("import whole", input: batches.join("")) == CommandResult {}
+    expect saved_files("parts") == saved_files("whole")
   })
 }
 

@@ -27,7 +27,7 @@ const pending_signature = "overview replacing 1\n"
 
 pub table RecordingError | message: LogLine {
   missing                | "there's no recording here"
-  exists                 | "there's a recording here already, which append can add to"
+  exists                 | "there's a recording here already, which append can add to, or --replace can replace"
   missing_catalog        | "the catalog is missing, though the block file isn't empty"
   damaged_catalog        | "the catalog is damaged"
   missing_blocks         | "the block file is missing"
@@ -67,12 +67,20 @@ pub fn Recording.with_own_reader<T: Owned, E>(self, use: fn(Reader) -> T fails E
 }
 
 // An import or an append. It keeps other changes out, and nobody sees it until it's committed.
-pub type Change { kind: Kind, folder: io.Folder, lock: io.Lock, catalog: Catalog, file: io.File }
+pub type Change {
+  kind: Kind,
+  folder: io.Folder,
+  lock: io.Lock,
+  catalog: Catalog,
+  file: io.File,
+  replaced: io.File? = none,  // the block file that a replacement found
+}
 
-// The files that each kind of change writes.
-table Kind  | catalog_name: Str  | blocks_name: Str {
-  importing | draft_catalog_name | draft_blocks_name
-  appending | catalog_name       | blocks_name
+// The file that each kind of change writes its blocks to.
+table Kind  | blocks_name: Str {
+  importing | draft_blocks_name
+  appending | blocks_name
+  replacing | draft_blocks_name
 }
 
 pub fn begin_import(path: Path) -> Change {
@@ -84,6 +92,29 @@ pub fn begin_import(path: Path) -> Change {
 
   folder = io.Folder.open_or_create(path)
   lock = folder.lock()
+  clear_for_import(folder)
+  Change { kind: :importing, file: new_draft(folder), folder, lock, catalog: Catalog {} }
+}
+
+// Begins an import that takes the place of any recording that's there, even a damaged one.
+pub fn begin_replace(path: Path) -> Change {
+  folder = io.Folder.open_or_create(path)
+  lock = folder.lock()
+  var kind = Kind.importing
+  clear_for_import(folder) catch RecordingError(_) { kind = :replacing }
+
+  // The name for pending blocks can't be used again while a catalog, even after a power cut, says
+  // to look there.
+  found = read_catalog(folder) catch RecordingError(_) { none }
+  if found is some(saved) { tidy_up(folder, saved) }
+  folder.sync()
+
+  replaced = open_blocks_to_write(folder)
+  Change { kind, file: new_draft(folder), folder, lock, catalog: Catalog {}, replaced }
+}
+
+// Leaves the folder with an empty block file. If it has a recording, fails and changes nothing.
+fn clear_for_import(folder: io.Folder) {
   if folder.exists(catalog_name) { fail RecordingError.exists }
   if has_pending_blocks(folder) { fail RecordingError.missing_catalog }
   if filled_blocks(folder) is some(blocks) {
@@ -94,10 +125,16 @@ pub fn begin_import(path: Path) -> Change {
   // A short recording is all in its catalog, so its empty block file stays in case that comes back.
   // Opening it syncs the folder, so that a power cut can't leave the old blocks with no draft.
   _ = folder.open_to_write(blocks_name)
+}
+
+fn new_draft(folder: io.Folder) -> io.File {
   folder.remove(draft_catalog_name)
   folder.remove(draft_blocks_name)
-  file = folder.create_new(draft_blocks_name, replacing: blocks_name)
-  Change { kind: :importing, folder, lock, catalog: Catalog {}, file }
+  folder.create_new(draft_blocks_name, replacing: blocks_name)
+}
+
+fn open_blocks_to_write(folder: io.Folder) -> io.File? {
+  folder.open_to_write(blocks_name, create: false) catch io.Error { reason: :missing, .. } { none }
 }
 
 pub fn begin_append(path: Path) -> Change {
@@ -109,10 +146,7 @@ pub fn begin_append(path: Path) -> Change {
   saved = read_catalog(folder)
   tidy_up(folder, saved)
   catalog = take saved.catalog
-  file = folder.open_to_write(blocks_name, create: false) catch io.Error { reason: :missing, .. } {
-    fail RecordingError.missing_blocks
-  }
-
+  file = open_blocks_to_write(folder) else fail RecordingError.missing_blocks
   if file.size() < catalog.block_bytes { fail RecordingError.short_blocks }
 
   // Cuts the file to the bytes that are in use, dropping what an unfinished run left there.
@@ -160,14 +194,16 @@ pub fn Change.commit(take self, take lines: Source, pace: Pace = Pace {}) {
     any ingest.add_lines returned catalog { holds_catalog(saved, catalog) }
   }
 
-  // An import's drafts only take their names once both are whole.
-  claim before io.Folder.rename(_, _, _, _, _) { io.Folder.save returned _ }
+  // New files only take a recording's names once both are whole.
+  claim before io.Folder.rename(_, _, to, _, _) {
+    io.Folder.save returned _ or (to == pending_blocks_name and io.File.sync returned _)
+  }
 
   size_before = @catalog.block_bytes
   catalog = ingest.add_lines(lines, take @catalog, @file, pace) catch e {
     // If this fails, the next change does it.
     match @kind {
-      :importing => @folder.remove(draft_blocks_name)
+      :importing | :replacing => @folder.remove(draft_blocks_name)
       :appending => @file.resize(size_before)
     } catch cause {
       Log.line("overview: couldn't free unused space: {cause}")
@@ -181,8 +217,28 @@ pub fn Change.commit(take self, take lines: Source, pace: Pace = Pace {}) {
   // The lock doesn't stop someone from moving another recording's files in.
   named = @folder.stat(@kind.blocks_name) else fail RecordingError.missing_blocks
   if not named.is_same_file(@file.stat()) { fail @file.error(:changed) }
-  @folder.save(@kind.catalog_name, encode_catalog(catalog))
-  if @kind is :importing { rename_drafts(@folder) }
+  match @kind {
+    :importing => {
+      @folder.save(draft_catalog_name, encode_catalog(catalog))
+      rename_drafts(@folder)
+    }
+    :appending => @folder.save(catalog_name, encode_catalog(catalog))
+    :replacing => replace_recording(@folder, @replaced, catalog)
+  }
+}
+
+fn replace_recording(folder: io.Folder, replaced: io.File?, catalog: Catalog) {
+  // It doesn't replace a recording that has been moved in since it began.
+  is_same = match (folder.stat(blocks_name), replaced) {
+    (some(named), some(file)) => named.is_same_file(file.stat())
+    (none, none) => true
+    else => false
+  }
+
+  if not is_same { fail folder.error(blocks_name, :changed) }
+  folder.rename(draft_blocks_name, pending_blocks_name)
+  folder.save(catalog_name, encode_catalog(catalog, is_pending: true))
+  settle(folder, catalog)
 }
 
 fn rename_drafts(folder: io.Folder) {

@@ -80,9 +80,14 @@ fn files_in(folder: Path) -> List<List<u8>> {
 fn samples_in(folder: Path) -> Int? { open(folder).catalog.channels.get("a")?.track.end() }
 
 test "a change goes to the folder that it began in, even if another has taken its name" {
-  is_append = each(false, true)
-  if is_append { import_line([1, 2]) }
-  change = if is_append { begin_append("run") } else { begin_import("run") }
+  kind = each(Kind.all)
+  if kind is not :importing { import_line([1, 2]) }
+  change = match kind {
+    :importing => begin_import("run")
+    :appending => begin_append("run")
+    :replacing => begin_replace("run")
+  }
+
   io.rename("run", "moved")
   import_line(List.filled(2500, 7))
   other = files_in("run")
@@ -96,13 +101,13 @@ test "a change fails if another recording's files have been moved into its folde
   import_line([1, 2])
   begin_import("other").commit(lines_of("a 10Hz{" 7".repeat(2500)}"))
   other = files_in("other")
-  change = begin_append("run")
+  change = if each(false, true) { begin_replace("run") } else { begin_append("run") }
   for name in ["overview.catalog", "overview.blocks"] {
     io.rename("run/{name}", "./{name}")
     io.rename("other/{name}", "run/{name}")
   }
 
-  expect change.commit(lines_of("a 5")) fails io.Error { reason: :changed, .. }
+  expect change.commit(lines_of("a 10Hz 5")) fails io.Error { reason: :changed, .. }
   expect files_in("run") == other
 }
 
@@ -149,6 +154,7 @@ table Step       | text: Str {
   append_block   | "a 10Hz @LATER 2 3\na @LATER.9 4"
   refused_append | "a 10Hz @LATER 5 6\na @LATER.9 7\noops"
   import_again   | "a 10Hz 8\na @1 9"
+  replace_all    | "a 10Hz LATER\na @2 7"
 }
 
 type CopyNumber = Int where 0 <= it <= 2
@@ -159,6 +165,7 @@ fn take_step(step: Step, number: Int, folder: Path) {
   match step {
     :append_few | :append_block => begin_append(folder).commit(lines)
     :refused_append => expect begin_append(folder).commit(lines) fails BadLine { number: 3, .. }
+    :replace_all => begin_replace(folder).commit(lines)
     :import_again => {
       io.remove("{folder}/overview.catalog")
       expect begin_import(folder) fails RecordingError.missing_catalog
