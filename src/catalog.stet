@@ -18,6 +18,10 @@ pub data Catalog {
 
 pub Catalog is Bytes { is_saved = true }
 
+pub fn Catalog.has_samples(self) -> Bool {
+  @channels.any((_, channel) => not channel.track.is_empty())
+}
+
 pub type ChannelError = bad_name(Text) | needs_rate(Text) | changed_rate(Text, Rate)
 
 pub ChannelError is Shown {

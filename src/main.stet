@@ -145,7 +145,7 @@ fn run(command: Command, pace: Pace) {
 }
 
 table exit_code(error: RecordingError) -> u8 {
-  :missing or :exists                  => refused
+  :missing or :exists or :no_samples   => refused
   :missing_catalog or :damaged_catalog => damaged
   :missing_blocks or :short_blocks     => damaged
 }

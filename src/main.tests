@@ -708,6 +708,27 @@ test "a replacement that's refused changes no file, even of a damaged recording"
   })
 }
 
+test "--replace refuses input that holds no samples, even if there's no recording" with scenarios {
+  refusal = failure(1, "--replace needs input that holds a sample, and this has none")
+  with_rig_in(each(Condition.all), () => {
+    before = files_in_run()
+    for input in ["", "\n \n", "# a 1Hz 1 2 3\n", "a 1Hz\nb 2Hz # 4 5\n"] {
+      expect run_command("import run --replace", input: input) == refusal
+      expect files_in_run() == before
+      expect run_command("import new --replace", input: input) == refusal
+      expect run_command("verify new") == failure(1, "there's no recording here")
+    }
+  })
+}
+
+test "one sample in any channel is enough for --replace" with scenarios {
+  input = "a 1Hz\nb 1Hz {each("0", "@7 0", " 0".repeat(1024))}\nc 1Hz\n"
+  with_rig_in(:intact, () => {
+    expect run_command("import run --replace", input: input) == CommandResult {}
+    expect_first_import_of(input)
+  })
+}
+
 type Bursts = List<(Burst, Bool)> where 1 <= it.size <= 6
 type HalfPeriods = Int where 0 <= it <= 9000
 type ColumnCount = Int where 1 <= it <= 7

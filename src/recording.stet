@@ -28,6 +28,7 @@ const pending_signature = "overview replacing 1\n"
 pub table RecordingError | message: LogLine {
   missing                | "there's no recording here"
   exists                 | "there's a recording here already, which append can add to, or --replace can replace"
+  no_samples             | "--replace needs input that holds a sample, and this has none"
   missing_catalog        | "the catalog is missing, though the block file isn't empty"
   damaged_catalog        | "the catalog is damaged"
   missing_blocks         | "the block file is missing"
@@ -74,6 +75,7 @@ pub type Change {
   catalog: Catalog,
   file: io.File,
   replaced: io.File? = none,  // the block file that a replacement found
+  needs_samples: Bool = false,
 }
 
 // The file that each kind of change writes its blocks to.
@@ -93,7 +95,8 @@ pub fn begin_import(path: Path) -> Change {
   folder = io.Folder.open_or_create(path)
   lock = folder.lock()
   clear_for_import(folder)
-  Change { kind: :importing, file: new_draft(folder), folder, lock, catalog: Catalog {} }
+  file = new_draft(folder)
+  Change { kind: :importing, folder, lock, catalog: Catalog {}, file }
 }
 
 // Begins an import that takes the place of any recording that's there, even a damaged one.
@@ -110,7 +113,8 @@ pub fn begin_replace(path: Path) -> Change {
   folder.sync()
 
   replaced = open_blocks_to_write(folder)
-  Change { kind, file: new_draft(folder), folder, lock, catalog: Catalog {}, replaced }
+  file = new_draft(folder)
+  Change { kind, folder, lock, catalog: Catalog {}, file, replaced, needs_samples: true }
 }
 
 // Leaves the folder with an empty block file. If it has a recording, fails and changes nothing.
@@ -200,7 +204,11 @@ pub fn Change.commit(take self, take lines: Source, pace: Pace = Pace {}) {
   }
 
   size_before = @catalog.block_bytes
-  catalog = ingest.add_lines(lines, take @catalog, @file, pace) catch e {
+  catalog = {
+    added = ingest.add_lines(lines, take @catalog, @file, pace)
+    if @needs_samples and not added.has_samples() { fail RecordingError.no_samples }
+    added
+  } catch e {
     // If this fails, the next change does it.
     match @kind {
       :importing | :replacing => @folder.remove(draft_blocks_name)
