@@ -95,7 +95,6 @@ fn run(command: Command, pace: Pace) {
     io.Folder.lock,
     io.Folder.exists,
     io.Folder.stat,
-    io.Folder.read,
     io.Folder.save,
     io.Folder.save_with,
     io.Folder.open,
@@ -106,6 +105,7 @@ fn run(command: Command, pace: Pace) {
     io.Folder.sync,
     io.File.stat,
     io.File.size,
+    io.File.read_all,
     io.File.read_at,
     io.File.read_exact,
     io.File.read_with,

@@ -729,6 +729,24 @@ test "one sample in any channel is enough for --replace" with scenarios {
   })
 }
 
+test "a command that runs beside a replacement meets the old recording or the new" with scenarios {
+  replace = "import run one --replace"
+  other = each(
+    "verify run",
+    "outline run -n 7",
+    "find run --above 0",
+    "append run two",
+    "import run two",
+    "import run two --replace",
+  )
+  with_rig_in(each(Condition.intact, :no_catalog, :no_blocks, :gone), () => {
+    write_file("one", "vibration 4Hz{many(1)}\n")
+    write_file("two", "vibration 4Hz{many(2)}\n")
+    (first, second) = each((replace, other), (other, replace))
+    check_concurrent(first, second, reads: ["verify run", "outline run -n 7"])
+  })
+}
+
 type Bursts = List<(Burst, Bool)> where 1 <= it.size <= 6
 type HalfPeriods = Int where 0 <= it <= 9000
 type ColumnCount = Int where 1 <= it <= 7

@@ -41,7 +41,8 @@ const draft_catalog_name = "overview.catalog.draft"
 const draft_blocks_name = "overview.blocks.draft"
 const pending_blocks_name = "overview.blocks.pending"
 
-data SavedCatalog { catalog: Catalog, is_pending: Bool }
+// While the file is open, no later catalog can have its identity.
+data SavedCatalog { catalog: Catalog, is_pending: Bool, file: io.File }
 
 pub data Recording { catalog: Catalog, blocks: Reader, folder: io.Folder }
 
@@ -50,15 +51,25 @@ pub fn open(path: Path) -> Recording {
     fail RecordingError.missing
   }
 
-  // The catalog comes first, so that the file has all of its blocks, even during an append.
-  saved = read_catalog(folder)
-  file = open_blocks(folder, saved) else fail RecordingError.missing_blocks
-  Recording { catalog: saved.catalog, blocks: Reader(file), folder }
+  loop {
+    // The catalog comes first, so that the file has all of its blocks, even during an append.
+    saved = read_catalog(folder)
+    found = open_blocks(folder, saved)
+
+    // If another catalog has been saved meanwhile, these may be a replacement's blocks.
+    if not has_name(saved.file, catalog_name, folder) { continue }
+    file = take found else fail RecordingError.missing_blocks
+    return Recording { catalog: saved.catalog, blocks: Reader(file), folder }
+  }
 }
 
 fn open_blocks(folder: io.Folder, saved: SavedCatalog) -> io.File? {
   pending = if saved.is_pending { open_if_there(folder, pending_blocks_name) } else { none }
   pending else open_if_there(folder, blocks_name)
+}
+
+fn has_name(file: io.File, name: Str, folder: io.Folder) -> Bool {
+  folder.stat(name) is some(named) and named.is_same_file(file.stat())
 }
 
 // Cores that share one open file slow each other's reads, so this opens it again if it still can.
@@ -237,10 +248,9 @@ pub fn Change.commit(take self, take lines: Source, pace: Pace = Pace {}) {
 
 fn replace_recording(folder: io.Folder, replaced: io.File?, catalog: Catalog) {
   // It doesn't replace a recording that has been moved in since it began.
-  is_same = match (folder.stat(blocks_name), replaced) {
-    (some(named), some(file)) => named.is_same_file(file.stat())
-    (none, none) => true
-    else => false
+  is_same = match replaced {
+    some(file) => has_name(file, blocks_name, folder)
+    none => not folder.exists(blocks_name)
   }
 
   if not is_same { fail folder.error(blocks_name, :changed) }
@@ -260,28 +270,25 @@ fn rename_drafts(folder: io.Folder) {
 }
 
 fn read_catalog(folder: io.Folder) -> SavedCatalog {
-  saved = read_if_there(folder, catalog_name) else {
+  file = open_if_there(folder, catalog_name) else {
     // A reader has no lock, so an import may start again or finish while it looks at the blocks.
     is_lost = has_pending_blocks(folder)
       or (filled_blocks(folder) is some(blocks)
         and not is_left_by_import(blocks, folder)
         and blocks.reopen(folder, blocks_name) is not none)
 
-    read_if_there(folder, catalog_name) else {
+    open_if_there(folder, catalog_name) else {
       fail if is_lost { RecordingError.missing_catalog } else { RecordingError.missing }
     }
   }
 
+  saved = file.read_all()
   catalog = decode_catalog(saved) else fail RecordingError.damaged_catalog
-  SavedCatalog { catalog, is_pending: saved.starts_with(pending_signature) }
+  SavedCatalog { catalog, is_pending: saved.starts_with(pending_signature), file }
 }
 
 fn open_if_there(folder: io.Folder, name: Str) -> io.File? {
   folder.open(name) catch io.Error { reason: :missing, .. } { none }
-}
-
-fn read_if_there(folder: io.Folder, name: Str) -> List<u8>? {
-  folder.read(name) catch io.Error { reason: :missing, .. } { none }
 }
 
 // These may be all the samples of a recording whose catalog is mislaid.
@@ -299,8 +306,8 @@ fn filled_blocks(folder: io.Folder) -> Reader? {
 // Whether these are the blocks of an import that stopped between its two renames. A draft alone
 // doesn't show that, since another recording may have been copied in beside it.
 fn is_left_by_import(blocks: Reader, folder: io.Folder) -> Bool {
-  saved = read_if_there(folder, draft_catalog_name) else return false
-  draft = decode_catalog(saved) else return false
+  file = open_if_there(folder, draft_catalog_name) else return false
+  draft = decode_catalog(file.read_all()) else return false
   if draft.block_bytes != blocks.size { return false }
 
   // Each block has the checksums of those below it, so the topmost stand for all.

@@ -56,6 +56,14 @@ test "a core still reads a file that has lost its name" {
   expect saved.with_own_reader(blocks => blocks.load(span).summary()) == span.summary
 }
 
+test "a recording that's open is still read whole once it has been replaced" {
+  import_line(List.filled(1030, 7))
+  saved = open("run")
+  begin_replace("run").commit(lines_of("a 10Hz{" 8".repeat(1030)}"))
+  span = saved.catalog.channels.get("a")?.track.top[0] else panic("it was imported")
+  expect saved.with_own_reader(blocks => blocks.load(span).summary())?.max == 7
+}
+
 test "real lines meet the premises of the proof about batches" {
   texts = ["a 2Hz 1 2", "b 1Hz @3", "a", "a @4.1 5"]
   additions = texts.map(text => Addition {
