@@ -5,6 +5,7 @@ import server/scenarios {
   run_command, write_file,
 }
 import sim
+import tasks
 import ./model { Asked, Burst, Model, seconds_text }
 
 fn with_tool(scene: fn()) { scenarios.run(main, autostart: false, scene) }
@@ -511,6 +512,7 @@ fn check_mislaid_catalog() {
     }
   }
 
+  expect run_command("import run --replace", input: "v oops\n").exit_code == 1
   write_file("run/overview.catalog", catalog)
   expect run_command("verify run") == intact
 }
@@ -523,11 +525,11 @@ test "every command refuses a recording whose catalog is mislaid, until it's put
 const last_import_operation = 100
 
 // Runs an import, and kills it if it gets as far as this file operation.
-fn kill_import_at(operation: Int, input: Str) {
+fn kill_import_at(operation: Int, input: Str, options: Str = "") {
   (_, killed) = sim.pause_at_file_operation(
     operation,
     1m,
-    () => run_command("import run", input: input),
+    () => run_command("import run {options}", input: input),
     caller => sim.kill(caller),
   )
 
@@ -729,7 +731,10 @@ test "one sample in any channel is enough for --replace" with scenarios {
   })
 }
 
+const state_of_run: List<Text> = ["verify run", "outline run -n 7"]
+
 test "a command that runs beside a replacement meets the old recording or the new" with scenarios {
+  set_time_limit(120s)
   replace = "import run one --replace"
   other = each(
     "verify run",
@@ -743,7 +748,86 @@ test "a command that runs beside a replacement meets the old recording or the ne
     write_file("one", "vibration 4Hz{many(1)}\n")
     write_file("two", "vibration 4Hz{many(2)}\n")
     (first, second) = each((replace, other), (other, replace))
-    check_concurrent(first, second, reads: ["verify run", "outline run -n 7"])
+    check_concurrent(first, second, reads: state_of_run)
+  })
+}
+
+test "whatever fails, a recording is replaced whole or not at all" with scenarios {
+  set_time_limit(120s)
+  with_rig_in(each(Condition.intact, :bad_catalog, :no_catalog, :no_blocks, :gone), () => {
+    check_all_or_nothing("import run --replace", input: "a 1Hz{many(5)}\n", reads: state_of_run)
+  })
+}
+
+// Leaves the rig as if its replacement had been killed just after it saved the pending catalog.
+fn with_pending_rig(scene: fn()) {
+  with_rig(() => {
+    expect run_command("import next", input: "a 1Hz{many(3)}\n") == CommandResult {}
+    [some(catalog), some(blocks)] = saved_files("next") else panic("it was imported")
+    write_file("run/overview.blocks.pending", blocks)
+    write_file("run/overview.catalog", catalog.replace("recording", "replacing"))
+    expect run_command("verify run") == run_command("verify next")
+    scene()
+  })
+}
+
+test "so is a change that follows a killed replacement" with scenarios {
+  set_time_limit(120s)
+  command = each("append run", "import run --replace")
+  with_pending_rig(() => {
+    check_all_or_nothing(command, input: "a 1Hz @2000{many(5)}\n", reads: state_of_run)
+  })
+}
+
+// What the user does after a replacement has been killed.
+type Sequel = append | replace_again | mislay_catalog | restore_backup
+
+test "a killed replacement leaves the old recording or the new, whatever is done next"
+    with scenarios {
+  set_time_limit(120s)
+  (operation, sequel) = (each(1..=last_import_operation), each(Sequel.all))
+  input = "vibration 8Hz{many(1)}\n"
+  with_rig_in(:intact, () => {
+    (backup, old_state) = (saved_files("run"), run_command("verify run"))
+    kill_import_at(operation, input, "--replace")
+    state = run_command("verify run")
+    new_line = "channel vibration is intact: 1,100 samples at 8 Hz, from 0 to 137.5 s\n"
+    expect state == old_state or state == CommandResult { stdout: new_line }
+    expect run_command("import run", input: rig) == failure(1, already_here)
+
+    match sequel {
+      :append => {
+        more = "vibration @200{many(2)}\n"
+        expect run_command("append run", input: more) == CommandResult {}
+        expect_first_import_of((if state == old_state { rig } else { input }) + more)
+      }
+      :replace_again => {
+        expect run_command("import run --replace", input: "oops\n").exit_code == 1
+        expect run_command("verify run") == state
+        expect run_command("import run --replace", input: "a 1Hz 1\n") == CommandResult {}
+        expect_first_import_of("a 1Hz 1\n")
+      }
+      :mislay_catalog => check_mislaid_catalog()
+      :restore_backup => {
+        [some(catalog), some(blocks)] = backup else panic("it was imported")
+        write_file("run/overview.catalog", catalog)
+        write_file("run/overview.blocks", blocks)
+        expect run_command("verify run") == old_state
+      }
+    }
+  })
+}
+
+test "a reader among several replacements always meets a whole recording" with scenarios {
+  set_time_limit(120s)
+  with_pending_rig(() => {
+    whole = run_command("verify run")
+    simulate(except: sim.FaultKind.all, () => {
+      _ = tasks.map(["import run --replace", "verify run", "import run --replace"], command => {
+        result = run_command(command, input: "a 1Hz{many(Sim.below(9))}\n")
+        expect result == if command == "verify run" { whole } else { CommandResult {} }
+      })
+    })
   })
 }
 
