@@ -119,6 +119,10 @@ fn run(command: Command, pace: Pace) {
     Disk.sync,
   ]
 
+  claim before recording.begin_replace(_) {
+    command is :import_samples(_, _, options) and options.replace
+  }
+
   match command {
     // The input is opened first, so that a wrong name for it leaves nothing behind.
     :import_samples(folder, file, options) => {

@@ -103,6 +103,10 @@ pub fn begin_import(path: Path) -> Change {
     name == draft_catalog_name or name == draft_blocks_name
   }
 
+  // It never begins a replacement, nor anything at all in a folder where it finds a catalog.
+  claim if succeeds { result.kind is :importing }
+  claim if succeeds { io.Folder.exists(_, catalog_name) returned false }
+
   folder = io.Folder.open_or_create(path)
   lock = folder.lock()
   clear_for_import(folder)
@@ -112,6 +116,15 @@ pub fn begin_import(path: Path) -> Change {
 
 // Begins an import that takes the place of any recording that's there, even a damaged one.
 pub fn begin_replace(path: Path) -> Change {
+  // Nothing carries over from the old catalog.
+  claim if succeeds {
+    result.catalog.channels.is_empty() and result.catalog.block_bytes == 0 and result.needs_samples
+  }
+
+  claim if succeeds {
+    io.Folder.sync returned _ and after tidy_up returned _ { io.Folder.sync returned _ }
+  }
+
   folder = io.Folder.open_or_create(path)
   lock = folder.lock()
   var kind = Kind.importing
@@ -173,6 +186,8 @@ pub fn begin_append(path: Path) -> Change {
 // Finishes a replacement that stopped after it had saved its catalog, and frees the space of one
 // that stopped sooner.
 fn tidy_up(folder: io.Folder, saved: SavedCatalog) {
+  claim before io.Folder.rename(_, _, _, _, _) { saved.is_pending and io.Folder.sync returned _ }
+
   if saved.is_pending {
     folder.sync()  // Otherwise a power cut could bring the old catalog back, but not its blocks.
     settle(folder, saved.catalog)
@@ -212,6 +227,22 @@ pub fn Change.commit(take self, take lines: Source, pace: Pace = Pace {}) {
   // New files only take a recording's names once both are whole.
   claim before io.Folder.rename(_, _, to, _, _) {
     io.Folder.save returned _ or (to == pending_blocks_name and io.File.sync returned _)
+  }
+
+  // A plain import only saves a draft, and only renames once it has found that there's no catalog.
+  claim before io.Folder.save(_, name, _, _, _) {
+    if old @kind is :importing { name == draft_catalog_name }
+  }
+
+  claim before io.Folder.rename(_, _, _, _, _) {
+    if old @kind is :importing { io.Folder.exists(_, catalog_name) returned false }
+  }
+
+  // A recording is never given up for input that holds no samples.
+  claim before io.Folder.save(_, _, _, _, _) {
+    if old @needs_samples {
+      any ingest.add_lines returned catalog { catalog.has_samples() }
+    }
   }
 
   size_before = @catalog.block_bytes
