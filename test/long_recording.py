@@ -139,3 +139,29 @@ for command in ["import", "append", "outline", "verify"]:
 assert os.listdir("again") == ["overview.blocks"]
 os.rename("mislaid", "again/overview.catalog")
 assert overview("verify", "again") == overview("verify", "parts")
+
+# A replacement that's under way, killed or refused leaves the recording as it was.
+before = overview("verify", "again")
+with open("again/notes.txt", "w") as file:
+    file.write("the mount was loose\n")
+running = subprocess.Popen([os.environ["PROGRAM"], "import", "again", "--replace"], stdin=subprocess.PIPE)
+try:
+    running.stdin.write("".join(lines[:3000]).encode())
+    running.stdin.flush()
+    assert overview("verify", "again") == before
+finally:
+    running.kill()
+    running.wait()
+assert overview("verify", "again") == before
+overview("import", "again", "cut", "--replace", exit_code=1)
+assert overview("verify", "again") == before
+
+# One that succeeds leaves the files of a first import, and the notes.
+with open("fixed", "w") as file:
+    file.write("".join(lines[:6000]).replace("2560Hz", "25600Hz"))
+overview("import", "first", "fixed")
+for run in ["again", "whole"]:  # The second is damaged.
+    assert overview("import", "--replace", run, "fixed") == ""
+    for file in ["overview.catalog", "overview.blocks"]:
+        assert filecmp.cmp(f"first/{file}", f"{run}/{file}", shallow=False), (run, file)
+assert sorted(os.listdir("again")) == ["notes.txt", "overview.blocks", "overview.catalog"]
