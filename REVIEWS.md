@@ -1,5 +1,74 @@
 # Reviews
 
+## 2027-01-07, second review, at 3c9e003: three bugs
+
+The code is the same as in the review below, whose bug and questions are still open. The steps here use this helper, and each starts in an empty folder:
+
+```sh
+ramp() { echo "v 100Hz $(seq -s ' ' $1 $2)"; }
+```
+
+### Bug 1: an append that fails can destroy samples that another append has saved
+
+It happens if a recording's files are moved to another folder while an append waits for input, as from a live logger, and are then appended to there.
+
+```sh
+ramp 1 5000 | overview import run
+(sleep 2; ramp 5001 9000) | overview append run &
+sleep 1; mkdir day1; mv run/* day1/
+ramp 20001 24000 | overview append day1   # exits with 0
+overview verify day1                      # intact: 9,000 samples
+wait; overview verify day1
+```
+
+**The right answer:** the waiting append fails, and `day1` stays intact with 9,000 samples. NOTES.md says that a change fails if the block file is moved, that one which fails leaves the recording as it was (rule 5), and that a change to one recording never alters another (rule 8).
+
+**What it did:** the waiting append exited with 3, "the block file is missing". Then `verify day1` found four damaged blocks, from 40.96 to 81.92 s. Those 4,096 samples are lost, and 904 of them date from the import. A refused batch does it too: with `printf 'v 1'` in place of `ramp 5001 9000`, the append exits with 1 and `day1`'s block file shrinks from 16,502 bytes to 8,250. After that `day1` refuses every append.
+
+### Bug 2: an append exits with 0 and leaves a damaged recording, if one was copied into its folder meanwhile
+
+```sh
+ramp 1 5000 | overview import run
+ramp 10001 30000 | overview import other
+(sleep 2; ramp 5001 9000) | overview append run &
+sleep 1; cp other/* run/
+overview verify run                       # intact: 20,000 samples
+wait $!; echo $?; overview verify run
+```
+
+**The right answer:** the append fails, and `run` stays intact with 20,000 samples. NOTES.md says "A change fails if the block file is moved meanwhile, or another recording's is put in its place". With `mv` in place of `cp`, that's what happens.
+
+**What it did:** the append printed nothing and exited with 0. Then `verify` found four damaged blocks, from 0 to 40.96 s, and the folder held neither recording whole. Restoring an older backup of `run` itself with `cp` ends in the same way.
+
+### Bug 3: an input file is refused if it's a link that's kept in the recording's folder
+
+```sh
+echo 'v 4Hz 1 2 3' > export.txt
+mkdir run; ln -s ../export.txt run/export.txt
+overview import run run/export.txt
+```
+
+**The right answer:** it imports three samples, as it does with `< run/export.txt`, or with the same link in any other folder. The file is readable, the ticket says that the owner keeps their own files in this folder, and NOTES.md only rules out links for the recording's two files.
+
+**What it did:** it exited with 2, `"run/export.txt": access is denied`, after a paragraph that tells the user to edit package.stet. `append` and `--replace` do the same, and so does a path through a linked folder, such as `run/raw/in.txt`.
+
+### For the owner to decide
+
+1. **Appends that wait don't go in the order that they were started.** I held one append open, and started three more, half a second apart, with `v 2`, `v 3` and `v 4`. In four of five tries they were recorded in another order, such as 3, 4, 2, and all exited with 0. If the batches have times, one that's overtaken is refused and leaves a pause that can't be filled, as happened in three of five. Should "wait their turn" in NOTES.md mean first come, first served?
+2. **`--replace` gives up a whole recording for the output of an exporter that crashed.** `(echo 'v 4Hz 1'; exit 1) | overview import run --replace` exits with 0 and leaves one sample. Rule 9 allows a cut at the end of a line, but with `--replace` it costs the old samples. Should README.md advise exporting to a file first?
+3. **`--replace` can't mend a catalog that's on a bad sector.** With each read of the catalog failing with EIO, it exits with 2, "the system reported an error". An unreadable block file is replaced. Does the ticket's "a damaged recording is replaced like any other" cover this?
+4. **A long wait prints poor advice.** A `--replace` that waited 12 s for an append printed "waiting for the lock on run: end the run that has it", and something about WASI, and then succeeded. The ticket says that it prints nothing when it succeeds, and ending that other run would drop its batch. A waiting append prints the same.
+
+### What I tried, and found nothing else in
+
+- 300 untidy inputs of over 3.4 MB, which is enough to be shared among the cores. They had numbers for names, samples in long comments, tabs, padding, byte-order marks and 64-bit samples. A pipe that was fed in odd pieces gave the same files. Outlines of up to 30,000 columns, and searches, matched a separate model. So did recordings begun by the builds at 76fccdc and 36b39df.
+- 480 large appends with bad lines, on one to four busy cores, and 800 outlines of a recording with a damaged block.
+- 144 large changes with a full disk, a quota or a failed sync injected. Also limits on file size and open files, a full standard output, and read-only or private files and folders.
+- Input from a named pipe, a terminal, a reset socket, a pipe that's silent for 400 s, and a file that grows or is cut short. Odd paths, and odd spellings of `--replace`.
+- 4.4 billion samples in a 4.7 GB block file, a 400 MB catalog, and 20 million lines of one sample. The slowest command took 52 s, for a search in which all 4.4 billion were beyond. The large catalog took up to 2.7 GB of memory.
+
+I didn't try real power cuts, a disk that's really full, a second user, or network and FAT disks.
+
 ## 2027-01-07, at 26147c4: one bug
 
 ### Bug: `--replace` can leave a hidden copy of the old samples behind
