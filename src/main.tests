@@ -1,8 +1,9 @@
 // These tests run the real main on a simulated machine.
 import file_details
+import io
 import server/scenarios {
-  CommandResult, check_all_or_nothing, check_concurrent, main_host, read_file_bytes, remove_file,
-  run_command, write_file,
+  CommandResult, HostProcess, check_all_or_nothing, check_concurrent, main_host, read_file_bytes,
+  remove_file, run_command, start_command, write_file,
 }
 import sim
 import tasks
@@ -828,6 +829,58 @@ test "a reader among several replacements always meets a whole recording" with s
         expect result == if command == "verify run" { whole } else { CommandResult {} }
       })
     })
+  })
+}
+
+fn ramp(from: Int, to: Int) -> Text {
+  "v 100Hz{List.filled_by(to - from + 1, i => " {from + i}").join("")}\n"
+}
+
+fn import_as(folder: Str, input: Str) {
+  expect run_command("import {folder}", input: input) == CommandResult {}
+}
+
+fn expect_intact(folder: Str, samples: Int) {
+  line = "channel v is intact: {samples.with_commas()} samples at 100 Hz"
+  expect run_command("verify {folder}")
+    == CommandResult { stdout: "{line}, from 0 to {samples / 100} s\n" }
+}
+
+// Starts a command, and leaves it waiting for more input than this.
+fn start_waiting(command: Str, input: Str = "") -> HostProcess {
+  process = start_command(command)
+  process.type_text(input)
+  expect process.wait_for_exit(1s) is none
+  process
+}
+
+// Gives it the rest of its input, and returns its exit code.
+fn finish(process: HostProcess, input: Str = "") -> Int? {
+  process.type_text(input)
+  process.close_input()
+  process.wait_for_exit(5s)
+}
+
+// As `mv from/* to/` does.
+fn move_files(from: Path, to: Path) {
+  main_host().run_function(() => {
+    io.make_folders(to)
+    for name in io.list_names(from) { io.rename("{from}/{name}", "{to}/{name}") }
+  })
+}
+
+test "an append whose files are moved away fails, and spares what's then saved to them"
+    with scenarios {
+  (batch, exit_code) = each((ramp(5001, 9000), 3), (Text("v 1"), 1))
+  with_tool(() => {
+    import_as("run", ramp(1, 5000))
+    first = start_waiting("append run")
+    move_files("run", "day1")
+    second = start_command("append day1")
+    _ = finish(second, ramp(20001, 24000))  // It may have to wait.
+    expect finish(first, batch) == exit_code
+    expect second.wait_for_exit(5s) == 0
+    expect_intact("day1", 9000)
   })
 }
 
