@@ -884,6 +884,56 @@ test "an append whose files are moved away fails, and spares what's then saved t
   })
 }
 
+// What befalls an append that has been started, and the recording before the next one starts.
+type Ending = accepted | refused | killed
+type Filing = stays | files_moved | folder_renamed
+data Overlap { is_fed_early: Bool, ending: Ending, filing: Filing }
+type Overlaps = List<Overlap> where 2 <= it.size <= 4
+
+test "however appends and moves overlap, a recording has just the batches that succeeded" (
+  appends: Overlaps,
+  ends_in_reverse: Bool,
+) with scenarios {
+  with_tool(() => {
+    var place = 0, running = List<HostProcess>()
+    import_as("day0", "v 1Hz{many(9)}\n")
+    for i, append in appends {
+      early = "c{i} 1Hz{if append.is_fed_early { many(i) } else { "" }}\n"
+      running.push(start_waiting("append day{place}", early))
+      (from, to): (Path, Path) = ("./day{place}", "./day{place + 1}")
+      match append.filing {
+        :stays => continue
+        :files_moved => move_files(from, to)
+        :folder_renamed => main_host().run_function(() => io.rename(from, to))
+      }
+
+      place += 1
+    }
+
+    for turn in 0..appends.size {
+      i = if ends_in_reverse { appends.size - 1 - turn } else { turn }
+      match appends[i].ending {
+        :accepted => _ = finish(running[i], "c{i}{many(i)}\n")
+        :refused => _ = finish(running[i], "c{i}{many(i)}\noops\n")
+        :killed => running[i].signal(:kill)
+      }
+    }
+
+    var expected: List<Text> = ["channel v is intact: 1,100 samples at 1 Hz, from 0 to 1100 s"]
+    for i, append in appends {
+      has_succeeded = running[i].wait_for_exit(5s) == 0
+      was_moved = appends[i..].any(later => later.filing is :files_moved)
+      expect has_succeeded == (append.ending is :accepted and not was_moved)
+      count = if append.is_fed_early { 2200 } else { 1100 }
+      held = "{count.with_commas()} samples at 1 Hz, from 0 to {count} s"
+      if has_succeeded { expected.push("channel c{i} is intact: {held}") }
+    }
+
+    expect run_command("verify day{place}").stdout.lines().sorted().join("\n")
+      == expected.sorted().join("\n")
+  })
+}
+
 type Bursts = List<(Burst, Bool)> where 1 <= it.size <= 6
 type HalfPeriods = Int where 0 <= it <= 9000
 type ColumnCount = Int where 1 <= it <= 7
