@@ -18,6 +18,7 @@ None.
 12. A search reads raw samples only at the ends of its range, and from blocks that hold a sample that's beyond.
 13. Once a recording has been replaced, every answer is the one that a first import of the same input would give.
 14. Without `--replace`, an import never replaces a recording.
+15. An append never destroys samples that an earlier command saved, whether it succeeds or fails.
 
 ## Other rules
 - A time goes to the nearest tick of its channel's clock, and to the later one in a tie.
@@ -34,7 +35,7 @@ None.
 - A refused import that found no recording leaves its folder behind, with an empty block file. Any import that failed or was killed may leave drafts, which the next one to succeed removes. An append also frees what a replacement left.
 - What an import left when it was killed, before imports wrote drafts, counts as a damaged recording if its block file isn't empty. Remove that file, or give `--replace`, to try again.
 - A replacement that's killed at its very end may leave `overview.blocks.pending`. If the catalog is then lost, that file counts as a block file, so the recording is damaged.
-- Imports and appends to one recording wait their turn. `outline`, `find` and `verify` never wait, and see the last change that was completed. One that has opened a recording goes on reading it, even if it's replaced.
+- Imports and appends to one recording wait their turn. An append also waits for one that began before the files were moved to its folder. `outline`, `find` and `verify` never wait, and see the last change that was completed. One that has opened a recording goes on reading it, even if it's replaced.
 - A command stays with the folder that it opened, even if that's renamed or a link to it is changed. A change fails if the block file is moved meanwhile, or another recording's is put in its place.
 - The folder may be reached through a symbolic link, but its two files can't be such links, even to be replaced.
 - If the block file has another hard link, as after `cp -al`, the next append begins by copying it, which takes time and space.

@@ -103,6 +103,7 @@ fn run(command: Command, pace: Pace) {
     io.Folder.rename,
     io.Folder.remove,
     io.Folder.sync,
+    io.File.lock,
     io.File.stat,
     io.File.size,
     io.File.read_all,

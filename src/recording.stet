@@ -42,7 +42,7 @@ const draft_blocks_name = "overview.blocks.draft"
 const pending_blocks_name = "overview.blocks.pending"
 
 // While the file is open, no later catalog can have its identity.
-data SavedCatalog { catalog: Catalog, is_pending: Bool, file: io.File }
+data SavedCatalog { catalog: Catalog, is_pending: Bool, checksum: u32?, file: io.File }
 
 pub data Recording { catalog: Catalog, blocks: Reader, folder: io.Folder }
 
@@ -173,14 +173,25 @@ pub fn begin_append(path: Path) -> Change {
   lock = folder.lock()
   saved = read_catalog(folder)
   tidy_up(folder, saved)
-  catalog = take saved.catalog
-  file = open_blocks_to_write(folder) else fail RecordingError.missing_blocks
-  if file.size() < catalog.block_bytes { fail RecordingError.short_blocks }
+  found = open_blocks_to_write(folder) else fail RecordingError.missing_blocks
+  if found.size() < saved.catalog.block_bytes { fail RecordingError.short_blocks }
+  file = unshared(found, saved.catalog.block_bytes, folder)
+
+  // An append that began in another folder may still have the file, since that folder's lock stays
+  // behind when its files are moved. They may also move on during the wait.
+  file.lock()
+  check_in_place(file, blocks_name, folder)
+  if catalog_checksum(folder) != saved.checksum { fail folder.error(catalog_name, :changed) }
 
   // Cuts the file to the bytes that are in use, dropping what an unfinished run left there.
-  own = unshared(file, catalog.block_bytes, folder)
-  own.resize(catalog.block_bytes)
-  Change { kind: :appending, folder, lock, catalog, file: own }
+  file.resize(saved.catalog.block_bytes)
+  Change { kind: :appending, folder, lock, catalog: saved.catalog, file }
+}
+
+// No lock stops someone from moving a block file away, or another one in.
+fn check_in_place(file: io.File, name: Str, folder: io.Folder) {
+  named = folder.stat(name) else fail RecordingError.missing_blocks
+  if not named.is_same_file(file.stat()) { fail file.error(:changed) }
 }
 
 // Finishes a replacement that stopped after it had saved its catalog, and frees the space of one
@@ -263,10 +274,7 @@ pub fn Change.commit(take self, take lines: Source, pace: Pace = Pace {}) {
   }
 
   @file.sync()
-
-  // The lock doesn't stop someone from moving another recording's files in.
-  named = @folder.stat(@kind.blocks_name) else fail RecordingError.missing_blocks
-  if not named.is_same_file(@file.stat()) { fail @file.error(:changed) }
+  check_in_place(@file, @kind.blocks_name, @folder)
   match @kind {
     :importing => {
       @folder.save(draft_catalog_name, encode_catalog(catalog))
@@ -315,7 +323,14 @@ fn read_catalog(folder: io.Folder) -> SavedCatalog {
 
   saved = file.read_all()
   catalog = decode_catalog(saved) else fail RecordingError.damaged_catalog
-  SavedCatalog { catalog, is_pending: saved.starts_with(pending_signature), file }
+  is_pending = saved.starts_with(pending_signature)
+  SavedCatalog { catalog, is_pending, checksum: saved.le32(signature.size), file }
+}
+
+// Tells one catalog from another without reading it all. It's none if there's no catalog.
+fn catalog_checksum(folder: io.Folder) -> u32? {
+  file = try open_if_there(folder, catalog_name)
+  (try file.read_exact(signature.size, 4)).le32(0)
 }
 
 fn open_if_there(folder: io.Folder, name: Str) -> io.File? {
