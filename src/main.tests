@@ -819,6 +819,29 @@ test "a killed replacement leaves the old recording or the new, whatever is done
   })
 }
 
+const own_hidden_files: List<Text> = [
+  "run/.notes",
+  "run/.notes.txt.1b6221492293e3b2.saving~",
+  "run/.overview.blocks.bak",
+  "run/.overview.blocks.mine.saving~",
+  "run/.overview.blocks.bak.1b6221492293e3b2.saving~",
+]
+
+test "a replacement frees a hidden copy that a stopped append left, but not the user's files"
+    with scenarios {
+  with_rig_in(each(Condition.all), () => {
+    write_file("run/.overview.blocks.1b6221492293e3b2.saving~", "the old samples")
+    for path in own_hidden_files { write_file(path, "mine") }
+    expect run_command("import run --replace", input: "v 4Hz 1 2 3\n") == CommandResult {}
+    for path in own_hidden_files {
+      expect read_file_bytes(path) == "mine".bytes
+      remove_file(path)
+    }
+
+    expect_first_import_of("v 4Hz 1 2 3\n")
+  })
+}
+
 test "a reader among several replacements always meets a whole recording" with scenarios {
   set_time_limit(120s)
   with_pending_rig(() => {
