@@ -371,16 +371,15 @@ test "whatever fails, a change is made whole or not at all" with scenarios {
   )
 }
 
+fn link_snapshot() {
+  main_host().run_function(() => file_details.make_hard_link("run/overview.blocks", "snapshot"))
+}
+
 test "so is one to a block file that has another hard link" with scenarios {
   set_time_limit(120s)
   with_rig(() => {
     before = read_file_bytes("run/overview.blocks") else panic("it was imported")
-    main_host().edit_disk(disk => {
-      with Fs, Disk, FileInfo, FileControl = edit disk {
-        file_details.make_hard_link("run/overview.blocks", "snapshot")
-      }
-    })
-
+    link_snapshot()
     check_all_or_nothing("append run", input: "vibration @9{many(5)}\n", reads: [
       "outline run -n 7", "verify run",
     ])
@@ -523,18 +522,18 @@ test "every command refuses a recording whose catalog is mislaid, until it's put
   with_rig(check_mislaid_catalog)
 }
 
-const last_import_operation = 100
+const last_operation = 100
 
-// Runs an import, and kills it if it gets as far as this file operation.
-fn kill_import_at(operation: Int, input: Str, options: Str = "") {
+// Runs a command, and kills it if it gets as far as this file operation.
+fn kill_at(operation: Int, command: Str, input: Str) {
   (_, killed) = sim.pause_at_file_operation(
     operation,
     1m,
-    () => run_command("import run {options}", input: input),
+    () => run_command(command, input: input),
     caller => sim.kill(caller),
   )
 
-  if operation == last_import_operation { expect killed is none }  // So none was left out.
+  if operation == last_operation { expect killed is none }  // So none was left out.
 }
 
 // How a recording comes to be in a folder, and its input. The copies are much like the import's.
@@ -546,9 +545,9 @@ table Arrival    | input: Str {
 
 test "whatever an earlier import left in its folder, a recording outlives a mislaid catalog"
     with scenarios {
-  (operation, arrival) = (each(1..=last_import_operation), each(Arrival.all))
+  (operation, arrival) = (each(1..=last_operation), each(Arrival.all))
   with_tool(() => {
-    kill_import_at(operation, Arrival.imported.input)
+    kill_at(operation, "import run", Arrival.imported.input)
     match arrival {
       :imported => if read_file_bytes("run/overview.catalog") is none {
         expect run_command("verify run") == failure(1, "there's no recording here")
@@ -681,7 +680,8 @@ fn expect_first_import_of(input: Str) {
   expect run_command("import fresh", input: input) == CommandResult {}
   expect saved_files("run") == saved_files("fresh")
   expect read_file_bytes("run/notes.txt") == "the mount was loose\n".bytes
-  expect files_in_run().size == 3
+  expect main_host().run_function(() => io.list_names("run"))
+    == ["notes.txt", "overview.blocks", "overview.catalog"]
 }
 
 test "a replacement leaves a first import's files and the user's own, whatever was there"
@@ -786,11 +786,11 @@ type Sequel = append | replace_again | mislay_catalog | restore_backup
 test "a killed replacement leaves the old recording or the new, whatever is done next"
     with scenarios {
   set_time_limit(120s)
-  (operation, sequel) = (each(1..=last_import_operation), each(Sequel.all))
+  (operation, sequel) = (each(1..=last_operation), each(Sequel.all))
   input = "vibration 8Hz{many(1)}\n"
   with_rig_in(:intact, () => {
     (backup, old_state) = (saved_files("run"), run_command("verify run"))
-    kill_import_at(operation, input, "--replace")
+    kill_at(operation, "import run --replace", input)
     state = run_command("verify run")
     new_line = "channel vibration is intact: 1,100 samples at 8 Hz, from 0 to 137.5 s\n"
     expect state == old_state or state == CommandResult { stdout: new_line }
@@ -838,6 +838,22 @@ test "a replacement frees a hidden copy that a stopped append left, but not the 
       remove_file(path)
     }
 
+    expect_first_import_of("v 4Hz 1 2 3\n")
+  })
+}
+
+test "wherever a change was killed, a replacement leaves a first import's files" with scenarios {
+  set_time_limit(120s)
+  (command, condition) = each(
+    ("append run", Condition.intact),
+    ("import run --replace", Condition.intact),
+    ("import run", Condition.gone),
+  )
+  operation = each(1..=last_operation)
+  with_rig_in(condition, () => {
+    link_snapshot()
+    kill_at(operation, command, "a 1Hz{many(1)}\n")
+    expect run_command("import run --replace", input: "v 4Hz 1 2 3\n") == CommandResult {}
     expect_first_import_of("v 4Hz 1 2 3\n")
   })
 }
