@@ -95,6 +95,7 @@ fn run(command: Command, pace: Pace) {
     io.Folder.lock,
     io.Folder.exists,
     io.Folder.stat,
+    io.Folder.list_names,
     io.Folder.save,
     io.Folder.save_with,
     io.Folder.open,

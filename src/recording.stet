@@ -13,6 +13,7 @@
 import bytes
 import crc
 import file_details
+import file_trees
 import io
 import ./block_file { Damage, Reader }
 import ./catalog { Catalog }
@@ -134,6 +135,7 @@ pub fn begin_replace(path: Path) -> Change {
   // to look there.
   found = read_catalog(folder) catch RecordingError(_) { none }
   if found is some(saved) { tidy_up(folder, saved) }
+  remove_unfinished_saves(folder)
   folder.sync()
 
   replaced = open_blocks_to_write(folder)
@@ -159,6 +161,20 @@ fn new_draft(folder: io.Folder) -> io.File {
   folder.remove(draft_catalog_name)
   folder.remove(draft_blocks_name)
   folder.create_new(draft_blocks_name, replacing: blocks_name)
+}
+
+// A save that's killed leaves a hidden file, which may be as large as the recording.
+fn remove_unfinished_saves(folder: io.Folder) {
+  for name in folder.list_names() {
+    if is_unfinished_save(name) { folder.remove(name, durable: false) }
+  }
+}
+
+// Those of the user's own files don't count.
+fn is_unfinished_save(name: Str) -> Bool {
+  (target, _) = name.trim_prefix(".").trim_suffix(".saving~").cut_last('.')
+  file_trees.is_unfinished(name)
+    and (target == blocks_name or target == catalog_name or target == draft_catalog_name)
 }
 
 fn open_blocks_to_write(folder: io.Folder) -> io.File? {
