@@ -973,6 +973,32 @@ test "however appends and moves overlap, a recording has just the batches that s
   })
 }
 
+const both_files: List<Text> = ["overview.blocks", "overview.catalog"]
+
+// As `cp` does, this empties each file that's there and writes into it.
+fn copy_files(from: Path, to: Path, names: [Text] = both_files) {
+  main_host().run_function(() => {
+    io.make_folders(to)
+    for name in names {
+      file = io.open_to_write("{to}/{name}")
+      file.resize(0)
+      file.write_at(0, io.read("{from}/{name}"))
+    }
+  })
+}
+
+test "an append fails if another recording, or a backup, is copied over its own" with scenarios {
+  (source, samples) = each((ramp(10001, 30000), 20000), (ramp(1, 2000), 2000))
+  with_tool(() => {
+    import_as("run", ramp(1, 5000))
+    import_as("other", source)
+    append = start_waiting("append run")
+    copy_files("other", "run")
+    expect finish(append, ramp(5001, 9000)) == 2
+    expect_intact("run", samples)
+  })
+}
+
 type Bursts = List<(Burst, Bool)> where 1 <= it.size <= 6
 type HalfPeriods = Int where 0 <= it <= 9000
 type ColumnCount = Int where 1 <= it <= 7
