@@ -999,6 +999,78 @@ test "an append fails if another recording, or a backup, is copied over its own"
   })
 }
 
+// What's copied into the folder. A snapshot is made while the change is under way.
+type Original = longer | shorter | same_size | no_blocks | snapshot
+
+test "whatever is copied in while a change waits, it fails and leaves the copy as it is"
+    with scenarios {
+  set_time_limit(120s)
+  (command, original) = (each("append run", "import run --replace"), each(Original.all))
+  early = each(Text(), ramp(1, 2000))
+  late = each(Text("v 100Hz 1\n"), ramp(1, 3000), ramp(1, 3000) + "oops\n")
+
+  // The change may end before the second file has been copied.
+  names = each(both_files, both_files.reversed())
+  copied_in_time = each(1, 2)
+
+  // Such a copy would change no byte.
+  has_blocks = names[..copied_in_time].has("overview.blocks")
+  if original is :snapshot and (early.is_empty() or not has_blocks) { return }
+  with_tool(() => {
+    import_as("run", ramp(1, 5000))
+    change = start_waiting(command)
+    match original {
+      :longer => import_as("other", ramp(10001, 30000))
+      :shorter => import_as("other", ramp(1, 2000))
+      :same_size => import_as("other", ramp(1, 5000).replace(" 9 ", " 8 "))
+      :no_blocks => import_as("other", ramp(1, 100))
+      :snapshot => copy_files("run", "other")
+    }
+
+    change.type_text(early)
+    expect change.wait_for_exit(1s) is none
+    copy_files("other", "run", names[..copied_in_time])
+    expect finish(change, late) is some(1 | 2)
+    copy_files("other", "run", names[copied_in_time..])
+    expect saved_files("run") == saved_files("other")
+  })
+}
+
+test "an append only misses a copy that comes just before one of its writes" with scenarios {
+  set_time_limit(120s)
+  is_linked = each(false, true)
+  with_tool(() => {
+    import_as("other", ramp(10001, 30000))
+    var last_missed = -1
+    for operation in 1..=last_operation {
+      folder: Path = "./run{operation}"
+      import_as("run{operation}", ramp(1, 5000))
+      if is_linked {
+        main_host().run_function(() => {
+          file_details.make_hard_link("{folder}/overview.blocks", "./link{operation}")
+        })
+      }
+
+      (append, copied) = sim.pause_at_file_operation(
+        operation,
+        1m,
+        () => run_command("append run{operation}", input: ramp(5001, 9000)),
+        _ => copy_files("other", folder),
+      )
+
+      if copied is none { return }  // So no operation was left out.
+      found = run_command("verify run{operation}").stdout
+      was_added = append.exit_code == 0 and found.contains("intact: 24,000 samples")
+      if not was_added and found != run_command("verify other").stdout {
+        expect operation > last_missed + 1
+        last_missed = operation
+      }
+    }
+
+    panic("the append has more operations than were tried")
+  })
+}
+
 type Bursts = List<(Burst, Bool)> where 1 <= it.size <= 6
 type HalfPeriods = Int where 0 <= it <= 9000
 type ColumnCount = Int where 1 <= it <= 7
