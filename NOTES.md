@@ -33,11 +33,11 @@ None.
 - `--replace` also replaces a recording that has lost its catalog, but only once the input has been accepted.
 - With `--replace`, input that only names channels holds no samples. It's refused even if there's no recording yet. One sample in any channel is enough.
 - A refused import that found no recording leaves its folder behind, with an empty block file. Any import that failed or was killed may leave drafts, which the next one to succeed removes. An append also frees what a replacement left.
-- `--replace` also removes the hidden files, such as `.overview.blocks.1b6221492293e3b2.saving~`, that killed saves of the recording's own files left. It does so even if its input is then refused.
+- `--replace` also removes the hidden files, such as `.overview.blocks.1b6221492293e3b2.saving~`, that killed saves of the recording's own files left. So does an append. Both do so even if their input is then refused.
 - What an import left when it was killed, before imports wrote drafts, counts as a damaged recording if its block file isn't empty. Remove that file, or give `--replace`, to try again.
 - A replacement that's killed at its very end may leave `overview.blocks.pending`. If the catalog is then lost, that file counts as a block file, so the recording is damaged.
 - Imports and appends to one recording wait their turn. An append also waits for one that began before the files were moved to its folder. `outline`, `find` and `verify` never wait, and see the last change that was completed. One that has opened a recording goes on reading it, even if it's replaced.
-- A command stays with the folder that it opened, even if that's renamed or a link to it is changed. A change fails if the block file is moved meanwhile, or another recording's is put in its place.
+- A command stays with the folder that it opened, even if that's renamed or a link to it is changed. A change fails if either file is moved meanwhile, or another is moved or copied over it, and leaves that one as it is. `--replace` goes by the block file's size and time, so `touch` fails it too.
 - The folder may be reached through a symbolic link, but its two files can't be such links, even to be replaced.
 - If the block file has another hard link, as after `cp -al`, the next append begins by copying it, which takes time and space.
 - An outline or a search only notices damage in the blocks that it reads. It then stops, having printed only the channels before the damaged one.

@@ -10,6 +10,7 @@ import ./batch { BadLine, Batch }
 import ./block_file { Writer }
 import ./catalog { Catalog }
 import ./scan { Scanner }
+import ./tail { Output }
 
 pub type Source = file(io.File) | stream(io.Reader)
 
@@ -124,6 +125,7 @@ fn add_in_turns(file: io.File, size: Int, blocks: io.File, pace: Pace) {
 fn write(edit out: Writer, blocks: io.File) {
   size = out.waiting_bytes()
   if size == 0 { return }
+  Output.make_room(blocks, out.end())
   out.flush(blocks)
   Unsynced.add(size)
 }

@@ -1,6 +1,7 @@
 import system { FakeDisk }
+import ./tail { Destination }
 
-with Fs, Disk, FileInfo, FileControl = FakeDisk.new()
+with Fs, Disk, FileInfo, FileControl = FakeDisk.new(), Output = Destination {}
 
 fn line_of(start: Str, count: Int) -> Text {
   "{start}{List.filled_by(count, i => " {i * 37 % 1001 - 500}").join("")}\n"

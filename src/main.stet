@@ -97,7 +97,8 @@ fn run(command: Command, pace: Pace) {
     io.Folder.stat,
     io.Folder.list_names,
     io.Folder.save,
-    io.Folder.save_with,
+    io.Folder.stage,
+    io.Folder.stage_with,
     io.Folder.open,
     io.Folder.open_to_write,
     io.Folder.create_new,

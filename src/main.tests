@@ -1038,10 +1038,13 @@ test "whatever is copied in while a change waits, it fails and leaves the copy a
 
 test "an append only misses a copy that comes just before one of its writes" with scenarios {
   set_time_limit(120s)
-  is_linked = each(false, true)
+
+  // It writes two marks and its blocks, cuts off the mark, and renames the catalog. If the block
+  // file has another link, it also renames a copy of that.
+  (is_linked, writes) = each((false, 5), (true, 6))
   with_tool(() => {
     import_as("other", ramp(10001, 30000))
-    var last_missed = -1
+    var missed = 0
     for operation in 1..=last_operation {
       folder: Path = "./run{operation}"
       import_as("run{operation}", ramp(1, 5000))
@@ -1061,10 +1064,8 @@ test "an append only misses a copy that comes just before one of its writes" wit
       if copied is none { return }  // So no operation was left out.
       found = run_command("verify run{operation}").stdout
       was_added = append.exit_code == 0 and found.contains("intact: 24,000 samples")
-      if not was_added and found != run_command("verify other").stdout {
-        expect operation > last_missed + 1
-        last_missed = operation
-      }
+      if not was_added and found != run_command("verify other").stdout { missed += 1 }
+      expect missed <= writes
     }
 
     panic("the append has more operations than were tried")

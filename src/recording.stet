@@ -2,7 +2,7 @@
 //
 // A change adds blocks past the end that the catalog knows of, syncs them, and only then replaces
 // the catalog, in one step. So a crash leaves the old recording or the new one, and readers need
-// no lock.
+// no lock. Nor do `mv` and `cp` take one, so a change checks the files just before it alters them.
 //
 // An import writes both files as drafts, and then renames them, the catalog last. So blocks with no
 // catalog are a recording that has lost it, unless the draft of the catalog describes just those.
@@ -15,9 +15,11 @@ import crc
 import file_details
 import file_trees
 import io
+import system { Stat }
 import ./block_file { Damage, Reader }
 import ./catalog { Catalog }
 import ./ingest { Pace, Source }
+import ./tail { Destination, Output, Tail }
 
 part proofs/batches
 
@@ -40,6 +42,7 @@ const catalog_name = "overview.catalog"
 const blocks_name = "overview.blocks"
 const draft_catalog_name = "overview.catalog.draft"
 const draft_blocks_name = "overview.blocks.draft"
+const staged_catalog_name = "overview.catalog.staged"
 const pending_blocks_name = "overview.blocks.pending"
 
 // While the file is open, no later catalog can have its identity.
@@ -86,8 +89,25 @@ pub type Change {
   lock: io.Lock,
   catalog: Catalog,
   file: io.File,
-  replaced: io.File? = none,  // the block file that a replacement found
+  tail: Tail? = none,  // where an append's blocks go
+  seen: Seen = Seen {},
   needs_samples: Bool = false,
+}
+
+// A recording's block file and its catalog's checksum, as a change saw them.
+data Seen { blocks: Stat? = none, catalog: u32? = none }
+
+// Fails if either file has been moved, replaced or written to since.
+fn Seen.check(self, folder: io.Folder) {
+  if folder.stat(blocks_name) != @blocks { fail folder.error(blocks_name, :changed) }
+  if catalog_checksum(folder) != @catalog { fail folder.error(catalog_name, :changed) }
+}
+
+// A durable rename would sync first, and so leave time for a copy after the check.
+fn Seen.rename_if_unchanged(self, folder: io.Folder, synced_name: Str, to: Str) {
+  @check(folder)
+  folder.rename(synced_name, to, durable: false)
+  folder.sync()
 }
 
 // The file that each kind of change writes its blocks to.
@@ -101,7 +121,7 @@ pub fn begin_import(path: Path) -> Change {
   // It only replaces blocks that an unfinished import left, and only removes drafts.
   claim before io.Folder.save(_, _, _, _, _) { is_left_by_import returned true }
   claim before io.Folder.remove(_, name, _) {
-    name == draft_catalog_name or name == draft_blocks_name
+    name == draft_catalog_name or name == staged_catalog_name or name == draft_blocks_name
   }
 
   // It never begins a replacement, nor anything at all in a folder where it finds a catalog.
@@ -134,13 +154,13 @@ pub fn begin_replace(path: Path) -> Change {
   // The name for pending blocks can't be used again while a catalog, even after a power cut, says
   // to look there.
   found = read_catalog(folder) catch RecordingError(_) { none }
-  if found is some(saved) { tidy_up(folder, saved) }
-  remove_unfinished_saves(folder)
+  if found is some(saved) { tidy_up(folder, saved) } else { remove_unfinished_saves(folder) }
   folder.sync()
 
-  replaced = open_blocks_to_write(folder)
+  blocks = if open_blocks_to_write(folder) is some(replaced) { replaced.stat() } else { none }
+  seen = Seen { blocks, catalog: catalog_checksum(folder) }
   file = new_draft(folder)
-  Change { kind, folder, lock, catalog: Catalog {}, file, replaced, needs_samples: true }
+  Change { kind, folder, lock, catalog: Catalog {}, file, seen, needs_samples: true }
 }
 
 // Leaves the folder with an empty block file. If it has a recording, fails and changes nothing.
@@ -159,6 +179,7 @@ fn clear_for_import(folder: io.Folder) {
 
 fn new_draft(folder: io.Folder) -> io.File {
   folder.remove(draft_catalog_name)
+  folder.remove(staged_catalog_name)
   folder.remove(draft_blocks_name)
   folder.create_new(draft_blocks_name, replacing: blocks_name)
 }
@@ -191,17 +212,20 @@ pub fn begin_append(path: Path) -> Change {
   tidy_up(folder, saved)
   found = open_blocks_to_write(folder) else fail RecordingError.missing_blocks
   if found.size() < saved.catalog.block_bytes { fail RecordingError.short_blocks }
-  file = unshared(found, saved.catalog.block_bytes, folder)
+  file = unshared(found, saved, folder)
 
   // An append that began in another folder may still have the file, since that folder's lock stays
   // behind when its files are moved. They may also move on during the wait.
   file.lock()
   check_in_place(file, blocks_name, folder)
-  if catalog_checksum(folder) != saved.checksum { fail folder.error(catalog_name, :changed) }
+  stat = file.stat()
+  seen = Seen { blocks: stat, catalog: saved.checksum }
+  seen.check(folder)
 
   // Cuts the file to the bytes that are in use, dropping what an unfinished run left there.
-  file.resize(saved.catalog.block_bytes)
-  Change { kind: :appending, folder, lock, catalog: saved.catalog, file }
+  if stat.size > saved.catalog.block_bytes { file.resize(saved.catalog.block_bytes) }
+  tail = Tail(file, saved.catalog.block_bytes)
+  Change { kind: :appending, folder, lock, catalog: saved.catalog, file, tail, seen }
 }
 
 // No lock stops someone from moving a block file away, or another one in.
@@ -223,6 +247,8 @@ fn tidy_up(folder: io.Folder, saved: SavedCatalog) {
   }
 
   folder.remove(draft_blocks_name, durable: false)
+  folder.remove(staged_catalog_name, durable: false)
+  remove_unfinished_saves(folder)
 }
 
 // Turns a recording whose catalog is pending into an ordinary one, and so frees the old blocks.
@@ -232,10 +258,16 @@ fn settle(folder: io.Folder, catalog: Catalog) {
 }
 
 // A block file with another hard link may be another recording's too, so it's replaced by a copy
-// of its first `size` bytes.
-fn unshared(take file: io.File, size: Size, folder: io.Folder) -> io.File {
+// of the bytes that are in use.
+fn unshared(take file: io.File, saved: SavedCatalog, folder: io.Folder) -> io.File {
   if file_details.metadata_of(file).links <= 1 { return file }
-  folder.save_with(blocks_name, fill: add => file.read_with(max_bytes: size, f: add))
+  seen = Seen { blocks: file.stat(), catalog: saved.checksum }
+  folder.stage_with(
+    blocks_name,
+    at: draft_blocks_name,
+    fill: add => file.read_with(max_bytes: saved.catalog.block_bytes, f: add),
+  )
+  seen.rename_if_unchanged(folder, draft_blocks_name, blocks_name)
   folder.open_to_write(blocks_name, create: false)
 }
 
@@ -246,14 +278,24 @@ pub fn Change.commit(take self, take lines: Source, pace: Pace = Pace {}) {
     ingest.add_lines returned _ and after ingest.add_lines returned _ { io.File.sync returned _ }
   }
 
+  claim before io.Folder.stage(_, _, _, _, _, _, _) {
+    ingest.add_lines returned _ and after ingest.add_lines returned _ { io.File.sync returned _ }
+  }
+
   // What's saved reads back as the catalog that the lines were added to.
   claim before io.Folder.save(_, _, saved, _, _) {
     any ingest.add_lines returned catalog { holds_catalog(saved, catalog) }
   }
 
+  claim before io.Folder.stage(_, _, saved, _, _, _, _) {
+    any ingest.add_lines returned catalog { holds_catalog(saved, catalog) }
+  }
+
   // New files only take a recording's names once both are whole.
   claim before io.Folder.rename(_, _, to, _, _) {
-    io.Folder.save returned _ or (to == pending_blocks_name and io.File.sync returned _)
+    io.Folder.save returned _
+      or io.Folder.stage returned _
+      or (to == pending_blocks_name and io.File.sync returned _)
   }
 
   // A plain import only saves a draft, and only renames once it has found that there's no catalog.
@@ -272,44 +314,57 @@ pub fn Change.commit(take self, take lines: Source, pace: Pace = Pace {}) {
     }
   }
 
-  size_before = @catalog.block_bytes
-  catalog = {
-    added = ingest.add_lines(lines, take @catalog, @file, pace)
-    if @needs_samples and not added.has_samples() { fail RecordingError.no_samples }
-    added
-  } catch e {
-    // If this fails, the next change does it.
-    match @kind {
-      :importing | :replacing => @folder.remove(draft_blocks_name)
-      :appending => @file.resize(size_before)
-    } catch cause {
-      Log.line("overview: couldn't free unused space: {cause}")
+  claim before io.Folder.stage(_, _, _, _, _, _, _) {
+    if old @needs_samples {
+      any ingest.add_lines returned catalog { catalog.has_samples() }
     }
-
-    fail e
   }
 
-  @file.sync()
-  check_in_place(@file, @kind.blocks_name, @folder)
-  match @kind {
-    :importing => {
-      @folder.save(draft_catalog_name, encode_catalog(catalog))
-      rename_drafts(@folder)
+  with Output = Destination { tail: take @tail } {
+    {
+      catalog = ingest.add_lines(lines, take @catalog, @file, pace)
+      if @needs_samples and not catalog.has_samples() { fail RecordingError.no_samples }
+      @file.sync()
+      check_in_place(@file, @kind.blocks_name, @folder)
+      match @kind {
+        :importing => {
+          @folder.save(draft_catalog_name, encode_catalog(catalog))
+          rename_drafts(@folder)
+        }
+        :appending => extend_recording(@folder, @file, @seen, catalog)
+        :replacing => replace_recording(@folder, @seen, catalog)
+      }
+    } catch e {
+      // If this fails, the next change does it.
+      free_unused(@folder, @file) catch cause {
+        Log.line("overview: couldn't free unused space: {cause}")
+      }
+
+      fail e
     }
-    :appending => @folder.save(catalog_name, encode_catalog(catalog))
-    :replacing => replace_recording(@folder, @replaced, catalog)
   }
 }
 
-fn replace_recording(folder: io.Folder, replaced: io.File?, catalog: Catalog) {
-  // It doesn't replace a recording that has been moved in since it began.
-  is_same = match replaced {
-    some(file) => has_name(file, blocks_name, folder)
-    none => not folder.exists(blocks_name)
-  }
+fn free_unused(folder: io.Folder, file: io.File) {
+  tail = Output.current_tail() else return folder.remove(draft_blocks_name)
+  tail.discard(file)
+  folder.remove(staged_catalog_name)
+}
 
-  if not is_same { fail folder.error(blocks_name, :changed) }
-  folder.rename(draft_blocks_name, pending_blocks_name)
+// The tail keeps its mark for as long as it can, so that a failure can still cut it off.
+fn extend_recording(folder: io.Folder, file: io.File, seen: Seen, catalog: Catalog) {
+  tail = Output.current_tail() else panic("an append has one")
+  folder.stage(catalog_name, encode_catalog(catalog), at: staged_catalog_name)
+  Seen { ..seen, blocks: file.stat() }.check(folder)
+  tail.keep(file, catalog.block_bytes)
+  finished = Seen { ..seen, blocks: file.stat() }
+  file.sync()
+  finished.rename_if_unchanged(folder, staged_catalog_name, catalog_name)
+}
+
+fn replace_recording(folder: io.Folder, seen: Seen, catalog: Catalog) {
+  // It doesn't replace a recording that has been moved or copied in since it began.
+  seen.rename_if_unchanged(folder, draft_blocks_name, pending_blocks_name)
   folder.save(catalog_name, encode_catalog(catalog, is_pending: true))
   settle(folder, catalog)
 }

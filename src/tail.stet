@@ -1,0 +1,61 @@
+// The end of a block file, while an append is adding blocks there.
+//
+// No lock keeps out `cp`, which empties the file and writes into it. So the append keeps a mark of
+// its own past its blocks, and only changes the file straight after it has found that still there.
+import crc
+import io
+
+// A mark is this line, where the tail starts, some random bytes, and a checksum of all those.
+const signature = "overview appending 1\n"
+const random_size = 8
+const mark_size = signature.size + 8 + random_size + 4
+
+pub type Tail { pub readonly start: Size, mark: List<u8>, mark_at: Size }
+
+// Begins a tail at the end of a file, which has to have this size.
+pub fn Tail.new(file: io.File, size: Size) -> Tail {
+  body = concat([signature, u64(size).le_bytes(), Random.bytes(random_size)])
+  mark = concat([body, crc.crc32c(0, body).le_bytes()])
+  if file.size() != size { fail file.error(:changed) }
+  file.write_at(size, mark)
+  Tail { start: size, mark, mark_at: size }
+}
+
+fn Tail.is_in(self, file: io.File) -> Bool { file.read_exact(@mark_at, mark_size) == @mark }
+
+fn Tail.check(self, file: io.File) {
+  if not @is_in(file) { fail file.error(:changed) }
+}
+
+// Comes before each write of blocks. The mark always moves, so no earlier copy of the file has it.
+fn Tail.make_room(edit self, file: io.File, end: Size) {
+  next = max(end, @mark_at + mark_size)
+  @check(file)
+  file.write_at(next, @mark)
+
+  // If the file was emptied just before that write, the new mark is in someone else's.
+  @check(file)
+  @mark_at = next
+}
+
+// Takes the mark away, and keeps the blocks up to `end`.
+pub fn Tail.keep(self, file: io.File, end: Size) {
+  @check(file)
+  file.resize(end)
+}
+
+// Cuts off the tail, unless the file has become someone else's.
+pub fn Tail.discard(self, file: io.File) {
+  if @is_in(file) { file.resize(@start) }
+}
+
+// The cores share this. An import has no tail, since nobody else writes to its draft.
+pub data Destination { tail: Tail? = none }
+
+pub locked port Output = Destination { make_room, current_tail }
+
+pub fn Destination.make_room(edit self, file: io.File, end: Size) fails io.Error {
+  if edit @tail is some(tail) { tail.make_room(file, end) }
+}
+
+pub fn Destination.current_tail(self) -> Tail? { @tail }

@@ -1,0 +1,48 @@
+import system { FakeDisk }
+
+with Fs, Disk, FileInfo, FileControl = FakeDisk.new()
+
+fn file_with(contents: Str) -> io.File {
+  io.save("blocks", contents)
+  io.open_to_write("blocks")
+}
+
+type Piece = List<u8> where it.size >= 1
+
+test "a tail is kept or cut off exactly, whatever the size and order of its pieces" (
+  pieces: List<Piece>,
+  is_reversed: Bool,
+  is_kept: Bool,
+) {
+  file = file_with("saved")
+  var tail = Tail(file, 5)
+  for turn in 0..pieces.size {
+    i = if is_reversed { pieces.size - 1 - turn } else { turn }
+    at = 5 + pieces[..i].sum(piece => piece.size)
+    tail.make_room(file, at + pieces[i].size)
+    file.write_at(at, pieces[i])
+  }
+
+  var expected = copy "saved".bytes
+  if is_kept {
+    for piece in pieces { expected.extend(piece) }
+    tail.keep(file, expected.size)
+  } else {
+    tail.discard(file)
+  }
+
+  expect io.read("blocks") == expected
+}
+
+test "a copy of a file with another append's mark in the same place is still noticed" {
+  file = file_with("saved")
+  var tail = Tail(file, 5)
+  file.resize(5)
+  _ = Tail(file, 5)
+  copied = io.read("blocks")
+
+  expect tail.make_room(file, 99) fails io.Error { reason: :changed, .. }
+  expect tail.keep(file, 5) fails io.Error { reason: :changed, .. }
+  tail.discard(file)
+  expect io.read("blocks") == copied
+}
