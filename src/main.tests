@@ -1072,6 +1072,31 @@ test "an append only misses a copy that comes just before one of its writes" wit
   })
 }
 
+const catalog_of_run = "run/overview.catalog"
+
+fn catalog_in(folder: Str) -> List<u8> {
+  read_file_bytes("{folder}/overview.catalog") else panic("it was imported")
+}
+
+test "after an append with the wrong catalog, or an older one, the right one has every sample"
+    with scenarios {
+  input = each(Text(), ramp(1, 3000), ramp(1, 3000) + "oops\n")
+  with_tool(() => {
+    import_as("b", ramp(1, 3))
+    import_as("run", ramp(1, 2000))
+    wrong = catalog_in(each("b", "run"))
+    expect run_command("append run", input: ramp(2001, 5000)) == CommandResult {}
+    right = catalog_in("run")
+
+    write_file(catalog_of_run, wrong)
+    _ = run_command("append run", input: input)
+    write_file(catalog_of_run, right)
+    expect_intact("run", 5000)
+    expect run_command("append run", input: ramp(5001, 9000)).exit_code == 0
+    expect_intact("run", 9000)
+  })
+}
+
 type Bursts = List<(Burst, Bool)> where 1 <= it.size <= 6
 type HalfPeriods = Int where 0 <= it <= 9000
 type ColumnCount = Int where 1 <= it <= 7
