@@ -1,7 +1,7 @@
 # Notes
 
 ## Open questions about the spec
-None.
+- Should an append be refused whenever the block file has blocks that the catalog doesn't use? The wrong catalog leaves those, but so can a power cut, or an append that an earlier version was running when it was killed, and often nothing tells them apart. Those have to be simple to rerun, so for now the append keeps the blocks, warns and goes on. If the catalog was wrong, its batch is then only in that catalog.
 
 ## Rules that must always hold
 1. A column's minimum, maximum and sum are exactly those of the samples that it covers.
@@ -32,13 +32,14 @@ None.
 - The time before a channel's first sample, and after its last, is a gap.
 - `--replace` also replaces a recording that has lost its catalog, but only once the input has been accepted.
 - With `--replace`, input that only names channels holds no samples. It's refused even if there's no recording yet. One sample in any channel is enough.
-- A refused import that found no recording leaves its folder behind, with an empty block file. Any import that failed or was killed may leave drafts, which the next one to succeed removes. An append also frees what a replacement left.
+- A refused import that found no recording leaves its folder behind, with an empty block file. Any import that failed or was killed may leave drafts, which the next one to succeed removes. An append also frees what a replacement left, but keeps `overview.blocks.pending` unless `overview.catalog.staged` shows that it never took effect.
 - `--replace` also removes the hidden files, such as `.overview.blocks.1b6221492293e3b2.saving~`, that killed saves of the recording's own files left. So does an append. Both do so even if their input is then refused.
 - What an import left when it was killed, before imports wrote drafts, counts as a damaged recording if its block file isn't empty. Remove that file, or give `--replace`, to try again.
 - A replacement that's killed at its very end may leave `overview.blocks.pending`. If the catalog is then lost, that file counts as a block file, so the recording is damaged.
 - Imports and appends to one recording wait their turn. An append also waits for one that began before the files were moved to its folder. `outline`, `find` and `verify` never wait, and see the last change that was completed. One that has opened a recording goes on reading it, even if it's replaced.
 - A command stays with the folder that it opened, even if that's renamed or a link to it is changed. A change fails if either file is moved meanwhile, or another is moved or copied over it, and leaves that one as it is. `--replace` goes by the block file's size and time, so `touch` fails it too.
 - The folder may be reached through a symbolic link, but its two files can't be such links, even to be replaced.
+- An append is refused with exit code 3 if the catalog's last block is damaged, since that's how another recording's catalog looks. Damage elsewhere doesn't stop it.
 - If the block file has another hard link, as after `cp -al`, the next append begins by copying it, which takes time and space.
 - An outline or a search only notices damage in the blocks that it reads. It then stops, having printed only the channels before the damaged one.
 - A search's `--below` may equal its `--above`. One that's greater is refused before the recording is opened.

@@ -13,7 +13,7 @@ pub type Name = Text where not it.char_list().any(c => c.is_unsafe_to_print())
 
 pub data Catalog {
   channels: Map<Name, Channel> = Map(),
-  block_bytes: Size = 0,  // how much of the block file is in use
+  block_bytes: Size = 0,  // where its last block ends in the block file
 }
 
 pub Catalog is Bytes { is_saved = true }

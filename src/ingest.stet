@@ -46,7 +46,8 @@ pub fn add_lines(
   blocks: io.File,
   pace: Pace,
 ) -> Catalog {
-  with Pieces = Adding { offset: catalog.block_bytes, batch: Batch(catalog) },
+  start = Output.current_tail()?.start else catalog.block_bytes
+  with Pieces = Adding { start, offset: start, batch: Batch(catalog) },
       Unsynced = Backlog { limit: pace.sync_bytes } {
     match take source {
       :stream(lines) => add_stream(lines, blocks)
@@ -130,8 +131,8 @@ fn write(edit out: Writer, blocks: io.File) {
   Unsynced.add(size)
 }
 
-// The batch, and where its next block goes.
-type Adding { batch: Batch, offset: Size }
+// The batch, and where its first block and its next one go.
+type Adding { batch: Batch, start: Size, offset: Size }
 
 locked port Pieces = Adding { add, finish }
 
@@ -144,7 +145,7 @@ fn Adding.add(edit self, text: [u8], scanned: Scanner, edit out: Writer) fails B
 
 fn Adding.finish(edit self) -> Catalog fails BadLine {
   catalog = replace(edit @batch, Batch(Catalog {})).finish()
-  Catalog { ..catalog, block_bytes: @offset }
+  if @offset == @start { catalog } else { Catalog { ..catalog, block_bytes: @offset } }
 }
 
 // Pieces are handed out in order, and added in that order.

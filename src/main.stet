@@ -155,6 +155,7 @@ table exit_code(error: RecordingError) -> u8 {
   :missing or :exists or :no_samples   => refused
   :missing_catalog or :damaged_catalog => damaged
   :missing_blocks or :short_blocks     => damaged
+  :other_blocks                        => damaged
 }
 
 fn main() -> u8 { main_at(Pace {}) }

@@ -1157,6 +1157,19 @@ test "wherever a change was killed, an append with an older catalog spares what 
   })
 }
 
+test "an append warns that it keeps blocks which its catalog doesn't use" with scenarios {
+  notice =
+    "keeping blocks that this catalog doesn't use, in case it's an older one or another recording's"
+  with_tool(() => {
+    import_as("b", ramp(1, 3))
+    import_as("run", ramp(1, 5000))
+    write_file(catalog_of_run, catalog_in("b"))
+    before = files_in_run()
+    expect run_command("append run") == CommandResult { stderr: "overview: {notice}\n" }
+    expect files_in_run() == before
+  })
+}
+
 test "an append with two recordings' catalogs swapped is refused, and changes nothing"
     with scenarios {
   with_tool(() => {

@@ -1,8 +1,9 @@
 // A recording on disk: a folder with a block file and a catalog.
 //
-// A change adds blocks past the end that the catalog knows of, syncs them, and only then replaces
-// the catalog, in one step. So a crash leaves the old recording or the new one, and readers need
-// no lock. Nor do `mv` and `cp` take one, so a change checks the files just before it alters them.
+// A change adds blocks past all that were ever saved in the file, syncs them, and only then
+// replaces the catalog, in one step. So a crash leaves the old recording or the new one, and
+// readers need no lock. Nor do `mv` and `cp` take one, so a change checks the files just before it
+// alters them.
 //
 // An import writes both files as drafts, and then renames them, the catalog last. So blocks with no
 // catalog are a recording that has lost it, unless the draft of the catalog describes just those.
@@ -19,7 +20,7 @@ import system { Stat }
 import ./block_file { Damage, Reader }
 import ./catalog { Catalog }
 import ./ingest { Pace, Source }
-import ./tail { Destination, Output, Tail }
+import ./tail { Destination, Output, Tail, size_without_tail }
 
 part proofs/batches
 
@@ -36,7 +37,11 @@ pub table RecordingError | message: LogLine {
   damaged_catalog        | "the catalog is damaged"
   missing_blocks         | "the block file is missing"
   short_blocks           | "the block file has been cut short"
+  other_blocks           | "the catalog is another recording's, or else its last block is damaged"
 }
+
+const unused_blocks_notice: LogLine =
+  "keeping blocks that this catalog doesn't use, in case it's an older one or another recording's"
 
 const catalog_name = "overview.catalog"
 const blocks_name = "overview.blocks"
@@ -209,23 +214,36 @@ pub fn begin_append(path: Path) -> Change {
 
   lock = folder.lock()
   saved = read_catalog(folder)
+  check_fit(folder, saved)
   tidy_up(folder, saved)
   found = open_blocks_to_write(folder) else fail RecordingError.missing_blocks
-  if found.size() < saved.catalog.block_bytes { fail RecordingError.short_blocks }
   file = unshared(found, saved, folder)
 
   // An append that began in another folder may still have the file, since that folder's lock stays
   // behind when its files are moved. They may also move on during the wait.
   file.lock()
   check_in_place(file, blocks_name, folder)
-  stat = file.stat()
-  seen = Seen { blocks: stat, catalog: saved.checksum }
+  seen = Seen { blocks: file.stat(), catalog: saved.checksum }
+  check_fit(folder, saved)
   seen.check(folder)
 
-  // Cuts the file to the bytes that are in use, dropping what an unfinished run left there.
-  if stat.size > saved.catalog.block_bytes { file.resize(saved.catalog.block_bytes) }
   tail = Tail(file, saved.catalog.block_bytes)
+  if tail.start > saved.catalog.block_bytes { Log.line("overview: {unused_blocks_notice}") }
+
   Change { kind: :appending, folder, lock, catalog: saved.catalog, file, tail, seen }
+}
+
+// Fails unless the block file has the catalog's last block. No summary is above that one.
+fn check_fit(folder: io.Folder, saved: SavedCatalog) {
+  blocks = Reader(open_blocks(folder, saved) else fail RecordingError.missing_blocks)
+  if blocks.size < saved.catalog.block_bytes { fail RecordingError.short_blocks }
+  for _, channel in saved.catalog.channels {
+    for span in channel.track.top {
+      if span.detail is not none and span.end_offset() == saved.catalog.block_bytes {
+        _ = blocks.load(span) catch Damage(_) { fail RecordingError.other_blocks }
+      }
+    }
+  }
 }
 
 // No lock stops someone from moving a block file away, or another one in.
@@ -242,13 +260,19 @@ fn tidy_up(folder: io.Folder, saved: SavedCatalog) {
   if saved.is_pending {
     folder.sync()  // Otherwise a power cut could bring the old catalog back, but not its blocks.
     settle(folder, saved.catalog)
-  } else {
+  } else if has_staged_replacement(folder) {
     folder.remove(pending_blocks_name, durable: false)
   }
 
   folder.remove(draft_blocks_name, durable: false)
   folder.remove(staged_catalog_name, durable: false)
   remove_unfinished_saves(folder)
+}
+
+// Without this sign that their catalog was never saved, pending blocks may just have lost it.
+fn has_staged_replacement(folder: io.Folder) -> Bool {
+  staged = open_if_there(folder, staged_catalog_name) else return false
+  staged.read_exact(0, pending_signature.size) is some(line) and line == pending_signature
 }
 
 // Turns a recording whose catalog is pending into an ordinary one, and so frees the old blocks.
@@ -258,14 +282,15 @@ fn settle(folder: io.Folder, catalog: Catalog) {
 }
 
 // A block file with another hard link may be another recording's too, so it's replaced by a copy
-// of the bytes that are in use.
+// of all that was saved in it.
 fn unshared(take file: io.File, saved: SavedCatalog, folder: io.Folder) -> io.File {
   if file_details.metadata_of(file).links <= 1 { return file }
   seen = Seen { blocks: file.stat(), catalog: saved.checksum }
+  size = size_without_tail(file, file.size(), saved.catalog.block_bytes)
   folder.stage_with(
     blocks_name,
     at: draft_blocks_name,
-    fill: add => file.read_with(max_bytes: saved.catalog.block_bytes, f: add),
+    fill: add => file.read_with(max_bytes: size, f: add),
   )
   seen.rename_if_unchanged(folder, draft_blocks_name, blocks_name)
   folder.open_to_write(blocks_name, create: false)
@@ -292,10 +317,8 @@ pub fn Change.commit(take self, take lines: Source, pace: Pace = Pace {}) {
   }
 
   // New files only take a recording's names once both are whole.
-  claim before io.Folder.rename(_, _, to, _, _) {
-    io.Folder.save returned _
-      or io.Folder.stage returned _
-      or (to == pending_blocks_name and io.File.sync returned _)
+  claim before io.Folder.rename(_, _, _, _, _) {
+    io.Folder.save returned _ or io.Folder.stage returned _
   }
 
   // A plain import only saves a draft, and only renames once it has found that there's no catalog.
@@ -364,8 +387,10 @@ fn extend_recording(folder: io.Folder, file: io.File, seen: Seen, catalog: Catal
 
 fn replace_recording(folder: io.Folder, seen: Seen, catalog: Catalog) {
   // It doesn't replace a recording that has been moved or copied in since it began.
+  seen.check(folder)
+  folder.stage(catalog_name, encode_catalog(catalog, is_pending: true), at: staged_catalog_name)
   seen.rename_if_unchanged(folder, draft_blocks_name, pending_blocks_name)
-  folder.save(catalog_name, encode_catalog(catalog, is_pending: true))
+  folder.rename(staged_catalog_name, catalog_name)
   settle(folder, catalog)
 }
 

@@ -24,9 +24,24 @@ test "an import reads back" {
 test "a change drops what an unfinished run left" {
   import_line(List.filled(2500, 7))
   clean = io.read("run/overview.blocks")
-  io.save("run/overview.blocks", clean + "left over".bytes)
+  _ = begin_append("run")
+  expect io.read("run/overview.blocks") != clean
   begin_append("run").commit(lines_of(""))
   expect io.read("run/overview.blocks") == clean
+}
+
+test "bytes that an append can't account for are kept, and its blocks go after them" {
+  import_line(List.filled(2500, 7))
+  io.save("run/overview.blocks", io.read("run/overview.blocks") + "left over".bytes)
+  before = files_in("run")
+  begin_append("run").commit(lines_of(""))
+  expect files_in("run") == before
+
+  begin_append("run").commit(lines_of("a{" 8".repeat(1000)}"))
+  expect io.read("run/overview.blocks").starts_with(before[1])
+  saved = open("run")
+  span = saved.catalog.channels.get("a")?.track.top[2] else panic("it was appended")
+  expect span.offset() == before[1].size and saved.blocks.load(span).summary()?.max == 8
 }
 
 test "any change to a catalog is noticed" {
@@ -223,6 +238,7 @@ test "an ordinary catalog ignores the blocks that a replacement left, and an app
   import_line(List.filled(2500, 7))
   before = files_in("run")
   io.save("run/{each(draft_blocks_name, pending_blocks_name)}", "left over")
+  io.save("run/{staged_catalog_name}", encode_catalog(Catalog {}, is_pending: true))
   expect open("run").blocks.size == before[1].size
 
   begin_append("run").commit(lines_of(""))

@@ -46,3 +46,19 @@ test "a copy of a file with another append's mark in the same place is still not
   tail.discard(file)
   expect io.read("blocks") == copied
 }
+
+test "a mark that's damaged, or that would cut into the bytes in use, cuts off nothing" {
+  _ = Tail(file_with("saved"), 5)
+  marked = io.read("blocks")
+  expect size_without_tail(io.open("blocks"), marked.size, each(0, 5)) == 5
+  for used in 6..=marked.size {
+    expect size_without_tail(io.open("blocks"), marked.size, used) == marked.size
+  }
+
+  for at in 5..marked.size {
+    var flipped = copy marked
+    flipped[at] ^= 1
+    io.save("blocks", flipped)
+    expect size_without_tail(io.open("blocks"), marked.size, 0) == marked.size
+  }
+}
