@@ -267,11 +267,127 @@ test "a search keeps to its range, and doesn't round the time to join" with scen
     """
       vib at 4 Hz: 2 events in 5 samples, 0 missing
       from    to  beyond  peak    at
-      1.00  1.25       1    70  1.00
+      1.00  1.25       1    70  1.00  edge
       1.75  2.00       1    55  1.75  edge
 
       """,
   )
+}
+
+test "a knock that's cut short within the time to join is marked" with scenarios {
+  expected = """
+    v at 10 Hz: 1 event in 9 samples, 0 missing
+    from   to  beyond  peak   at
+     0.5  0.8       2    90  0.5  edge
+
+    """
+
+  with_tool(() => {
+    expect run_command("import run", input: "v 10Hz 0 0 0 0 0 90 0 80 0\n") == CommandResult {}
+    expect run_command("find run --above 50 --join 0.3") == CommandResult { stdout: expected }
+  })
+}
+
+test "the edge mark looks just as far as --join does, on both sides" with scenarios {
+  input = """
+    vib 10Hz 0 0 0 70 0 0 0 0 0 0 55 0 0 0 0 90 0 80 0
+    vib @3 0 0 60 0 0 0 0 0 65 0 0 0
+    oil 1Hz 20 99 20
+
+    """
+
+  (options, expected) = each(
+    (
+      "--join 0.3",
+      """
+        vib at 10 Hz: 5 events in 31 samples, 11 missing
+        from   to  beyond  peak   at
+         0.3  0.4       1    70  0.3
+         1.0  1.1       1    55  1.0
+         1.5  1.8       2    90  1.5  edge
+         3.2  3.3       1    60  3.2  edge
+         3.8  3.9       1    65  3.8
+
+        oil at 1 Hz: 1 event in 3 samples, 2 missing
+        from  to  beyond  peak  at
+           1   2       1    99   1
+
+        """,
+    ),
+    (
+      "-c vib --join 0.299999999",
+      """
+        vib at 10 Hz: 5 events in 31 samples, 11 missing
+        from   to  beyond  peak   at
+         0.3  0.4       1    70  0.3
+         1.0  1.1       1    55  1.0
+         1.5  1.8       2    90  1.5  edge
+         3.2  3.3       1    60  3.2
+         3.8  3.9       1    65  3.8
+
+        """,
+    ),
+    (
+      "-c vib --join 0.4",
+      """
+        vib at 10 Hz: 5 events in 31 samples, 11 missing
+        from   to  beyond  peak   at
+         0.3  0.4       1    70  0.3  edge
+         1.0  1.1       1    55  1.0
+         1.5  1.8       2    90  1.5  edge
+         3.2  3.3       1    60  3.2  edge
+         3.8  3.9       1    65  3.8  edge
+
+        """,
+    ),
+    (
+      "-c vib",
+      """
+        vib at 10 Hz: 6 events in 31 samples, 11 missing
+        from   to  beyond  peak   at
+         0.3  0.4       1    70  0.3
+         1.0  1.1       1    55  1.0
+         1.5  1.6       1    90  1.5
+         1.7  1.8       1    80  1.7
+         3.2  3.3       1    60  3.2
+         3.8  3.9       1    65  3.8
+
+        """,
+    ),
+    (
+      "-c vib --join 0.3 --from 0.7 --to 1.4",
+      """
+        vib at 10 Hz: 1 event in 7 samples, 0 missing
+        from   to  beyond  peak   at
+         1.0  1.1       1    55  1.0
+
+        """,
+    ),
+    (
+      "-c vib --join 0.3 --from 0.7 --to 1.3",
+      """
+        vib at 10 Hz: 1 event in 6 samples, 0 missing
+        from   to  beyond  peak   at
+         1.0  1.1       1    55  1.0  edge
+
+        """,
+    ),
+    (
+      "-c vib --join 0.3 --worst 2",
+      """
+        vib at 10 Hz: 5 events in 31 samples, 11 missing
+        from   to  beyond  peak   at
+         1.5  1.8       2    90  1.5  edge
+         0.3  0.4       1    70  0.3
+
+        """,
+    ),
+  )
+
+  with_tool(() => {
+    expect run_command("import run", input: input) == CommandResult {}
+    expect run_command("find run --above 50 {options}") == CommandResult { stdout: expected }
+  })
 }
 
 test "a search covers every channel by default, and any 64-bit sample" with scenarios {
