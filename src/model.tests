@@ -95,9 +95,20 @@ pub fn events_in(
       last,
       count: group.size,
       peak: group.sorted_by(reading => (-reading.past(below, above), reading.tick))[0],
-      is_edge: not ticks.has(first - 1) or not ticks.has(last + 1),
+      is_edge: lacks_near(ticks, first, -1, is_near) or lacks_near(ticks, last, 1, is_near),
     }
   })
+}
+
+// Whether the next tick in this direction has no sample, or any other that's near.
+fn lacks_near(ticks: Set<Int>, from: Int, direction: Int, is_near: fn(Int) -> Bool) -> Bool {
+  var apart = 1
+  while apart == 1 or is_near(apart) {
+    if not ticks.has(from + direction * apart) { return true }
+    apart += 1
+  }
+
+  false
 }
 
 // Returns the heading and the rows, for a channel that has `samples` ticks in `seconds`.

@@ -60,6 +60,43 @@ test "so it does in every short track of pauses, quiet samples and spikes" {
   }
 }
 
+// Mostly quiet, so that events are often far from a pause.
+table Slot | value: Int? {
+  pause    | none
+  spike    | 9
+  quiet    | 0
+  calm     | 1
+  still    | -1
+}
+
+test "an event is unmarked just if no spike in a pause or outside the range could have joined it" (
+  slots: List<Slot>,
+  start: Ticks,
+  length: Ticks,
+  reach: Small,
+) {
+  (limits, shape) = (Limits { below: -3, above: 2 }, Shape { block_samples: 2, block_spans: 2 })
+  values = slots.map(slot => slot.value)
+  (track, blocks) = record(values, shape)
+  (events, _) = search_all(track, Scope { start, end: start + length, limits, reach }, blocks)
+
+  // Every tick that the search couldn't see has a spike, even those before time 0.
+  margin = 10
+  filled = List.filled_by(start + length + 2 * margin, i => {
+    tick = i - margin
+    some(if start <= tick < min(start + length, values.size) { values[tick] else 9 } else { 9 })
+  })
+
+  (full_track, full_blocks) = record(filled, shape)
+  (whole, _) =
+    search_all(full_track, Scope { start: 0, end: filled.size, limits, reach }, full_blocks)
+  for event in events {
+    is_whole =
+      whole.any(other => (other.start, other.end) == (event.start + margin, event.end + margin))
+    expect event.is_edge == not is_whole
+  }
+}
+
 // Four layers, with pauses of one tick and of three, and a few spikes of each sign.
 fn deep_values() -> List<Int?> {
   List.filled_by(60, tick => {
