@@ -19,6 +19,7 @@
 13. Once a recording has been replaced, every answer is the one that a first import of the same input would give.
 14. Without `--replace`, an import never replaces a recording.
 15. An append never destroys samples that an earlier command saved, whether it succeeds or fails.
+16. An event with no `edge` mark is whole: no sample in a pause or outside the range could have joined it.
 
 ## Other rules
 - A time goes to the nearest tick of its channel's clock, and to the later one in a tie.
@@ -43,5 +44,5 @@
 - If the block file has another hard link, as after `cp -al`, the next append begins by copying it, which takes time and space.
 - An outline or a search only notices damage in the blocks that it reads. It then stops, having printed only the channels before the damaged one.
 - A search's `--below` may equal its `--above`. One that's greater is refused before the recording is opened.
-- An event's `edge` mark only looks at the tick on each side of it, even if `--join` reaches further.
+- For the `edge` mark, a tick before time 0 is outside the range.
 - With `--worst`, only the events that are listed decide a table's widths and decimal places.

@@ -15,7 +15,7 @@ pub data Event {
   count: Int,
   peak: Int,
   peak_tick: Tick,
-  is_edge: Bool,  // whether it borders on a pause or an end of the range
+  is_edge: Bool,  // whether a tick within its reach is in a pause or outside the range
 }
 
 // Whether the event's ends, count and peak are just what the samples say.
@@ -136,7 +136,7 @@ type Search {
   scope: Scope,
   sample_count: Int = 0,  // how many it has passed
   cursor: Cursor,
-  follows_sample: Bool = false,  // whether the tick before the cursor is in the range and has one
+  unbroken_from: Tick,  // the end of the last pause that it passed, or else the range's start
 }
   claim @scope.start <= @cursor.position <= @scope.end and @cursor.stops == unknown_stops
   claim every method { @scope == old @scope }
@@ -160,7 +160,7 @@ fn Search.new(track: Track, scope: Scope, blocks: Reader) -> Search {
 
   var cursor = Cursor(track)
   _ = cursor.read_to(scope.start, blocks)
-  Search { scope, cursor }
+  Search { scope, cursor, unbroken_from: scope.start }
 }
 
 fn Search.next(edit self, blocks: Reader) -> Event? {
@@ -195,9 +195,9 @@ fn Search.next(edit self, blocks: Reader) -> Event? {
       }
     }
 
-    (tick, is_edge) = (@cursor.position, not @follows_sample)
+    tick = @cursor.position
     if @advance(blocks) is :beyond(peak) {
-      var event = Event.new(tick, peak, is_edge)
+      var event = Event.new(tick, peak, is_edge: tick - @unbroken_from < @scope.reach)
       @complete(edit event, blocks)
       return event
     }
@@ -238,13 +238,13 @@ fn Search.complete(edit self, edit event: Event, blocks: Reader) {
       :beyond(value) => event.add(tick, value, @scope.limits)
       :within => {}
       :pause => {
-        if event.end == tick { event.is_edge = true }
+        event.is_edge = true
         return
       }
     }
   }
 
-  if event.end == @scope.end { event.is_edge = true }
+  if @scope.end - event.end < @scope.reach { event.is_edge = true }
 }
 
 fn Search.advance(edit self, blocks: Reader) -> Stretch {
@@ -270,8 +270,12 @@ fn Search.advance(edit self, blocks: Reader) -> Stretch {
 
   start = @cursor.position
   stretch = @cursor.next_stretch(@scope.end, @scope.limits, blocks)
-  @follows_sample = stretch is not :pause
-  if @follows_sample { @sample_count += @cursor.position - start }
+  if stretch is :pause {
+    @unbroken_from = @cursor.position
+  } else {
+    @sample_count += @cursor.position - start
+  }
+
   stretch
 }
 
