@@ -38,6 +38,20 @@ pub spec fn Event.is_true_of(self, samples: [Sample], limits: Limits) -> Bool {
 // The ticks to search. Two samples at most `reach` ticks apart can be in one event.
 pub data Scope { start: Tick, end: Tick, limits: Limits, reach: Int } where start <= end, reach >= 1
 
+// Whether the event, and every tick within its reach, is in a part of the range that has as many
+// samples as ticks. Then no sample that the search couldn't see would have joined it.
+pub spec fn Event.is_whole(self, samples: [Sample], scope: Scope) -> Bool {
+  any from: Int, to: Int {
+    scope.start <= from <= @start - scope.reach
+      and @end + scope.reach <= to <= scope.end
+      and is_unbroken(samples, from, to)
+  }
+}
+
+spec fn is_unbroken(samples: [Sample], from: Int, to: Int) -> Bool {
+  samples.count(sample => sample.is_in(from, to)) == to - from
+}
+
 // What a search of the whole range came to. For proofs, it notes each event that was passed on.
 pub data Totals { events: Int, samples: Int, found: ProofOnly<List<Event>> }
 
@@ -73,6 +87,7 @@ pub fn each_event<E>(
     if succeeds and track.holds(samples) and loaded_truly(samples) {
       account_for(result.found, samples, scope.limits, scope.start, scope.end)
         and result.samples == samples.count(sample => sample.is_in(scope.start, scope.end))
+        and every event in result.found { event.is_edge or event.is_whole(samples, scope) }
     }
   }
 
@@ -89,6 +104,7 @@ pub fn each_event<E>(
       if track.holds(samples) and loaded_truly(samples) {
         search.is_true_of(samples)
           and account_for(found, samples, scope.limits, scope.start, search.position())
+          and every earlier in found { earlier.is_edge or earlier.is_whole(samples, scope) }
       }
     }
 
@@ -138,7 +154,8 @@ type Search {
   cursor: Cursor,
   unbroken_from: Tick,  // the end of the last pause that it passed, or else the range's start
 }
-  claim @scope.start <= @cursor.position <= @scope.end and @cursor.stops == unknown_stops
+  claim @scope.start <= @unbroken_from <= @cursor.position <= @scope.end
+    and @cursor.stops == unknown_stops
   claim every method { @scope == old @scope }
 
 spec fn Search.position(self) -> Int { @cursor.position }
@@ -146,6 +163,7 @@ spec fn Search.position(self) -> Int { @cursor.position }
 spec fn Search.is_true_of(self, samples: [Sample]) -> Bool {
   @cursor.is_true_of(samples)
     and @sample_count == samples.count(sample => sample.is_in(@scope.start, @position()))
+    and is_unbroken(samples, @unbroken_from, @position())
 }
 
 fn Search.new(track: Track, scope: Scope, blocks: Reader) -> Search {
@@ -180,6 +198,7 @@ fn Search.next(edit self, blocks: Reader) -> Event? {
       @is_true_of(samples)
         and if result is some(event) {
           event.is_true_of(samples, limits)
+            and (event.is_edge or event.is_whole(samples, @scope))
             and limits.catches_none(samples, from, event.start)
             and limits.catches_none(samples, event.end, @position())
         } else {
@@ -211,6 +230,12 @@ fn Search.complete(edit self, edit event: Event, blocks: Reader) {
   proved require event.start < event.end == @position()
   spec limits = old @scope.limits
   claim if succeeds { old event.start == event.start < event.end <= @position() }
+  claim if succeeds and not event.is_edge {
+    not old event.is_edge
+      and @unbroken_from == old @unbroken_from
+      and event.end + @scope.reach <= @position()
+  }
+
   claim every samples: List<Sample> {
     if succeeds
         and (old self).is_true_of(samples)
@@ -252,12 +277,16 @@ fn Search.advance(edit self, blocks: Reader) -> Stretch {
   spec from = (old self).position()
   claim if succeeds { from < @position() }
   claim if succeeds and result is :beyond(_) { @position() == from + 1 }
+  claim if succeeds and result is not :pause { @unbroken_from == old @unbroken_from }
   claim every samples: List<Sample> {
     if succeeds and (old self).is_true_of(samples) and loaded_truly(samples) {
       @is_true_of(samples) and result.is_true_of(samples, from, @position(), @scope.limits)
     }
   } by {
-    if succeeds { totals_split(samples, @scope.start, from, @position()) }
+    if succeeds {
+      totals_split(samples, @scope.start, from, @position())
+      totals_split(samples, old @unbroken_from, from, @position())
+    }
   }
 
   // It only opens blocks that begin in the range, and that it has a reason to.
@@ -281,7 +310,7 @@ fn Search.advance(edit self, blocks: Reader) -> Stretch {
 
 // Returns an event of one sample.
 fn Event.new(tick: Tick, value: Int, is_edge: Bool) -> Event {
-  claim result.start == tick and result.end == tick + 1
+  claim result.start == tick and result.end == tick + 1 and result.is_edge == is_edge
   claim every samples: List<Sample>, limits: Limits {
     if is_recorded(samples, tick, value) and limits.passed_by(value) > 0 {
       result.is_true_of(samples, limits)
@@ -293,7 +322,7 @@ fn Event.new(tick: Tick, value: Int, is_edge: Bool) -> Event {
 
 fn Event.add(edit self, tick: Tick, value: Int, limits: Limits) {
   proved require @start < @end <= tick
-  claim @start == old @start and @end == tick + 1
+  claim @start == old @start and @end == tick + 1 and @is_edge == old @is_edge
   claim every samples: List<Sample> {
     if (old self).is_true_of(samples, limits)
         and limits.catches_none(samples, old @end, tick)
