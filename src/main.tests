@@ -467,6 +467,16 @@ test "a refused append changes nothing" with scenarios {
   })
 }
 
+test "a catalog that's read-only isn't replaced" with scenarios {
+  with_rig(() => {
+    main_host().run_function(() => file_details.chmod("run/overview.catalog", 0o444))
+    before = files_in_run()
+    expect run_command(each("append run", "import run --replace"), input: "a 1Hz{many(1)}\n")
+      == failure(2, "\"run/overview.catalog\": access is denied")
+    expect files_in_run() == before
+  })
+}
+
 test "append doesn't build on a block file that was cut short" with scenarios {
   with_rig(() => {
     write_file("run/overview.blocks", "")

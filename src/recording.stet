@@ -377,7 +377,7 @@ fn free_unused(folder: io.Folder, file: io.File) {
 // The tail keeps its mark for as long as it can, so that a failure can still cut it off.
 fn extend_recording(folder: io.Folder, file: io.File, seen: Seen, catalog: Catalog) {
   tail = Output.current_tail() else panic("an append has one")
-  folder.stage(catalog_name, encode_catalog(catalog), at: staged_catalog_name)
+  stage_catalog(folder, encode_catalog(catalog))
   Seen { ..seen, blocks: file.stat() }.check(folder)
   tail.keep(file, catalog.block_bytes)
   finished = Seen { ..seen, blocks: file.stat() }
@@ -388,10 +388,16 @@ fn extend_recording(folder: io.Folder, file: io.File, seen: Seen, catalog: Catal
 fn replace_recording(folder: io.Folder, seen: Seen, catalog: Catalog) {
   // It doesn't replace a recording that has been moved or copied in since it began.
   seen.check(folder)
-  folder.stage(catalog_name, encode_catalog(catalog, is_pending: true), at: staged_catalog_name)
+  stage_catalog(folder, encode_catalog(catalog, is_pending: true))
   seen.rename_if_unchanged(folder, draft_blocks_name, pending_blocks_name)
   folder.rename(staged_catalog_name, catalog_name)
   settle(folder, catalog)
+}
+
+fn stage_catalog(folder: io.Folder, encoded: [u8]) {
+  // Unlike a save, a rename would replace a catalog that's read-only.
+  if folder.exists(catalog_name) { _ = folder.open_to_write(catalog_name, create: false) }
+  folder.stage(catalog_name, encoded, at: staged_catalog_name)
 }
 
 fn rename_drafts(folder: io.Folder) {
