@@ -10,7 +10,7 @@ import ./batch { BadLine, Batch }
 import ./block_file { Writer }
 import ./catalog { Catalog }
 import ./scan { Scanner }
-import ./tail { Output }
+import ./tail { Room }
 
 pub type Source = file(io.File) | stream(io.Reader)
 
@@ -39,14 +39,15 @@ fn usual_workers() -> Int {
   min(if count < 4 { count } else { count - 1 }, max_workers)
 }
 
-// Returns the catalog with every line added. Its new blocks have been written, but not all synced.
+// Returns the catalog with every line added. Its new blocks have been written from `start` on, but
+// not all synced.
 pub fn add_lines(
   take source: Source,
   take catalog: Catalog,
   blocks: io.File,
+  start: Size,
   pace: Pace,
 ) -> Catalog {
-  start = Output.current_tail()?.start else catalog.block_bytes
   with Pieces = Adding { start, offset: start, batch: Batch(catalog) },
       Unsynced = Backlog { limit: pace.sync_bytes } {
     match take source {
@@ -126,7 +127,7 @@ fn add_in_turns(file: io.File, size: Int, blocks: io.File, pace: Pace) {
 fn write(edit out: Writer, blocks: io.File) {
   size = out.waiting_bytes()
   if size == 0 { return }
-  Output.make_room(blocks, out.end())
+  Room.make(blocks, out.end())
   out.flush(blocks)
   Unsynced.add(size)
 }

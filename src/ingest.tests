@@ -1,7 +1,7 @@
 import system { FakeDisk }
-import ./tail { Destination }
+import ./tail { NoTail }
 
-with Fs, Disk, FileInfo, FileControl = FakeDisk.new(), Output = Destination {}
+with Fs, Disk, FileInfo, FileControl = FakeDisk.new(), Room = NoTail()
 
 fn line_of(start: Str, count: Int) -> Text {
   "{start}{List.filled_by(count, i => " {i * 37 % 1001 - 500}").join("")}\n"
@@ -14,7 +14,7 @@ fn long_input() -> Text {
 // Returns the catalog and the block file.
 fn result_of(take source: Source, pace: Pace) -> (Catalog, List<u8>) {
   io.save("blocks", "")
-  catalog = add_lines(source, Catalog {}, io.open_to_write("blocks"), pace)
+  catalog = add_lines(source, Catalog {}, io.open_to_write("blocks"), 0, pace)
   (catalog, io.read("blocks"))
 }
 
@@ -57,7 +57,7 @@ test "a sync that fails along the way fails the batch" {
   io.save("blocks", "")
   blocks = io.open_to_write("blocks")
   Disk.sync.answer_next(:failed(:full))
-  expect add_lines(open("input"), Catalog {}, blocks, small_pieces) fails io.Error {
+  expect add_lines(open("input"), Catalog {}, blocks, 0, small_pieces) fails io.Error {
     reason: :full,
     ..,
   }
@@ -68,7 +68,7 @@ test "so does one while a stream is read" {
   io.save("blocks", "")
   (lines, blocks) = (io.reader("input"), io.open_to_write("blocks"))
   Disk.sync_yielding.answer_next(:failed(:full))
-  expect add_lines(:stream(lines), Catalog {}, blocks, small_pieces) fails io.Error {
+  expect add_lines(:stream(lines), Catalog {}, blocks, 0, small_pieces) fails io.Error {
     reason: :full,
     ..,
   }

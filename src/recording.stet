@@ -20,7 +20,7 @@ import system { Stat }
 import ./block_file { Damage, Reader }
 import ./catalog { Catalog }
 import ./ingest { Pace, Source }
-import ./tail { Destination, Output, Tail, size_without_tail }
+import ./tail { NoTail, Room, Tail, size_without_tail }
 
 part proofs/batches
 
@@ -87,20 +87,27 @@ pub fn Recording.with_own_reader<T: Owned, E>(self, use: fn(Reader) -> T fails E
   if own is some(blocks) { use(blocks) } else { use(@blocks) }
 }
 
-// An import or an append. It keeps other changes out, and nobody sees it until it's committed.
-pub type Change {
-  kind: Kind,
-  folder: io.Folder,
-  lock: io.Lock,
-  catalog: Catalog,
-  file: io.File,
-  tail: Tail? = none,  // where an append's blocks go
-  seen: Seen = Seen {},
-  needs_samples: Bool = false,
+// An import, an append or a replacement. It keeps other changes out, and nobody sees it until it's
+// committed.
+pub type Change { kind: Kind, folder: io.Folder, lock: io.Lock, catalog: Catalog, file: io.File }
+
+// `--replace` in a folder with no recording is `replacing_nothing`. It has no old blocks to keep
+// until the new are whole, so it ends as an import does, but it still refuses input with no
+// samples.
+type Kind = importing | appending(Seen, Tail) | replacing(Seen) | replacing_nothing
+
+// The file that a change writes its blocks to.
+fn Kind.blocks_name(self) -> Str {
+  match self {
+    :appending(_, _) => blocks_name
+    :importing | :replacing(_) | :replacing_nothing => draft_blocks_name
+  }
 }
 
+fn Kind.needs_samples(self) -> Bool { self is :replacing(_) | :replacing_nothing }
+
 // A recording's block file and its catalog's checksum, as a change saw them.
-data Seen { blocks: Stat? = none, catalog: u32? = none }
+data Seen { blocks: Stat?, catalog: u32? }
 
 // Fails if either file has been moved, replaced or written to since.
 fn Seen.check(self, folder: io.Folder) {
@@ -113,13 +120,6 @@ fn Seen.rename_if_unchanged(self, folder: io.Folder, synced_name: Str, to: Str) 
   @check(folder)
   folder.rename(synced_name, to, durable: false)
   folder.sync()
-}
-
-// The file that each kind of change writes its blocks to.
-table Kind  | blocks_name: Str {
-  importing | draft_blocks_name
-  appending | blocks_name
-  replacing | draft_blocks_name
 }
 
 pub fn begin_import(path: Path) -> Change {
@@ -144,7 +144,9 @@ pub fn begin_import(path: Path) -> Change {
 pub fn begin_replace(path: Path) -> Change {
   // Nothing carries over from the old catalog.
   claim if succeeds {
-    result.catalog.channels.is_empty() and result.catalog.block_bytes == 0 and result.needs_samples
+    result.catalog.channels.is_empty()
+      and result.catalog.block_bytes == 0
+      and result.kind.needs_samples()
   }
 
   claim if succeeds {
@@ -153,8 +155,8 @@ pub fn begin_replace(path: Path) -> Change {
 
   folder = io.Folder.open_or_create(path)
   lock = folder.lock()
-  var kind = Kind.importing
-  clear_for_import(folder) catch RecordingError(_) { kind = :replacing }
+  var has_recording = false
+  clear_for_import(folder) catch RecordingError(_) { has_recording = true }
 
   // The name for pending blocks can't be used again while a catalog, even after a power cut, says
   // to look there.
@@ -162,10 +164,15 @@ pub fn begin_replace(path: Path) -> Change {
   if found is some(saved) { tidy_up(folder, saved) } else { remove_unfinished_saves(folder) }
   folder.sync()
 
-  blocks = if open_blocks_to_write(folder) is some(replaced) { replaced.stat() } else { none }
-  seen = Seen { blocks, catalog: catalog_checksum(folder) }
+  kind: Kind = if has_recording { :replacing(look_at_replaced(folder)) } else { :replacing_nothing }
   file = new_draft(folder)
-  Change { kind, folder, lock, catalog: Catalog {}, file, seen, needs_samples: true }
+  Change { kind, folder, lock, catalog: Catalog {}, file }
+}
+
+// Opening the block file to write refuses one that's read-only, or a symbolic link.
+fn look_at_replaced(folder: io.Folder) -> Seen {
+  blocks = if open_blocks_to_write(folder) is some(replaced) { replaced.stat() } else { none }
+  Seen { blocks, catalog: catalog_checksum(folder) }
 }
 
 // Leaves the folder with an empty block file. If it has a recording, fails and changes nothing.
@@ -230,7 +237,7 @@ pub fn begin_append(path: Path) -> Change {
   tail = Tail(file, saved.catalog.block_bytes)
   if tail.start > saved.catalog.block_bytes { Log.line("overview: {unused_blocks_notice}") }
 
-  Change { kind: :appending, folder, lock, catalog: saved.catalog, file, tail, seen }
+  Change { kind: :appending(seen, tail), folder, lock, catalog: saved.catalog, file }
 }
 
 // Fails unless the block file has the catalog's last block. No summary is above that one.
@@ -321,62 +328,81 @@ pub fn Change.commit(take self, take lines: Source, pace: Pace = Pace {}) {
     io.Folder.save returned _ or io.Folder.stage returned _
   }
 
-  // A plain import only saves a draft, and only renames once it has found that there's no catalog.
+  // A first import only saves a draft, and only renames once it has found that there's no catalog.
   claim before io.Folder.save(_, name, _, _, _) {
-    if old @kind is :importing { name == draft_catalog_name }
+    if old @kind is :importing | :replacing_nothing { name == draft_catalog_name }
   }
 
   claim before io.Folder.rename(_, _, _, _, _) {
-    if old @kind is :importing { io.Folder.exists(_, catalog_name) returned false }
+    if old @kind is :importing | :replacing_nothing {
+      io.Folder.exists(_, catalog_name) returned false
+    }
   }
 
   // A recording is never given up for input that holds no samples.
   claim before io.Folder.save(_, _, _, _, _) {
-    if old @needs_samples {
+    if (old @kind).needs_samples() {
       any ingest.add_lines returned catalog { catalog.has_samples() }
     }
   }
 
   claim before io.Folder.stage(_, _, _, _, _, _, _) {
-    if old @needs_samples {
+    if (old @kind).needs_samples() {
       any ingest.add_lines returned catalog { catalog.has_samples() }
     }
   }
 
-  with Output = Destination { tail: take @tail } {
-    {
-      catalog = ingest.add_lines(lines, take @catalog, @file, pace)
-      if @needs_samples and not catalog.has_samples() { fail RecordingError.no_samples }
-      @file.sync()
-      check_in_place(@file, @kind.blocks_name, @folder)
-      match @kind {
-        :importing => {
-          @folder.save(draft_catalog_name, encode_catalog(catalog))
-          rename_drafts(@folder)
-        }
-        :appending => extend_recording(@folder, @file, @seen, catalog)
-        :replacing => replace_recording(@folder, @seen, catalog)
+  {
+    catalog = @kind.add_lines(lines, take @catalog, @file, pace)
+    if @kind.needs_samples() and not catalog.has_samples() { fail RecordingError.no_samples }
+    @file.sync()
+    check_in_place(@file, @kind.blocks_name(), @folder)
+    match @kind {
+      :importing | :replacing_nothing => {
+        @folder.save(draft_catalog_name, encode_catalog(catalog))
+        rename_drafts(@folder)
       }
-    } catch e {
-      // If this fails, the next change does it.
-      free_unused(@folder, @file) catch cause {
-        Log.line("overview: couldn't free unused space: {cause}")
-      }
+      :appending(seen, tail) => extend_recording(@folder, @file, seen, tail, catalog)
+      :replacing(seen) => replace_recording(@folder, seen, catalog)
+    }
+  } catch e {
+    // If this fails, the next change does it.
+    @kind.free_unused(@folder, @file) catch cause {
+      Log.line("overview: couldn't free unused space: {cause}")
+    }
 
-      fail e
+    fail e
+  }
+}
+
+// An append's blocks go in its tail, and the others' go at the start of a draft.
+fn Kind.add_lines(
+  edit self,
+  take lines: Source,
+  take catalog: Catalog,
+  file: io.File,
+  pace: Pace,
+) -> Catalog {
+  if edit self is :appending(_, tail) {
+    start = tail.start
+    with Room = edit tail { ingest.add_lines(lines, catalog, file, start, pace) }
+  } else {
+    with Room = NoTail() { ingest.add_lines(lines, catalog, file, 0, pace) }
+  }
+}
+
+fn Kind.free_unused(self, folder: io.Folder, file: io.File) {
+  match self {
+    :importing | :replacing(_) | :replacing_nothing => folder.remove(draft_blocks_name)
+    :appending(_, tail) => {
+      tail.discard(file)
+      folder.remove(staged_catalog_name)
     }
   }
 }
 
-fn free_unused(folder: io.Folder, file: io.File) {
-  tail = Output.current_tail() else return folder.remove(draft_blocks_name)
-  tail.discard(file)
-  folder.remove(staged_catalog_name)
-}
-
 // The tail keeps its mark for as long as it can, so that a failure can still cut it off.
-fn extend_recording(folder: io.Folder, file: io.File, seen: Seen, catalog: Catalog) {
-  tail = Output.current_tail() else panic("an append has one")
+fn extend_recording(folder: io.Folder, file: io.File, seen: Seen, tail: Tail, catalog: Catalog) {
   stage_catalog(folder, encode_catalog(catalog))
   Seen { ..seen, blocks: file.stat() }.check(folder)
   tail.keep(file, catalog.block_bytes)

@@ -102,10 +102,12 @@ fn files_in(folder: Path) -> List<List<u8>> {
 
 fn samples_in(folder: Path) -> Int? { open(folder).catalog.channels.get("a")?.track.end() }
 
+type Start = importing | appending | replacing
+
 test "a change goes to the folder that it began in, even if another has taken its name" {
-  kind = each(Kind.all)
-  if kind is not :importing { import_line([1, 2]) }
-  change = match kind {
+  start = each(Start.all)
+  if start is not :importing { import_line([1, 2]) }
+  change = match start {
     :importing => begin_import("run")
     :appending => begin_append("run")
     :replacing => begin_replace("run")

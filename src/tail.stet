@@ -13,7 +13,7 @@ const signature = "overview appending 1\n"
 const random_size = 8
 const mark_size = signature.size + 8 + random_size + 4
 
-pub type Tail { pub readonly start: Size, mark: List<u8>, mark_at: Size }
+pub locked type Tail { pub readonly start: Size, mark: List<u8>, mark_at: Size }
 
 // Begins a tail at the end of the file, in place of any that an unfinished append left. Other bytes
 // past the `used` ones stay, since they may be the blocks of a catalog that has been mislaid.
@@ -51,7 +51,7 @@ fn Tail.check(self, file: io.File) {
 }
 
 // Comes before each write of blocks. The mark always moves, so no earlier copy of the file has it.
-fn Tail.make_room(edit self, file: io.File, end: Size) {
+fn Tail.make_room(edit self, file: io.File, end: Size) fails io.Error {
   next = max(end, @mark_at + mark_size)
   @check(file)
   file.write_at(next, @mark)
@@ -72,13 +72,20 @@ pub fn Tail.discard(self, file: io.File) {
   if @is_in(file) { file.resize(@start) }
 }
 
-// The cores share this. An import has no tail, since nobody else writes to its draft.
-pub data Destination { tail: Tail? = none }
-
-pub locked port Output = Destination { make_room, current_tail }
-
-pub fn Destination.make_room(edit self, file: io.File, end: Size) fails io.Error {
-  if edit @tail is some(tail) { tail.make_room(file, end) }
+// What has to come before each write of blocks, on any core.
+pub port Room {
+  make(file: io.File, end: Size) fails io.Error
 }
 
-pub fn Destination.current_tail(self) -> Tail? { @tail }
+pub Tail is Room {
+  fn make(edit self, file: io.File, end: Size) fails io.Error { @make_room(file, end) }
+}
+
+// An import needs no tail, since nobody else writes to its draft.
+pub locked type NoTail {}
+
+pub fn NoTail.new() -> NoTail { NoTail {} }
+
+pub NoTail is Room {
+  fn make(self, _file: io.File, _end: Size) fails io.Error {}
+}
