@@ -135,7 +135,9 @@ pub fn begin_import(path: Path) -> Change {
 
   folder = io.Folder.open_or_create(path)
   lock = folder.lock()
-  clear_for_import(folder)
+  contents = contents_of(folder)
+  if contents.import_refusal is some(reason) { fail reason }
+  clear_for_import(folder, contents)
   file = new_draft(folder)
   Change { kind: :importing, folder, lock, catalog: Catalog {}, file }
 }
@@ -155,8 +157,8 @@ pub fn begin_replace(path: Path) -> Change {
 
   folder = io.Folder.open_or_create(path)
   lock = folder.lock()
-  var has_recording = false
-  clear_for_import(folder) catch RecordingError(_) { has_recording = true }
+  contents = contents_of(folder)
+  if not contents.has_recording() { clear_for_import(folder, contents) }
 
   // The name for pending blocks can't be used again while a catalog, even after a power cut, says
   // to look there.
@@ -164,7 +166,12 @@ pub fn begin_replace(path: Path) -> Change {
   if found is some(saved) { tidy_up(folder, saved) } else { remove_unfinished_saves(folder) }
   folder.sync()
 
-  kind: Kind = if has_recording { :replacing(look_at_replaced(folder)) } else { :replacing_nothing }
+  kind: Kind = if contents.has_recording() {
+    :replacing(look_at_replaced(folder))
+  } else {
+    :replacing_nothing
+  }
+
   file = new_draft(folder)
   Change { kind, folder, lock, catalog: Catalog {}, file }
 }
@@ -175,14 +182,26 @@ fn look_at_replaced(folder: io.Folder) -> Seen {
   Seen { blocks, catalog: catalog_checksum(folder) }
 }
 
-// Leaves the folder with an empty block file. If it has a recording, fails and changes nothing.
-fn clear_for_import(folder: io.Folder) {
-  if folder.exists(catalog_name) { fail RecordingError.exists }
-  if has_pending_blocks(folder) { fail RecordingError.missing_catalog }
-  if filled_blocks(folder) is some(blocks) {
-    if not is_left_by_import(blocks, folder) { fail RecordingError.missing_catalog }
-    folder.save(blocks_name, [])
-  }
+// What an import may find in its folder, and why it's refused without `--replace`.
+table Contents      | import_refusal: RecordingError? {
+  recording         | RecordingError.exists
+  lost_catalog      | RecordingError.missing_catalog
+  unfinished_import | none
+  nothing           | none
+}
+
+fn Contents.has_recording(self) -> Bool { @import_refusal is not none }
+
+fn contents_of(folder: io.Folder) -> Contents {
+  if folder.exists(catalog_name) { return :recording }
+  if has_pending_blocks(folder) { return :lost_catalog }
+  blocks = filled_blocks(folder) else return :nothing
+  if is_left_by_import(blocks, folder) { :unfinished_import } else { :lost_catalog }
+}
+
+// Leaves a folder that has no recording with an empty block file.
+fn clear_for_import(folder: io.Folder, contents: Contents) {
+  if contents is :unfinished_import { folder.save(blocks_name, []) }
 
   // A short recording is all in its catalog, so its empty block file stays in case that comes back.
   // Opening it syncs the folder, so that a power cut can't leave the old blocks with no draft.
@@ -305,23 +324,9 @@ fn unshared(take file: io.File, saved: SavedCatalog, folder: io.Folder) -> io.Fi
 
 // Adds every line to the recording, or none of them.
 pub fn Change.commit(take self, take lines: Source, pace: Pace = Pace {}) {
-  // The catalog is only replaced once the blocks have been synced, after the last was written.
-  claim before io.Folder.save(_, _, _, _, _) {
-    ingest.add_lines returned _ and after ingest.add_lines returned _ { io.File.sync returned _ }
-  }
-
-  claim before io.Folder.stage(_, _, _, _, _, _, _) {
-    ingest.add_lines returned _ and after ingest.add_lines returned _ { io.File.sync returned _ }
-  }
-
-  // What's saved reads back as the catalog that the lines were added to.
-  claim before io.Folder.save(_, _, saved, _, _) {
-    any ingest.add_lines returned catalog { holds_catalog(saved, catalog) }
-  }
-
-  claim before io.Folder.stage(_, _, saved, _, _, _, _) {
-    any ingest.add_lines returned catalog { holds_catalog(saved, catalog) }
-  }
+  // These are a pair, since a catalog is written by either call. Keep them alike.
+  claim before io.Folder.save(_, _, saved, _, _) { may_write_catalog(saved, old @kind) }
+  claim before io.Folder.stage(_, _, saved, _, _, _, _) { may_write_catalog(saved, old @kind) }
 
   // New files only take a recording's names once both are whole.
   claim before io.Folder.rename(_, _, _, _, _) {
@@ -336,19 +341,6 @@ pub fn Change.commit(take self, take lines: Source, pace: Pace = Pace {}) {
   claim before io.Folder.rename(_, _, _, _, _) {
     if old @kind is :importing | :replacing_nothing {
       io.Folder.exists(_, catalog_name) returned false
-    }
-  }
-
-  // A recording is never given up for input that holds no samples.
-  claim before io.Folder.save(_, _, _, _, _) {
-    if (old @kind).needs_samples() {
-      any ingest.add_lines returned catalog { catalog.has_samples() }
-    }
-  }
-
-  claim before io.Folder.stage(_, _, _, _, _, _, _) {
-    if (old @kind).needs_samples() {
-      any ingest.add_lines returned catalog { catalog.has_samples() }
     }
   }
 
@@ -373,6 +365,18 @@ pub fn Change.commit(take self, take lines: Source, pace: Pace = Pace {}) {
 
     fail e
   }
+}
+
+spec fn may_write_catalog(saved: [u8], kind: Kind) -> Bool {
+  // The blocks have been synced, after the last was written.
+  ingest.add_lines returned _
+    and (after ingest.add_lines returned _ { io.File.sync returned _ })
+    // What's saved reads back as the catalog that the lines were added to.
+    and (any ingest.add_lines returned catalog { holds_catalog(saved, catalog) })
+    // A recording is never given up for input that holds no samples.
+    and if kind.needs_samples() {
+      any ingest.add_lines returned catalog { catalog.has_samples() }
+    }
 }
 
 // An append's blocks go in its tail, and the others' go at the start of a draft.
