@@ -11,23 +11,18 @@
 // Two files can't be replaced in one step. So to replace a recording, its new blocks wait under
 // another name, and the step is to save a pending catalog, which says to look for them there first.
 // Then they take the old blocks' name, and the catalog is saved again as an ordinary one.
-import bytes
-import crc
 import file_details
-import file_trees
 import io
 import system { Stat }
 import ./block_file { Damage, Reader }
 import ./catalog { Catalog }
+import ./catalog_file { SavedCatalog, encode_catalog, holds_catalog }
+import ./file_names {
+  blocks_name, catalog_name, draft_blocks_name, draft_catalog_name, is_unfinished_save,
+  pending_blocks_name, staged_catalog_name,
+}
 import ./ingest { Pace, Source }
 import ./tail { NoTail, Room, Tail, size_without_tail }
-
-part proofs/batches
-
-// The catalog's file is one of these lines, which have the same size, a checksum of the rest, and
-// the encoded Catalog.
-const signature = "overview recording 1\n"
-const pending_signature = "overview replacing 1\n"
 
 pub table RecordingError | message: LogLine {
   missing                | "there's no recording here"
@@ -42,16 +37,6 @@ pub table RecordingError | message: LogLine {
 
 const unused_blocks_notice: LogLine =
   "keeping blocks that this catalog doesn't use, in case it's an older one or another recording's"
-
-const catalog_name = "overview.catalog"
-const blocks_name = "overview.blocks"
-const draft_catalog_name = "overview.catalog.draft"
-const draft_blocks_name = "overview.blocks.draft"
-const staged_catalog_name = "overview.catalog.staged"
-const pending_blocks_name = "overview.blocks.pending"
-
-// While the file is open, no later catalog can have its identity.
-data SavedCatalog { catalog: Catalog, is_pending: Bool, checksum: u32?, file: io.File }
 
 pub data Recording { catalog: Catalog, blocks: Reader, folder: io.Folder }
 
@@ -222,13 +207,6 @@ fn remove_unfinished_saves(folder: io.Folder) {
   }
 }
 
-// Those of the user's own files don't count.
-fn is_unfinished_save(name: Str) -> Bool {
-  (target, _) = name.trim_prefix(".").trim_suffix(".saving~").cut_last('.')
-  file_trees.is_unfinished(name)
-    and (target == blocks_name or target == catalog_name or target == draft_catalog_name)
-}
-
 fn open_blocks_to_write(folder: io.Folder) -> io.File? {
   folder.open_to_write(blocks_name, create: false) catch io.Error { reason: :missing, .. } { none }
 }
@@ -297,8 +275,7 @@ fn tidy_up(folder: io.Folder, saved: SavedCatalog) {
 
 // Without this sign that their catalog was never saved, pending blocks may just have lost it.
 fn has_staged_replacement(folder: io.Folder) -> Bool {
-  staged = open_if_there(folder, staged_catalog_name) else return false
-  staged.read_exact(0, pending_signature.size) is some(line) and line == pending_signature
+  open_if_there(folder, staged_catalog_name) is some(file) and catalog_file.is_marked_pending(file)
 }
 
 // Turns a recording whose catalog is pending into an ordinary one, and so frees the old blocks.
@@ -453,16 +430,12 @@ fn read_catalog(folder: io.Folder) -> SavedCatalog {
     }
   }
 
-  saved = file.read_all()
-  catalog = decode_catalog(saved) else fail RecordingError.damaged_catalog
-  is_pending = saved.starts_with(pending_signature)
-  SavedCatalog { catalog, is_pending, checksum: saved.le32(signature.size), file }
+  catalog_file.load(file) else fail RecordingError.damaged_catalog
 }
 
-// Tells one catalog from another without reading it all. It's none if there's no catalog.
+// It's none if there's no catalog.
 fn catalog_checksum(folder: io.Folder) -> u32? {
-  file = try open_if_there(folder, catalog_name)
-  (try file.read_exact(signature.size, 4)).le32(0)
+  catalog_file.checksum_in(try open_if_there(folder, catalog_name))
 }
 
 fn open_if_there(folder: io.Folder, name: Str) -> io.File? {
@@ -485,7 +458,8 @@ fn filled_blocks(folder: io.Folder) -> Reader? {
 // doesn't show that, since another recording may have been copied in beside it.
 fn is_left_by_import(blocks: Reader, folder: io.Folder) -> Bool {
   file = open_if_there(folder, draft_catalog_name) else return false
-  draft = decode_catalog(file.read_all()) else return false
+  saved = catalog_file.load(file) else return false
+  draft = saved.catalog
   if draft.block_bytes != blocks.size { return false }
 
   // Each block has the checksums of those below it, so the topmost stand for all.
@@ -498,34 +472,4 @@ fn is_left_by_import(blocks: Reader, folder: io.Folder) -> Bool {
   }
 
   true
-}
-
-spec fn holds_catalog(saved: [u8], catalog: Catalog) -> Bool {
-  opaque
-
-  at = signature.size + 4
-  saved.size >= at
-    and (saved[..signature.size] == signature or saved[..signature.size] == pending_signature)
-    and saved.load_le32(signature.size) == crc.crc32c(0, saved[at..])
-    and bytes.spells(saved[at..], catalog)
-}
-
-fn encode_catalog(catalog: Catalog, is_pending: Bool = false) -> List<u8> {
-  claim holds_catalog(result, catalog)
-
-  body = bytes.encode(catalog)
-  first_line = if is_pending { pending_signature } else { signature }
-  concat([first_line, crc.crc32c(0, body).le_bytes(), body])
-}
-
-fn decode_catalog(saved: [u8]) -> Catalog? {
-  claim every catalog: Catalog {
-    if holds_catalog(saved, catalog) { result == catalog }
-  }
-
-  rest = try (saved.strip_prefix(signature) else saved.strip_prefix(pending_signature))
-  checksum = try rest.le32(0)
-  body = rest[4..]
-  if crc.crc32c(0, body) != checksum { return none }
-  bytes.try_decode<Catalog>(body)
 }

@@ -1,5 +1,5 @@
 // Why batches give the same answers as one import. The program doesn't run any of this.
-part of recording
+part of catalog_file
 
 import ../block_file { Writer }
 import ../catalog { Timeline }
