@@ -22,6 +22,7 @@ import ./file_names {
   pending_blocks_name, staged_catalog_name,
 }
 import ./ingest { Pace, Source }
+import ./spans { Span }
 import ./tail { NoTail, Room, Tail, size_without_tail }
 
 pub table RecordingError | message: LogLine {
@@ -51,7 +52,7 @@ pub fn open(path: Path) -> Recording {
     found = open_blocks(folder, saved)
 
     // If another catalog has been saved meanwhile, these may be a replacement's blocks.
-    if not has_name(saved.file, catalog_name, folder) { continue }
+    if holder_of(catalog_name, folder, saved.file) is not :this_file { continue }
     file = take found else fail RecordingError.missing_blocks
     return Recording { catalog: saved.catalog, blocks: Reader(file), folder }
   }
@@ -62,8 +63,12 @@ fn open_blocks(folder: io.Folder, saved: SavedCatalog) -> io.File? {
   pending else open_if_there(folder, blocks_name)
 }
 
-fn has_name(file: io.File, name: Str, folder: io.Folder) -> Bool {
-  folder.stat(name) is some(named) and named.is_same_file(file.stat())
+type Holder = this_file | another_file | nothing
+
+// Says what has the name now, which this file had when it was opened.
+fn holder_of(name: Str, folder: io.Folder, file: io.File) -> Holder {
+  named = folder.stat(name) else return :nothing
+  if named.is_same_file(file.stat()) { :this_file } else { :another_file }
 }
 
 // Cores that share one open file slow each other's reads, so this opens it again if it still can.
@@ -137,7 +142,8 @@ pub fn begin_replace(path: Path) -> Change {
   }
 
   claim if succeeds {
-    io.Folder.sync returned _ and after tidy_up returned _ { io.Folder.sync returned _ }
+    io.Folder.sync returned _
+      and after finish_or_drop_killed_change returned _ { io.Folder.sync returned _ }
   }
 
   folder = io.Folder.open_or_create(path)
@@ -148,7 +154,12 @@ pub fn begin_replace(path: Path) -> Change {
   // The name for pending blocks can't be used again while a catalog, even after a power cut, says
   // to look there.
   found = read_catalog(folder) catch RecordingError(_) { none }
-  if found is some(saved) { tidy_up(folder, saved) } else { remove_unfinished_saves(folder) }
+  if found is some(saved) {
+    finish_or_drop_killed_change(folder, saved)
+  } else {
+    remove_unfinished_saves(folder)
+  }
+
   folder.sync()
 
   kind: Kind = if contents.has_recording() {
@@ -218,13 +229,17 @@ pub fn begin_append(path: Path) -> Change {
 
   lock = folder.lock()
   saved = read_catalog(folder)
+
+  // The next steps rename, remove and copy files on this catalog's word, so a wrong one has to be
+  // refused first. They can't wait for the block file's lock, since they decide which file that is.
   check_fit(folder, saved)
-  tidy_up(folder, saved)
+  finish_or_drop_killed_change(folder, saved)
   found = open_blocks_to_write(folder) else fail RecordingError.missing_blocks
   file = unshared(found, saved, folder)
 
   // An append that began in another folder may still have the file, since that folder's lock stays
-  // behind when its files are moved. They may also move on during the wait.
+  // behind when its files are moved. They may also change during the wait, so they're checked
+  // again.
   file.lock()
   check_in_place(file, blocks_name, folder)
   seen = Seen { blocks: file.stat(), catalog: saved.checksum }
@@ -240,25 +255,25 @@ pub fn begin_append(path: Path) -> Change {
 // Fails unless the block file has the catalog's last block. No summary is above that one.
 fn check_fit(folder: io.Folder, saved: SavedCatalog) {
   blocks = Reader(open_blocks(folder, saved) else fail RecordingError.missing_blocks)
-  if blocks.size < saved.catalog.block_bytes { fail RecordingError.short_blocks }
-  for _, channel in saved.catalog.channels {
-    for span in channel.track.top {
-      if span.detail is not none and span.end_offset() == saved.catalog.block_bytes {
-        _ = blocks.load(span) catch Damage(_) { fail RecordingError.other_blocks }
-      }
-    }
+  end = saved.catalog.block_bytes
+  if blocks.size < end { fail RecordingError.short_blocks }
+  if not has_top_blocks(blocks, saved.catalog, span => span.end_offset() == end) {
+    fail RecordingError.other_blocks
   }
 }
 
 // No lock stops someone from moving a block file away, or another one in.
 fn check_in_place(file: io.File, name: Str, folder: io.Folder) {
-  named = folder.stat(name) else fail RecordingError.missing_blocks
-  if not named.is_same_file(file.stat()) { fail file.error(:changed) }
+  match holder_of(name, folder, file) {
+    :this_file => {}
+    :another_file => fail file.error(:changed)
+    :nothing => fail RecordingError.missing_blocks
+  }
 }
 
-// Finishes a replacement that stopped after it had saved its catalog, and frees the space of one
-// that stopped sooner.
-fn tidy_up(folder: io.Folder, saved: SavedCatalog) {
+// Finishes a replacement that was killed after it had saved its catalog, and frees the space of any
+// change that was killed sooner. An append's tail is left for the next append to cut off.
+fn finish_or_drop_killed_change(folder: io.Folder, saved: SavedCatalog) {
   claim before io.Folder.rename(_, _, _, _, _) { saved.is_pending and io.Folder.sync returned _ }
 
   if saved.is_pending {
@@ -458,14 +473,17 @@ fn filled_blocks(folder: io.Folder) -> Reader? {
 // doesn't show that, since another recording may have been copied in beside it.
 fn is_left_by_import(blocks: Reader, folder: io.Folder) -> Bool {
   file = open_if_there(folder, draft_catalog_name) else return false
-  saved = catalog_file.load(file) else return false
-  draft = saved.catalog
-  if draft.block_bytes != blocks.size { return false }
+  draft = catalog_file.load(file) else return false
 
   // Each block has the checksums of those below it, so the topmost stand for all.
-  for _, channel in draft.channels {
+  draft.catalog.block_bytes == blocks.size and has_top_blocks(blocks, draft.catalog, _ => true)
+}
+
+// Whether the blocks of the catalog's topmost spans are there and intact, for each that's chosen.
+fn has_top_blocks(blocks: Reader, catalog: Catalog, is_chosen: fn(Span) -> Bool) -> Bool {
+  for _, channel in catalog.channels {
     for span in channel.track.top {
-      if span.detail is not none {
+      if span.detail is not none and is_chosen(span) {
         _ = blocks.load(span) catch Damage(_) { return false }
       }
     }

@@ -228,3 +228,11 @@ test "pending blocks outlive a mislaid catalog, even if the old block file is em
   expect begin_append("run") fails RecordingError.missing_catalog
   expect io.read("run/{pending_blocks_name}") == io.read("fresh/{blocks_name}")
 }
+
+test "an append refuses a pending catalog that doesn't fit, before it gives up the old blocks" {
+  stop_while_pending(old_samples: 2500)
+  io.save("run/{pending_blocks_name}", " ".repeat(9000))
+  before = files_in("run")
+  expect begin_append("run") fails RecordingError.other_blocks
+  expect files_in("run") == before
+}
