@@ -1,6 +1,7 @@
 // The six files that a recording's folder may have, and when each may be removed. All others are
 // the user's own, apart from what an unfinished save of one of these has left.
 import file_trees
+import io
 
 // Each channel's rate and topmost summaries. A change takes effect when its catalog gets this name.
 // It's never removed, and only an append or a replacement puts another in its place.
@@ -35,4 +36,16 @@ pub fn is_unfinished_save(name: Str) -> Bool {
   (target, _) = name.trim_prefix(".").trim_suffix(".saving~").cut_last('.')
   file_trees.is_unfinished(name)
     and (target == blocks_name or target == catalog_name or target == draft_catalog_name)
+}
+
+pub fn open_if_there(folder: io.Folder, name: Str) -> io.File? {
+  folder.open(name) catch io.Error { reason: :missing, .. } { none }
+}
+
+pub type Holder = this_file | another_file | nothing
+
+// Says what has the name now, which this file had when it was opened.
+pub fn holder_of(name: Str, folder: io.Folder, file: io.File) -> Holder {
+  named = folder.stat(name) else return :nothing
+  if named.is_same_file(file.stat()) { :this_file } else { :another_file }
 }

@@ -13,16 +13,17 @@
 // Then they take the old blocks' name, and the catalog is saved again as an ordinary one.
 import file_details
 import io
-import system { Stat }
-import ./block_file { Damage, Reader }
+import ./block_file { Reader }
 import ./catalog { Catalog }
 import ./catalog_file { SavedCatalog, encode_catalog, holds_catalog }
 import ./file_names {
-  blocks_name, catalog_name, draft_blocks_name, draft_catalog_name, is_unfinished_save,
+  blocks_name, catalog_name, draft_blocks_name, draft_catalog_name, holder_of, open_if_there,
   pending_blocks_name, staged_catalog_name,
 }
+import ./folder_contents { Contents, contents_of, has_lost_catalog, has_top_blocks }
 import ./ingest { Pace, Source }
-import ./spans { Span }
+import ./moved_files { Seen, catalog_checksum, check_in_place }
+import ./recovery { finish_or_drop_killed_change, remove_unfinished_saves, settle }
 import ./tail { NoTail, Room, Tail, size_without_tail }
 
 pub table RecordingError | message: LogLine {
@@ -63,14 +64,6 @@ fn open_blocks(folder: io.Folder, saved: SavedCatalog) -> io.File? {
   pending else open_if_there(folder, blocks_name)
 }
 
-type Holder = this_file | another_file | nothing
-
-// Says what has the name now, which this file had when it was opened.
-fn holder_of(name: Str, folder: io.Folder, file: io.File) -> Holder {
-  named = folder.stat(name) else return :nothing
-  if named.is_same_file(file.stat()) { :this_file } else { :another_file }
-}
-
 // Cores that share one open file slow each other's reads, so this opens it again if it still can.
 pub fn Recording.with_own_reader<T: Owned, E>(self, use: fn(Reader) -> T fails E) -> T {
   own = @blocks.reopen(@folder, blocks_name) catch _ { none }
@@ -96,25 +89,9 @@ fn Kind.blocks_name(self) -> Str {
 
 fn Kind.needs_samples(self) -> Bool { self is :replacing(_) | :replacing_nothing }
 
-// A recording's block file and its catalog's checksum, as a change saw them.
-data Seen { blocks: Stat?, catalog: u32? }
-
-// Fails if either file has been moved, replaced or written to since.
-fn Seen.check(self, folder: io.Folder) {
-  if folder.stat(blocks_name) != @blocks { fail folder.error(blocks_name, :changed) }
-  if catalog_checksum(folder) != @catalog { fail folder.error(catalog_name, :changed) }
-}
-
-// A durable rename would sync first, and so leave time for a copy after the check.
-fn Seen.rename_if_unchanged(self, folder: io.Folder, synced_name: Str, to: Str) {
-  @check(folder)
-  folder.rename(synced_name, to, durable: false)
-  folder.sync()
-}
-
 pub fn begin_import(path: Path) -> Change {
   // It only replaces blocks that an unfinished import left, and only removes drafts.
-  claim before io.Folder.save(_, _, _, _, _) { is_left_by_import returned true }
+  claim before io.Folder.save(_, _, _, _, _) { folder_contents.is_left_by_import returned true }
   claim before io.Folder.remove(_, name, _) {
     name == draft_catalog_name or name == staged_catalog_name or name == draft_blocks_name
   }
@@ -126,8 +103,12 @@ pub fn begin_import(path: Path) -> Change {
   folder = io.Folder.open_or_create(path)
   lock = folder.lock()
   contents = contents_of(folder)
-  if contents.import_refusal is some(reason) { fail reason }
-  clear_for_import(folder, contents)
+  match contents {
+    :recording => fail RecordingError.exists
+    :lost_catalog => fail RecordingError.missing_catalog
+    :unfinished_import | :nothing => clear_for_import(folder, contents)
+  }
+
   file = new_draft(folder)
   Change { kind: :importing, folder, lock, catalog: Catalog {}, file }
 }
@@ -149,7 +130,7 @@ pub fn begin_replace(path: Path) -> Change {
   folder = io.Folder.open_or_create(path)
   lock = folder.lock()
   contents = contents_of(folder)
-  if not contents.has_recording() { clear_for_import(folder, contents) }
+  if not contents.has_recording { clear_for_import(folder, contents) }
 
   // The name for pending blocks can't be used again while a catalog, even after a power cut, says
   // to look there.
@@ -162,7 +143,7 @@ pub fn begin_replace(path: Path) -> Change {
 
   folder.sync()
 
-  kind: Kind = if contents.has_recording() {
+  kind: Kind = if contents.has_recording {
     :replacing(look_at_replaced(folder))
   } else {
     :replacing_nothing
@@ -176,23 +157,6 @@ pub fn begin_replace(path: Path) -> Change {
 fn look_at_replaced(folder: io.Folder) -> Seen {
   blocks = if open_blocks_to_write(folder) is some(replaced) { replaced.stat() } else { none }
   Seen { blocks, catalog: catalog_checksum(folder) }
-}
-
-// What an import may find in its folder, and why it's refused without `--replace`.
-table Contents      | import_refusal: RecordingError? {
-  recording         | RecordingError.exists
-  lost_catalog      | RecordingError.missing_catalog
-  unfinished_import | none
-  nothing           | none
-}
-
-fn Contents.has_recording(self) -> Bool { @import_refusal is not none }
-
-fn contents_of(folder: io.Folder) -> Contents {
-  if folder.exists(catalog_name) { return :recording }
-  if has_pending_blocks(folder) { return :lost_catalog }
-  blocks = filled_blocks(folder) else return :nothing
-  if is_left_by_import(blocks, folder) { :unfinished_import } else { :lost_catalog }
 }
 
 // Leaves a folder that has no recording with an empty block file.
@@ -209,13 +173,6 @@ fn new_draft(folder: io.Folder) -> io.File {
   folder.remove(staged_catalog_name)
   folder.remove(draft_blocks_name)
   folder.create_new(draft_blocks_name, replacing: blocks_name)
-}
-
-// A save that's killed leaves a hidden file, which may be as large as the recording.
-fn remove_unfinished_saves(folder: io.Folder) {
-  for name in folder.list_names() {
-    if is_unfinished_save(name) { folder.remove(name, durable: false) }
-  }
 }
 
 fn open_blocks_to_write(folder: io.Folder) -> io.File? {
@@ -260,43 +217,6 @@ fn check_fit(folder: io.Folder, saved: SavedCatalog) {
   if not has_top_blocks(blocks, saved.catalog, span => span.end_offset() == end) {
     fail RecordingError.other_blocks
   }
-}
-
-// No lock stops someone from moving a block file away, or another one in.
-fn check_in_place(file: io.File, name: Str, folder: io.Folder) {
-  match holder_of(name, folder, file) {
-    :this_file => {}
-    :another_file => fail file.error(:changed)
-    :nothing => fail RecordingError.missing_blocks
-  }
-}
-
-// Finishes a replacement that was killed after it had saved its catalog, and frees the space of any
-// change that was killed sooner. An append's tail is left for the next append to cut off.
-fn finish_or_drop_killed_change(folder: io.Folder, saved: SavedCatalog) {
-  claim before io.Folder.rename(_, _, _, _, _) { saved.is_pending and io.Folder.sync returned _ }
-
-  if saved.is_pending {
-    folder.sync()  // Otherwise a power cut could bring the old catalog back, but not its blocks.
-    settle(folder, saved.catalog)
-  } else if has_staged_replacement(folder) {
-    folder.remove(pending_blocks_name, durable: false)
-  }
-
-  folder.remove(draft_blocks_name, durable: false)
-  folder.remove(staged_catalog_name, durable: false)
-  remove_unfinished_saves(folder)
-}
-
-// Without this sign that their catalog was never saved, pending blocks may just have lost it.
-fn has_staged_replacement(folder: io.Folder) -> Bool {
-  open_if_there(folder, staged_catalog_name) is some(file) and catalog_file.is_marked_pending(file)
-}
-
-// Turns a recording whose catalog is pending into an ordinary one, and so frees the old blocks.
-fn settle(folder: io.Folder, catalog: Catalog) {
-  if folder.exists(pending_blocks_name) { folder.rename(pending_blocks_name, blocks_name) }
-  folder.save(catalog_name, encode_catalog(catalog))
 }
 
 // A block file with another hard link may be another recording's too, so it's replaced by a copy
@@ -434,60 +354,12 @@ fn rename_drafts(folder: io.Folder) {
 
 fn read_catalog(folder: io.Folder) -> SavedCatalog {
   file = open_if_there(folder, catalog_name) else {
-    // A reader has no lock, so an import may start again or finish while it looks at the blocks.
-    is_lost = has_pending_blocks(folder)
-      or (filled_blocks(folder) is some(blocks)
-        and not is_left_by_import(blocks, folder)
-        and blocks.reopen(folder, blocks_name) is not none)
-
+    // A reader has no lock, so an import may finish while it looks at the blocks.
+    is_lost = has_lost_catalog(folder)
     open_if_there(folder, catalog_name) else {
       fail if is_lost { RecordingError.missing_catalog } else { RecordingError.missing }
     }
   }
 
   catalog_file.load(file) else fail RecordingError.damaged_catalog
-}
-
-// It's none if there's no catalog.
-fn catalog_checksum(folder: io.Folder) -> u32? {
-  catalog_file.checksum_in(try open_if_there(folder, catalog_name))
-}
-
-fn open_if_there(folder: io.Folder, name: Str) -> io.File? {
-  folder.open(name) catch io.Error { reason: :missing, .. } { none }
-}
-
-// These may be all the samples of a recording whose catalog is mislaid.
-fn has_pending_blocks(folder: io.Folder) -> Bool {
-  folder.stat(pending_blocks_name) is some(found) and found.size > 0
-}
-
-// Opens the block file, unless it's missing or empty.
-fn filled_blocks(folder: io.Folder) -> Reader? {
-  if (try folder.stat(blocks_name)).kind is not :file { return none }
-  blocks = Reader(folder.open(blocks_name))
-  if blocks.size > 0 { blocks } else { none }
-}
-
-// Whether these are the blocks of an import that stopped between its two renames. A draft alone
-// doesn't show that, since another recording may have been copied in beside it.
-fn is_left_by_import(blocks: Reader, folder: io.Folder) -> Bool {
-  file = open_if_there(folder, draft_catalog_name) else return false
-  draft = catalog_file.load(file) else return false
-
-  // Each block has the checksums of those below it, so the topmost stand for all.
-  draft.catalog.block_bytes == blocks.size and has_top_blocks(blocks, draft.catalog, _ => true)
-}
-
-// Whether the blocks of the catalog's topmost spans are there and intact, for each that's chosen.
-fn has_top_blocks(blocks: Reader, catalog: Catalog, is_chosen: fn(Span) -> Bool) -> Bool {
-  for _, channel in catalog.channels {
-    for span in channel.track.top {
-      if span.detail is not none and is_chosen(span) {
-        _ = blocks.load(span) catch Damage(_) { return false }
-      }
-    }
-  }
-
-  true
 }
