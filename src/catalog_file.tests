@@ -1,5 +1,5 @@
 import system { FakeDisk }
-import ./recording { import_line }
+import ./change { import_line }
 
 with Fs, Disk, FileInfo, FileControl = FakeDisk.new()
 

@@ -1,5 +1,6 @@
 import system { FakeDisk, FakeStdout }
 import ./block_file { Damage }
+import ./change
 import ./ingest
 import ./limits { Limits }
 import ./recording
@@ -10,7 +11,7 @@ with Fs, Disk, FileInfo, FileControl = FakeDisk.new(), Stdout, Console = FakeStd
 fn import_bursts(burst: [Int]) {
   samples = burst.map(value => " {value}").join("")
   io.save("input", "a 8Hz 0{samples}\na @10000 0{samples}\na @20000 0{samples}\n")
-  recording.begin_import("run").commit(ingest.open("input"))
+  change.begin_import("run").commit(ingest.open("input"))
 }
 
 fn printed(sizes: Sizes, worst: WorstCount? = none) -> Text {

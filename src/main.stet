@@ -5,12 +5,13 @@ import io
 import system { Disk }
 import ./batch { BadLine }
 import ./block_file { Damage }
+import ./change { begin_append, begin_import, begin_replace }
 import ./channel { DamagedChannel }
 import ./ingest { Pace }
 import ./limits { Limits }
 import ./listing { Listing }
 import ./query { Query }
-import ./recording { Change, Recording, RecordingError }
+import ./recording { Recording, RecordingError }
 import ./report
 import ./request { Request, RequestError }
 import ./verify
@@ -122,7 +123,7 @@ fn run(command: Command, pace: Pace) {
     Disk.sync,
   ]
 
-  claim before recording.begin_replace(_) {
+  claim before begin_replace(_) {
     command is :import_samples(_, _, options) and options.replace
   }
 
@@ -131,16 +132,16 @@ fn run(command: Command, pace: Pace) {
     :import_samples(folder, file, options) => {
       lines = ingest.open(file?.path())
       change = if options.replace {
-        recording.begin_replace(folder.path())
+        begin_replace(folder.path())
       } else {
-        recording.begin_import(folder.path())
+        begin_import(folder.path())
       }
 
       change.commit(lines, pace)
     }
     :append(folder, file) => {
       lines = ingest.open(file?.path())
-      recording.begin_append(folder.path()).commit(lines, pace)
+      begin_append(folder.path()).commit(lines, pace)
     }
     :outline(folder, request) => print_outline(recording.open(folder.path()), request)
     :find(folder, query) => {

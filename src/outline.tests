@@ -1,6 +1,7 @@
 import io
 import system { FakeDisk }
 import ./block_file { Writer }
+import ./change
 import ./ingest
 import ./recording
 
@@ -77,7 +78,7 @@ fn bursts_of_each_packing() -> List<Sample> {
 
 fn imported(samples: [Sample]) -> (Channel, Reader) {
   io.save("input", samples.map(sample => "a 1Hz @{sample.tick} {sample.value}\n").join(""))
-  recording.begin_import("run").commit(ingest.open("input"))
+  change.begin_import("run").commit(ingest.open("input"))
   saved = recording.open("run")
   (saved.catalog.channels.get("a") else panic("it was imported"), saved.blocks)
 }

@@ -1,5 +1,6 @@
 import io
 import system { FakeDisk, FakeStdout }
+import ./change
 import ./ingest
 
 with Fs, Disk, FileInfo, FileControl = FakeDisk.new(), Stdout, Console = FakeStdout.new()
@@ -7,7 +8,7 @@ with Fs, Disk, FileInfo, FileControl = FakeDisk.new(), Stdout, Console = FakeStd
 fn import_two_channels() {
   samples = List.filled_by(1100, i => " {i * 37 % 1001 - 500}").join("")
   io.save("input", "slow 0.1Hz 4 5\nslow @40 6\nfast 100Hz{samples}\nfast @30{samples}\n")
-  recording.begin_import("run").commit(ingest.open("input"))
+  change.begin_import("run").commit(ingest.open("input"))
 }
 
 // Returns what's printed, and then the damage if there's any.
