@@ -7,16 +7,15 @@ import server/scenarios {
 }
 import sim
 import tasks
+import ./end_to_end/helpers {
+  already_here, both_files, catalog_in, catalog_of_run, check_mislaid_catalog, copy_files, cut_off,
+  expect_intact, failure, files_in_run, finish, flip_byte, import_as, kill_at, kill_while_waiting,
+  last_operation, link_snapshot, many, move_files, no_recording, ramp, rig, saved_files,
+  start_waiting, with_rig,
+}
 import ./model { Asked, Burst, Model, seconds_text }
 
-fn with_tool(scene: fn()) { scenarios.run(main, autostart: false, scene) }
-
-fn failure(exit_code: u8, message: Str) -> CommandResult {
-  CommandResult { exit_code, stderr: "overview: {message}\n" }
-}
-
-const already_here =
-  "there's a recording here already, which append can add to, or --replace can replace"
+pub fn with_tool(scene: fn()) { scenarios.run(main, autostart: false, scene) }
 
 test "import reads a file or standard input, and never replaces a recording" with scenarios {
   with_tool(() => {
@@ -40,8 +39,8 @@ test "a bad line is named, and nothing is imported" with scenarios {
   with_tool(() => {
     expect run_command("import run", input: "a 1Hz 1 2 3\n\n{line}\n")
       == failure(1, "line 3: {message}")
-    expect read_file_bytes("run/overview.catalog") is none
-    expect run_command("import run", input: "a 1Hz 1 2 3\n") == CommandResult {}
+    expect read_file_bytes(catalog_of_run) is none
+    import_as("run", "a 1Hz 1 2 3\n")
   })
 }
 
@@ -70,18 +69,13 @@ test "a word with a # is refused, and doesn't swallow the samples after it" with
   )
 
   with_tool(() => {
-    expect run_command(
-      "import run",
-      input: "p 1Hz 12340 12350 # warm, see #4\n#N/A 1 2\np 12345 #\r\n",
-    ) == CommandResult {}
+    import_as("run", "p 1Hz 12340 12350 # warm, see #4\n#N/A 1 2\np 12345 #\r\n")
     expect run_command("append run", input: "p 5\n{line}\np 6\n")
       == failure(1, "line 2: a # has to be a word by itself to start a comment, unlike \"{word}\"")
     expect run_command("verify run")
       == CommandResult { stdout: "channel p is intact: 3 samples at 1 Hz, from 0 to 3 s\n" }
   })
 }
-
-const cut_off = "this line has no newline, and may have been cut off"
 
 test "input that's cut off is refused, and an earlier bad line is still named" with scenarios {
   (input, message) = each(
@@ -100,21 +94,6 @@ test "input that's cut off is refused, and an earlier bad line is still named" w
     expect run_command("import run") == CommandResult {}  // No bytes at all are still accepted.
     expect run_command("append run in") == failure(1, message)
     expect run_command("verify run") == CommandResult {}
-  })
-}
-
-const rig = """
-  vibration 4Hz 3 -2 1 0 2 -3 90 1 0 0 0 0
-  temperature 0.5Hz 215 216
-  vibration @5.5 -1 2 4 -4 1 3 -2 0 1 -1
-  temperature @6 219
-
-  """
-
-fn with_rig(scene: fn()) {
-  with_tool(() => {
-    expect run_command("import run", input: rig) == CommandResult {}
-    scene()
   })
 }
 
@@ -171,11 +150,11 @@ test "an outline that makes no sense is refused" with scenarios {
     expect run_command("outline run --from 8") == failure(1, "the range from 8 to 8 s is empty")
     expect run_command("outline run --to 0.000000003 -n 4")
       == failure(1, "a column can't be narrower than a nanosecond")
-    expect run_command("outline other") == failure(1, "there's no recording here")
+    expect run_command("outline other") == failure(1, no_recording)
     expect run_command("outline run -n 0").exit_code == 2
     expect run_command("outline run --from -1").exit_code == 2
 
-    expect run_command("import idle", input: "a 1Hz\n") == CommandResult {}
+    import_as("idle", "a 1Hz\n")
     expect run_command("outline idle") == failure(1, "there are no samples to take a range from")
     expect run_command("outline idle --from 0")
       == failure(1, "there are no samples to take a range from")
@@ -283,7 +262,7 @@ const knocks = """
 
 fn expect_found(options: Str, expected: Str) {
   with_tool(() => {
-    expect run_command("import run", input: knocks) == CommandResult {}
+    import_as("run", knocks)
     before = files_in_run()
     expect run_command("find run {options}") == CommandResult { stdout: expected }
     expect files_in_run() == before
@@ -345,7 +324,7 @@ test "events that aren't listed add no width or decimal places" with scenarios {
     """
 
   with_tool(() => {
-    expect run_command("import run", input: "a 4Hz 5000 1 1 1 0 -4000 0 0\n") == CommandResult {}
+    import_as("run", "a 4Hz 5000 1 1 1 0 -4000 0 0\n")
     expect run_command("find run --above 0 --below 0 --worst 1")
       == CommandResult { stdout: expected }
   })
@@ -373,7 +352,7 @@ test "a knock that's cut short within the time to join is marked" with scenarios
     """
 
   with_tool(() => {
-    expect run_command("import run", input: "v 10Hz 0 0 0 0 0 90 0 80 0\n") == CommandResult {}
+    import_as("run", "v 10Hz 0 0 0 0 0 90 0 80 0\n")
     expect run_command("find run --above 50 --join 0.3") == CommandResult { stdout: expected }
   })
 }
@@ -475,7 +454,7 @@ test "the edge mark looks just as far as --join does, on both sides" with scenar
   )
 
   with_tool(() => {
-    expect run_command("import run", input: input) == CommandResult {}
+    import_as("run", input)
     expect run_command("find run --above 50 {options}") == CommandResult { stdout: expected }
   })
 }
@@ -514,7 +493,7 @@ test "a search that makes no sense is refused" with scenarios {
       == failure(1, "there's no channel named oil")
     expect run_command("find run --above 5 --from 8")
       == failure(1, "the range from 8 to 8 s is empty")
-    expect run_command("find other --above 5") == failure(1, "there's no recording here")
+    expect run_command("find other --above 5") == failure(1, no_recording)
     for options in [
       "-c vibration",
       "--above 9223372036854775808",
@@ -524,23 +503,16 @@ test "a search that makes no sense is refused" with scenarios {
       expect run_command("find run {options}") is CommandResult { exit_code: 2, stdout: "", .. }
     }
 
-    expect run_command("import idle", input: "a 1Hz\n") == CommandResult {}
+    import_as("idle", "a 1Hz\n")
     expect run_command("find idle --above 5")
       == failure(1, "there are no samples to take a range from")
   })
 }
 
-fn saved_files(folder: Str) -> List<List<u8>?> {
-  [read_file_bytes("{folder}/overview.catalog"), read_file_bytes("{folder}/overview.blocks")]
-}
-
-// Enough samples to fill a block.
-fn many(value: Int) -> Text { " {value}".repeat(1100) }
-
 test "files with byte-order marks can be joined and imported at once" with scenarios {
   with_tool(() => {
     joined = "\u{feff}a 1Hz 1 2 3\r\n\u{feff}a 1Hz 4 5 6\r\n"
-    expect run_command("import run", input: joined) == CommandResult {}
+    import_as("run", joined)
     expect run_command("verify run").stdout
       == "channel a is intact: 6 samples at 1 Hz, from 0 to 6 s\n"
   })
@@ -552,14 +524,13 @@ test "a refused append changes nothing" with scenarios {
     expect run_command("append run", input: "vibration{many(1)}\ntemperature @6 1\n")
       == failure(1, "line 2: the channel has samples up to 6 s, and can only grow after that")
     expect saved_files("run") == before
-    expect run_command("append other", input: "a 1Hz 1\n")
-      == failure(1, "there's no recording here")
+    expect run_command("append other", input: "a 1Hz 1\n") == failure(1, no_recording)
   })
 }
 
 test "a catalog that's read-only isn't replaced" with scenarios {
   with_rig(() => {
-    main_host().run_function(() => file_details.chmod("run/overview.catalog", 0o444))
+    main_host().run_function(() => file_details.chmod(catalog_of_run, 0o444))
     before = files_in_run()
     expect run_command(each("append run", "import run --replace"), input: "a 1Hz{many(1)}\n")
       == failure(2, "\"run/overview.catalog\": access is denied")
@@ -587,10 +558,6 @@ test "whatever fails, a change is made whole or not at all" with scenarios {
   )
 }
 
-fn link_snapshot(name: Str = "snapshot") {
-  main_host().run_function(() => file_details.make_hard_link("run/overview.blocks", "./{name}"))
-}
-
 test "so is one to a block file that has another hard link" with scenarios {
   set_time_limit(120s)
   with_rig(() => {
@@ -610,7 +577,7 @@ fn main_on_cores() -> u8 {
 test "so is one that's shared among cores, and synced as it goes" with scenarios {
   set_time_limit(120s)
   scenarios.run(main_on_cores, autostart: false, () => {
-    expect run_command("import run", input: rig) == CommandResult {}
+    import_as("run", rig)
     write_file("long", "vibration @9{many(5)}\noil 1Hz{many(7)}\n")
     check_all_or_nothing("append run long", reads: ["outline run -n 7"])
   })
@@ -647,16 +614,10 @@ test "verify passes an intact recording" with scenarios {
 
 test "verify passes a channel that has no samples yet" with scenarios {
   with_tool(() => {
-    expect run_command("import run", input: "a 1Hz\n") == CommandResult {}
+    import_as("run", "a 1Hz\n")
     expect run_command("verify run")
       == CommandResult { stdout: "channel a is intact: 0 samples at 1 Hz\n" }
   })
-}
-
-fn flip_byte(path: Str, at: Int) {
-  var contents = read_file_bytes(path) else panic("the file is there")
-  contents[at] ^= 1
-  write_file(path, contents)
 }
 
 test "verify says where the damage is, and an outline that needs it is refused" with scenarios {
@@ -689,7 +650,7 @@ test "a search that needs a damaged block prints only the channels before it" wi
 
 test "every command refuses a damaged catalog" with scenarios {
   with_rig(() => {
-    flip_byte("run/overview.catalog", 40)
+    flip_byte(catalog_of_run, 40)
     command = each("verify", "outline", "find --above 0", "append")
     expect run_command("{command} run") == failure(3, "the catalog is damaged")
   })
@@ -704,52 +665,9 @@ test "every command refuses a recording that has lost its block file" with scena
   })
 }
 
-const lost_catalog = "the catalog is missing, though the block file isn't empty"
-
-// Every file in the recording's folder, with its contents.
-fn files_in_run() -> Map<Text, List<u8>> {
-  var files = Map<Text, List<u8>>()
-  main_host().edit_disk(disk => { files = disk.files })
-  files.retain((path, _) => path.starts_with("run/"))
-  files
-}
-
-fn check_mislaid_catalog() {
-  intact = run_command("verify run")
-  expect intact.exit_code == 0
-  catalog = read_file_bytes("run/overview.catalog") else panic("it's intact")
-  remove_file("run/overview.catalog")
-  before = files_in_run()
-  for command in ["import", "append", "outline", "find --above 0", "verify"] {
-    for input in ["v oops\n", "p 1Hz 1 2 3\n"] {
-      result = run_command("{command} run", input: input)
-      expect files_in_run() == before
-      expect result == failure(3, lost_catalog)
-    }
-  }
-
-  expect run_command("import run --replace", input: "v oops\n").exit_code == 1
-  write_file("run/overview.catalog", catalog)
-  expect run_command("verify run") == intact
-}
-
 test "every command refuses a recording whose catalog is mislaid, until it's put back"
     with scenarios {
   with_rig(check_mislaid_catalog)
-}
-
-const last_operation = 100
-
-// Runs a command, and kills it if it gets as far as this file operation.
-fn kill_at(operation: Int, command: Str, input: Str) {
-  (_, killed) = sim.pause_at_file_operation(
-    operation,
-    1m,
-    () => run_command(command, input: input),
-    caller => sim.kill(caller),
-  )
-
-  if operation == last_operation { expect killed is none }  // So none was left out.
 }
 
 // How a recording comes to be in a folder, and its input. The copies are much like the import's.
@@ -765,15 +683,13 @@ test "whatever an earlier import left in its folder, a recording outlives a misl
   with_tool(() => {
     kill_at(operation, "import run", Arrival.imported.input)
     match arrival {
-      :imported => if read_file_bytes("run/overview.catalog") is none {
-        expect run_command("verify run") == failure(1, "there's no recording here")
-        expect run_command("import run", input: arrival.input) == CommandResult {}
+      :imported => if read_file_bytes(catalog_of_run) is none {
+        expect run_command("verify run") == failure(1, no_recording)
+        import_as("run", arrival.input)
       }
       :copy_same_size | :copy_longer => {
-        expect run_command("import other", input: arrival.input) == CommandResult {}
-        for name in ["overview.blocks", "overview.catalog"] {
-          write_file("run/{name}", read_file_bytes("other/{name}") else panic("it was imported"))
-        }
+        import_as("other", arrival.input)
+        copy_files("other", "run")
       }
     }
 
@@ -783,16 +699,15 @@ test "whatever an earlier import left in its folder, a recording outlives a misl
 
 test "a refused import leaves a recording that's all in its mislaid catalog alone" with scenarios {
   with_tool(() => {
-    expect run_command("import run", input: "a 1Hz 1 2 3\n") == CommandResult {}
-    catalog = read_file_bytes("run/overview.catalog") else panic("it was imported")
-    remove_file("run/overview.catalog")
+    import_as("run", "a 1Hz 1 2 3\n")
+    catalog = catalog_in("run")
+    remove_file(catalog_of_run)
     before = files_in_run()
     expect run_command("import run", input: "a 1Hz{many(1)}\noops\n").exit_code == 1
     expect files_in_run() == before
-    expect run_command("{each("append", "outline", "verify")} run")
-      == failure(1, "there's no recording here")
+    expect run_command("{each("append", "outline", "verify")} run") == failure(1, no_recording)
 
-    write_file("run/overview.catalog", catalog)
+    write_file(catalog_of_run, catalog)
     expect run_command("verify run").exit_code == 0
   })
 }
@@ -800,10 +715,10 @@ test "a refused import leaves a recording that's all in its mislaid catalog alon
 // Leaves the rig's import as if it had been killed just before its last rename.
 fn with_unfinished_rig(scene: fn()) {
   with_rig(() => {
-    catalog = read_file_bytes("run/overview.catalog") else panic("it was imported")
-    remove_file("run/overview.catalog")
+    catalog = catalog_in("run")
+    remove_file(catalog_of_run)
     write_file("run/overview.catalog.draft", catalog)
-    expect run_command("verify run") == failure(1, "there's no recording here")
+    expect run_command("verify run") == failure(1, no_recording)
     scene()
   })
 }
@@ -847,7 +762,7 @@ test "--replace makes a recording or starts it again, and an append carries on" 
     expect run_command("append run", input: "vib @1.5 20\n") == CommandResult {}
     expect run_command("find run --above 5") == CommandResult { stdout: events }
 
-    write_file("run/overview.catalog", "not a catalog\n")
+    write_file(catalog_of_run, "not a catalog\n")
     write_file("run/overview.blocks", "not blocks\n")
     expect run_command("import run --replace", input: "oil 1Hz @10 7 8 9\n") == CommandResult {}
     expect run_command("verify run")
@@ -876,13 +791,13 @@ fn with_rig_in(condition: Condition, scene: fn()) {
     write_file("run/notes.txt", "the mount was loose\n")
     match condition {
       :intact => {}
-      :bad_catalog => flip_byte("run/overview.catalog", 40)
-      :no_catalog => remove_file("run/overview.catalog")
+      :bad_catalog => flip_byte(catalog_of_run, 40)
+      :no_catalog => remove_file(catalog_of_run)
       :bad_block => flip_byte("run/overview.blocks", 20)
       :short_blocks => write_file("run/overview.blocks", "")
       :no_blocks => remove_file("run/overview.blocks")
       :gone => {
-        remove_file("run/overview.catalog")
+        remove_file(catalog_of_run)
         write_file("run/overview.blocks", "")
       }
     }
@@ -893,7 +808,7 @@ fn with_rig_in(condition: Condition, scene: fn()) {
 
 // Checks that the folder has just the files of a first import, and the notes.
 fn expect_first_import_of(input: Str) {
-  expect run_command("import fresh", input: input) == CommandResult {}
+  import_as("fresh", input)
   expect saved_files("run") == saved_files("fresh")
   expect read_file_bytes("run/notes.txt") == "the mount was loose\n".bytes
   expect main_host().run_function(() => io.list_names("run"))
@@ -935,7 +850,7 @@ test "--replace refuses input that holds no samples, even if there's no recordin
       expect run_command("import run --replace", input: input) == refusal
       expect files_in_run() == before
       expect run_command("import new --replace", input: input) == refusal
-      expect run_command("verify new") == failure(1, "there's no recording here")
+      expect run_command("verify new") == failure(1, no_recording)
     }
   })
 }
@@ -979,10 +894,10 @@ test "whatever fails, a recording is replaced whole or not at all" with scenario
 // Leaves the rig as if its replacement had been killed just after it saved the pending catalog.
 fn with_pending_rig(scene: fn()) {
   with_rig(() => {
-    expect run_command("import next", input: "a 1Hz{many(3)}\n") == CommandResult {}
+    import_as("next", "a 1Hz{many(3)}\n")
     [some(catalog), some(blocks)] = saved_files("next") else panic("it was imported")
     write_file("run/overview.blocks.pending", blocks)
-    write_file("run/overview.catalog", catalog.replace("recording", "replacing"))
+    write_file(catalog_of_run, catalog.replace("recording", "replacing"))
     expect run_command("verify run") == run_command("verify next")
     scene()
   })
@@ -1027,7 +942,7 @@ test "a killed replacement leaves the old recording or the new, whatever is done
       :mislay_catalog => check_mislaid_catalog()
       :restore_backup => {
         [some(catalog), some(blocks)] = backup else panic("it was imported")
-        write_file("run/overview.catalog", catalog)
+        write_file(catalog_of_run, catalog)
         write_file("run/overview.blocks", blocks)
         expect run_command("verify run") == old_state
       }
@@ -1084,43 +999,6 @@ test "a reader among several replacements always meets a whole recording" with s
         expect result == if command == "verify run" { whole } else { CommandResult {} }
       })
     })
-  })
-}
-
-fn ramp(from: Int, to: Int) -> Text {
-  "v 100Hz{List.filled_by(to - from + 1, i => " {from + i}").join("")}\n"
-}
-
-fn import_as(folder: Str, input: Str) {
-  expect run_command("import {folder}", input: input) == CommandResult {}
-}
-
-fn expect_intact(folder: Str, samples: Int) {
-  line = "channel v is intact: {samples.with_commas()} samples at 100 Hz"
-  expect run_command("verify {folder}")
-    == CommandResult { stdout: "{line}, from 0 to {samples / 100} s\n" }
-}
-
-// Starts a command, and leaves it waiting for more input than this.
-fn start_waiting(command: Str, input: Str = "") -> HostProcess {
-  process = start_command(command)
-  process.type_text(input)
-  expect process.wait_for_exit(1s) is none
-  process
-}
-
-// Gives it the rest of its input, and returns its exit code.
-fn finish(process: HostProcess, input: Str = "") -> Int? {
-  process.type_text(input)
-  process.close_input()
-  process.wait_for_exit(5s)
-}
-
-// As `mv from/* to/` does.
-fn move_files(from: Path, to: Path) {
-  main_host().run_function(() => {
-    io.make_folders(to)
-    for name in io.list_names(from) { io.rename("{from}/{name}", "{to}/{name}") }
   })
 }
 
@@ -1186,20 +1064,6 @@ test "however appends and moves overlap, a recording has just the batches that s
 
     expect run_command("verify day{place}").stdout.lines().sorted().join("\n")
       == expected.sorted().join("\n")
-  })
-}
-
-const both_files: List<Text> = ["overview.blocks", "overview.catalog"]
-
-// As `cp` does, this empties each file that's there and writes into it.
-fn copy_files(from: Path, to: Path, names: [Text] = both_files) {
-  main_host().run_function(() => {
-    io.make_folders(to)
-    for name in names {
-      file = io.open_to_write("{to}/{name}")
-      file.resize(0)
-      file.write_at(0, io.read("{from}/{name}"))
-    }
   })
 }
 
@@ -1288,12 +1152,6 @@ test "an append only misses a copy that comes just before one of its writes" wit
   })
 }
 
-const catalog_of_run = "run/overview.catalog"
-
-fn catalog_in(folder: Str) -> List<u8> {
-  read_file_bytes("{folder}/overview.catalog") else panic("it was imported")
-}
-
 test "after an append with the wrong catalog, or an older one, the right one has every sample"
     with scenarios {
   input = each(Text(), ramp(1, 3000), ramp(1, 3000) + "oops\n")
@@ -1348,12 +1206,6 @@ test "whatever appends follow, each catalog that was ever saved still has its sa
       expect report.exit_code == 0 and run_command("verify run") == report
     }
   })
-}
-
-fn kill_while_waiting(command: Str, input: Str) {
-  process = start_waiting(command, input)
-  process.signal(:kill)
-  expect process.wait_for_exit(1s) == 137
 }
 
 test "wherever a change was killed, an append with an older catalog spares what it saved"
@@ -1447,7 +1299,7 @@ test "any batches give the model's answers, and the same files as one import" (
   })
 
   with_tool(() => {
-    expect run_command("import whole", input: batches.join("")) == CommandResult {}
+    import_as("whole", batches.join(""))
     import_in_batches(batches)
     expect saved_files("parts") == saved_files("whole")
     expect run_command("verify parts").exit_code == 0
@@ -1470,7 +1322,7 @@ test "any recording that's replaced has the files of a first import, and so do l
       expect run_command("{command} parts", input: batch) == CommandResult {}
     }
 
-    expect run_command("import whole", input: batches.join("")) == CommandResult {}
+    import_as("whole", batches.join(""))
     expect saved_files("parts") == saved_files("whole")
   })
 }
