@@ -59,7 +59,7 @@ test "a file that was cut short is noticed" {
   expect load(span) fails Damage { problem: :missing, .. }
 }
 
-test "an intact block has to match its span" {
+test "an intact block of samples has to match its span" {
   span = save_three_samples()
   some(link) = span.detail else panic("it was saved")
   expect load(Span { ..span, end: 14 }) fails Damage { problem: :wrong_block, .. }
@@ -79,7 +79,7 @@ test "an intact block has to match its span" {
   }
 }
 
-test "so does a block of spans" {
+test "an intact block of spans has to match the span above it" {
   low = save_three_samples()
   var writer = Writer(io.read("blocks").size)
   high = writer.add(:spans([low]), 10, 13)

@@ -1,6 +1,6 @@
 import system { FakeDisk }
 import ./track { Shape }
-import ./tracks { record }
+import ./track_helpers { record }
 
 with Fs, Disk, FileInfo, FileControl = FakeDisk.new()
 

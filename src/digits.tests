@@ -10,7 +10,7 @@ test "any number is written as it would be printed" (number: i128, narrow: Int, 
   expect padded(narrow >> (shift % 64)) == "{narrow >> (shift % 64)}".pad_start(50)
 }
 
-test "so is each one that's next to a power of ten" {
+test "a number that's next to a power of ten is written as it would be printed" {
   number = each(-1, 1) * (10.pow(each(0..19)) + each(-1, 0, 1))
   expect padded(number) == "{number}".pad_start(50)
 }

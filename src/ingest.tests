@@ -27,7 +27,7 @@ test "in whatever order the cores run, they write what one stream does" {
   simulate(only: [], () => { expect result_of(open("input"), small_pieces) == expected })
 }
 
-test "so they do with a few lines, which leaves time to try more orders" {
+test "the cores write what one stream does for a few lines, which leave time to try more orders" {
   io.save("input", "a 1Hz 1\na @3 2\na @5 3 4\n")
   expected = result_of(:stream(io.reader("input")), Pace {})
   bytewise = Pace { piece_bytes: 1, sync_bytes: 1, workers: 3 }
@@ -63,7 +63,7 @@ test "a sync that fails along the way fails the batch" {
   }
 }
 
-test "so does one while a stream is read" {
+test "a sync that fails while a stream is read fails the batch" {
   io.save("input", line_of("a 9Hz", 1100) + "# {"-".repeat(1 << 18)}\n")
   io.save("blocks", "")
   (lines, blocks) = (io.reader("input"), io.open_to_write("blocks"))

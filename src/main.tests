@@ -558,7 +558,8 @@ test "whatever fails, a change is made whole or not at all" with scenarios {
   )
 }
 
-test "so is one to a block file that has another hard link" with scenarios {
+test "whatever fails, an append to a hard-linked block file is made whole or not at all"
+    with scenarios {
   set_time_limit(120s)
   with_rig(() => {
     before = read_file_bytes("run/overview.blocks") else panic("it was imported")
@@ -570,11 +571,13 @@ test "so is one to a block file that has another hard link" with scenarios {
   })
 }
 
+// Shares even a short input among the cores, and syncs as it goes.
 fn main_on_cores() -> u8 {
   main_at(Pace { piece_bytes: 180, sync_bytes: 1000, workers: 3 })
 }
 
-test "so is one that's shared among cores, and synced as it goes" with scenarios {
+test "whatever fails, an append that's shared among cores is made whole or not at all"
+    with scenarios {
   set_time_limit(120s)
   scenarios.run(main_on_cores, autostart: false, () => {
     import_as("run", rig)
@@ -723,7 +726,8 @@ fn with_unfinished_rig(scene: fn()) {
   })
 }
 
-test "an import that follows a killed one is also made whole or not at all" with scenarios {
+test "whatever fails, an import that follows a killed one is made whole or not at all"
+    with scenarios {
   set_time_limit(120s)
   with_unfinished_rig(() => check_all_or_nothing("import run", input: "a 1Hz{many(5)}\n", reads: [
     "verify run",
@@ -903,7 +907,8 @@ fn with_pending_rig(scene: fn()) {
   })
 }
 
-test "so is a change that follows a killed replacement" with scenarios {
+test "whatever fails, a change that follows a killed replacement is made whole or not at all"
+    with scenarios {
   set_time_limit(120s)
   command = each("append run", "import run --replace")
   with_pending_rig(() => {

@@ -82,7 +82,7 @@ test "a block is written just as bytes.encode would" (
   expect_usual_form(start >> (shift % 56), ([first] + rest).map(value => value >> (shift % 32)))
 }
 
-test "so is one at the limit of a packing, or of a count's size" {
+test "a block at the limit of a packing, or of a count's size, is written as bytes.encode would" {
   low: i32 = each(0, -1, -128, -129, -32_768, -32_769, i32.min_value())
   high: i32 = each(0, 127, 128, 255, 256, 32_767, 32_768, 65_535, 65_536, i32.max_value())
   for count in [23, 24, 255, 256] {

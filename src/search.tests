@@ -3,7 +3,7 @@ import system { FakeDisk }
 import ./block_file { Damage }
 import ./model { Found, Reading, events_in }
 import ./track { Shape }
-import ./tracks { record }
+import ./track_helpers { record }
 
 with Fs, Disk, FileInfo, FileControl = FakeDisk.new()
 
@@ -50,7 +50,7 @@ test "a search finds the model's events" (
   expect_model(values, Shape { block_samples, block_spans: 2 }, scope)
 }
 
-test "so it does in every short track of pauses, quiet samples and spikes" {
+test "a search finds the model's events in every short track of pauses, quiet samples and spikes" {
   slots: List<Int?> = [none, 0, 3, -4]
   (limits, shape) = (Limits { below: -3, above: 2 }, Shape { block_samples: 2, block_spans: 2 })
   (reach, (start, end)) = (each(1, 2, 3), each((0, 7), (1, 4)))
@@ -107,7 +107,7 @@ fn deep_values() -> List<Int?> {
 const deep_shape = Shape { block_samples: 3, block_spans: 2 }
 const deep_limits = Limits { below: -40, above: 30 }
 
-test "and in every range of a deep track" {
+test "a search finds the model's events in every range of a deep track" {
   reach = each(1, 3, Int.max_value())
   for start in 0..=62 {
     for end in start..=62 {
