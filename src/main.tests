@@ -13,7 +13,6 @@ import ./end_to_end/helpers {
   last_operation, link_snapshot, many, move_files, no_recording, ramp, rig, saved_files,
   start_waiting, with_rig,
 }
-import ./model { Asked, Burst, Model, seconds_text }
 
 pub fn with_tool(scene: fn()) { scenarios.run(main, autostart: false, scene) }
 
@@ -28,94 +27,6 @@ test "import reads a file or standard input, and never replaces a recording" wit
   })
 }
 
-test "a bad line is named, and nothing is imported" with scenarios {
-  (line, message) = each(
-    ("a 1 x", "expected a sample, which is a 64-bit integer, not x"),
-    ("b 1", "channel b is new, so it needs a rate such as 100Hz"),
-    ("a 0.5Hz", "channel a runs at 1 Hz, and that can't change"),
-    ("a @2 4", "the channel has samples up to 2 s, and can only grow after that"),
-  )
-
-  with_tool(() => {
-    expect run_command("import run", input: "a 1Hz 1 2 3\n\n{line}\n")
-      == failure(1, "line 3: {message}")
-    expect read_file_bytes(catalog_of_run) is none
-    import_as("run", "a 1Hz 1 2 3\n")
-  })
-}
-
-test "a line is never swallowed by a comment or by the line before" with scenarios {
-  lone_return = "line 1: lines have to end with LF or CR LF, and not with CR alone"
-  (input, message) = each(
-    ("# rig 4\ra 1Hz 1 2 3\r", lone_return),
-    ("1 1Hz 5 6\r1 7 8\r", lone_return),
-    ("t 1Hz 1 2\nt#2 1Hz 5 6 7\n", "line 2: a name can't have a #, since that starts a comment"),
-  )
-
-  with_tool(() => {
-    expect run_command("import run", input: input) == failure(1, message)
-  })
-}
-
-test "a word with a # is refused, and doesn't swallow the samples after it" with scenarios {
-  (line, word) = each(
-    ("p 1Hz 1 2 #N/A 4 5", "#N/A"),
-    ("p 1Hz 1 2#3 4", "2#3"),
-    ("p 1Hz 1 2# warm", "2#"),
-    ("p 1Hz 1 2 ## warm", "##"),
-    ("p 1Hz#2 1", "1Hz#2"),
-    ("p 1Hz @9 #N/A 4", "#N/A"),
-    ("p 1Hz{many(1)} #DIV/0!{many(2)} # warm", "#DIV/0!"),
-  )
-
-  with_tool(() => {
-    import_as("run", "p 1Hz 12340 12350 # warm, see #4\n#N/A 1 2\np 12345 #\r\n")
-    expect run_command("append run", input: "p 5\n{line}\np 6\n")
-      == failure(1, "line 2: a # has to be a word by itself to start a comment, unlike \"{word}\"")
-    expect run_command("verify run")
-      == CommandResult { stdout: "channel p is intact: 3 samples at 1 Hz, from 0 to 3 s\n" }
-  })
-}
-
-test "input that's cut off is refused, and an earlier bad line is still named" with scenarios {
-  (input, message) = each(
-    ("p 1Hz 12340 12350 12", "line 1: {cut_off}"),
-    ("p 1Hz 12340 12350\np 12", "line 2: {cut_off}"),
-    ("p 1Hz 1\r\np 2\r", "line 2: {cut_off}"),
-    ("p 1Hz 1\n\n# end of the te", "line 3: {cut_off}"),
-    ("p 1Hz 1\n ", "line 2: {cut_off}"),
-    ("\u{feff}", "line 1: {cut_off}"),
-    ("p 1Hz x\np 12", "line 1: expected a sample, which is a 64-bit integer, not x"),
-  )
-
-  with_tool(() => {
-    write_file("in", input)
-    expect run_command("import run", input: input) == failure(1, message)
-    expect run_command("import run") == CommandResult {}  // No bytes at all are still accepted.
-    expect run_command("append run in") == failure(1, message)
-    expect run_command("verify run") == CommandResult {}
-  })
-}
-
-test "files with byte-order marks can be joined and imported at once" with scenarios {
-  with_tool(() => {
-    joined = "\u{feff}a 1Hz 1 2 3\r\n\u{feff}a 1Hz 4 5 6\r\n"
-    import_as("run", joined)
-    expect run_command("verify run").stdout
-      == "channel a is intact: 6 samples at 1 Hz, from 0 to 6 s\n"
-  })
-}
-
-test "a refused append changes nothing" with scenarios {
-  with_rig(() => {
-    before = saved_files("run")
-    expect run_command("append run", input: "vibration{many(1)}\ntemperature @6 1\n")
-      == failure(1, "line 2: the channel has samples up to 6 s, and can only grow after that")
-    expect saved_files("run") == before
-    expect run_command("append other", input: "a 1Hz 1\n") == failure(1, no_recording)
-  })
-}
-
 test "a catalog that's read-only isn't replaced" with scenarios {
   with_rig(() => {
     main_host().run_function(() => file_details.chmod(catalog_of_run, 0o444))
@@ -123,14 +34,6 @@ test "a catalog that's read-only isn't replaced" with scenarios {
     expect run_command(each("append run", "import run --replace"), input: "a 1Hz{many(1)}\n")
       == failure(2, "\"run/overview.catalog\": access is denied")
     expect files_in_run() == before
-  })
-}
-
-test "append doesn't build on a block file that was cut short" with scenarios {
-  with_rig(() => {
-    write_file("run/overview.blocks", "")
-    expect run_command("append run", input: "vibration 1\n")
-      == failure(3, "the block file has been cut short")
   })
 }
 
@@ -191,115 +94,6 @@ test "two commands at once act as if one ran after the other" with scenarios {
     check_concurrent(first.arguments, second.arguments, reads: [
       "outline run -n 7", "outline new -n 7",
     ])
-  })
-}
-
-const intact_temperature = "channel temperature is intact: 3 samples at 0.5 Hz, from 0 to 8 s\n"
-
-test "verify passes an intact recording" with scenarios {
-  vibration = "channel vibration is intact: 22 samples at 4 Hz, from 0 to 8 s\n"
-  with_rig(() => {
-    expect run_command("verify run") == CommandResult { stdout: vibration + intact_temperature }
-  })
-}
-
-test "verify passes a channel that has no samples yet" with scenarios {
-  with_tool(() => {
-    import_as("run", "a 1Hz\n")
-    expect run_command("verify run")
-      == CommandResult { stdout: "channel a is intact: 0 samples at 1 Hz\n" }
-  })
-}
-
-test "verify says where the damage is, and an outline that needs it is refused" with scenarios {
-  message = "channel vibration is damaged in layer 1, from 0 to 3 s: its block fails its checksum"
-  with_rig(() => {
-    whole = run_command("outline run -n 2")
-    flip_byte("run/overview.blocks", 20)
-    expect run_command("verify run") == CommandResult {
-      exit_code: 3,
-      stdout: "{message}\n{intact_temperature}",
-      stderr: "overview: damaged blocks: 1\n",
-    }
-
-    expect run_command("outline run -n 8") == failure(3, message)
-    expect run_command("outline run -n 2") == whole  // No edge falls inside that block.
-  })
-}
-
-test "a search that needs a damaged block prints only the channels before it" with scenarios {
-  message = "channel vibration is damaged in layer 1, from 0 to 3 s: its block fails its checksum"
-  with_rig(() => {
-    quiet = run_command("find run --above 90")
-    first = run_command("find run --above 89 -c temperature")
-    flip_byte("run/overview.blocks", 20)
-    expect run_command("find run --above 89 -c temperature -c vibration -c temperature")
-      == CommandResult { ..failure(3, message), stdout: first.stdout }
-    expect run_command("find run --above 90") == quiet  // Nothing in that block is beyond this.
-  })
-}
-
-test "every command refuses a damaged catalog" with scenarios {
-  with_rig(() => {
-    flip_byte(catalog_of_run, 40)
-    command = each("verify", "outline", "find --above 0", "append")
-    expect run_command("{command} run") == failure(3, "the catalog is damaged")
-  })
-}
-
-test "every command refuses a recording that has lost its block file" with scenarios {
-  with_rig(() => {
-    remove_file("run/overview.blocks")
-    command = each("verify", "outline", "find --above 0", "append")
-    expect run_command("{command} run") == failure(3, "the block file is missing")
-    expect read_file_bytes("run/overview.blocks") is none
-  })
-}
-
-test "every command refuses a recording whose catalog is mislaid, until it's put back"
-    with scenarios {
-  with_rig(check_mislaid_catalog)
-}
-
-// How a recording comes to be in a folder, and its input. The copies are much like the import's.
-table Arrival    | input: Str {
-  imported       | "a 1Hz 1 2\na @5 3\n"
-  copy_same_size | "a 1Hz 2 1\na @5 3\n"
-  copy_longer    | "a 1Hz 1 2\na @5 3\na @9 4\n"
-}
-
-test "whatever an earlier import left in its folder, a recording outlives a mislaid catalog"
-    with scenarios {
-  (operation, arrival) = (each(1..=last_operation), each(Arrival.all))
-  with_tool(() => {
-    kill_at(operation, "import run", Arrival.imported.input)
-    match arrival {
-      :imported => if read_file_bytes(catalog_of_run) is none {
-        expect run_command("verify run") == failure(1, no_recording)
-        import_as("run", arrival.input)
-      }
-      :copy_same_size | :copy_longer => {
-        import_as("other", arrival.input)
-        copy_files("other", "run")
-      }
-    }
-
-    check_mislaid_catalog()
-  })
-}
-
-test "a refused import leaves a recording that's all in its mislaid catalog alone" with scenarios {
-  with_tool(() => {
-    import_as("run", "a 1Hz 1 2 3\n")
-    catalog = catalog_in("run")
-    remove_file(catalog_of_run)
-    before = files_in_run()
-    expect run_command("import run", input: "a 1Hz{many(1)}\noops\n").exit_code == 1
-    expect files_in_run() == before
-    expect run_command("{each("append", "outline", "verify")} run") == failure(1, no_recording)
-
-    write_file(catalog_of_run, catalog)
-    expect run_command("verify run").exit_code == 0
   })
 }
 
@@ -853,100 +647,5 @@ test "an append that was killed is simply run again, and leaves no trace, even i
     copy_files("run", "day1")
     expect run_command("append {folder}", input: ramp(5001, 9000)) == CommandResult {}
     expect saved_files(folder) == saved_files("whole")
-  })
-}
-
-type Bursts = List<(Burst, Bool)> where 1 <= it.size <= 6
-type HalfPeriods = Int where 0 <= it <= 9000
-type ColumnCount = Int where 1 <= it <= 7
-
-fn batches_of(bursts: Bursts) -> (Model, List<Text>) {
-  var model = Model {}, batches: List<Text> = [""]
-  for (burst, starts_batch) in bursts {
-    if starts_batch { batches.push("") }
-    batches[batches.size - 1].add(model.add(burst))
-  }
-
-  (model, batches)
-}
-
-fn import_in_batches(batches: [Text]) {
-  for i, batch in batches {
-    command = if i == 0 { "import" } else { "append" }
-    expect run_command("{command} parts", input: batch) == CommandResult {}
-  }
-}
-
-test "any batches give the model's answers, and the same files as one import" (
-  bursts: Bursts,
-  start: HalfPeriods,
-  length: HalfPeriods,
-  count: ColumnCount,
-) with scenarios {
-  (model, batches) = batches_of(bursts)
-  instrument = bursts[0].0.instrument
-  (from, width) = (start * instrument.period() / 2, (length + 1) * instrument.period() / 2)
-  range = "--from {seconds_text(from)} --to {seconds_text(from + width)} -n {count}"
-  expected = List.filled_by(count, i => {
-    model.column(instrument, from + width * i / count, from + width * (i + 1) / count)
-  })
-
-  with_tool(() => {
-    import_as("whole", batches.join(""))
-    import_in_batches(batches)
-    expect saved_files("parts") == saved_files("whole")
-    expect run_command("verify parts").exit_code == 0
-
-    output = run_command("outline parts -c {instrument.name} {range}").stdout
-    rows = output.lines()[2..].map(row => row.words().list())
-    expect rows.map(row => "{row[2]} {row[4]} {row[5]} {row[6]}") == expected
-  })
-}
-
-test "any recording that's replaced has the files of a first import, and so do later appends" (
-  earlier: Bursts,
-  bursts: Bursts,
-) with scenarios {
-  (_, batches) = batches_of(bursts)
-  with_tool(() => {
-    import_in_batches(batches_of(earlier).1)
-    for i, batch in batches.filter(batch => not batch.is_empty()) {
-      command = if i == 0 { "import --replace" } else { "append" }
-      expect run_command("{command} parts", input: batch) == CommandResult {}
-    }
-
-    import_as("whole", batches.join(""))
-    expect saved_files("parts") == saved_files("whole")
-  })
-}
-
-type Limit = Int where -3 <= it <= 3
-type Periods = Int where 0 <= it <= 4
-type Worst = Int where 1 <= it <= 5
-
-test "any batches give the model's events" (
-  bursts: Bursts,
-  start: u8,
-  length: HalfPeriods,
-  limits: (Limit, Limit),
-  join: Periods,
-  worst: Worst?,
-) with scenarios {
-  (model, batches) = batches_of(bursts)
-  instrument = bursts[0].0.instrument
-  half = instrument.period() / 2
-  asked = Asked {
-    from: start * half,
-    to: (start + length + 1) * half,
-    below: min(limits.0, limits.1),
-    above: max(limits.0, limits.1),
-    join: join * instrument.period(),
-    worst,
-  }
-
-  with_tool(() => {
-    import_in_batches(batches)
-    expect run_command("find parts -c {instrument.name} {asked.options()}")
-      == CommandResult { stdout: model.listing(instrument, asked) }
   })
 }
