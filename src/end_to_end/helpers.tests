@@ -55,11 +55,70 @@ pub fn with_rig(scene: fn()) {
   })
 }
 
+// What may have become of a recording by the time that it's replaced.
+pub type Condition = intact | bad_catalog | no_catalog | bad_block | short_blocks | no_blocks | gone
+
+// Also puts a file of the user's own in the folder.
+pub fn with_rig_in(condition: Condition, scene: fn()) {
+  with_rig(() => {
+    write_file("run/notes.txt", "the mount was loose\n")
+    match condition {
+      :intact => {}
+      :bad_catalog => flip_byte(catalog_of_run, 40)
+      :no_catalog => remove_file(catalog_of_run)
+      :bad_block => flip_byte("run/overview.blocks", 20)
+      :short_blocks => write_file("run/overview.blocks", "")
+      :no_blocks => remove_file("run/overview.blocks")
+      :gone => {
+        remove_file(catalog_of_run)
+        write_file("run/overview.blocks", "")
+      }
+    }
+
+    scene()
+  })
+}
+
+// Leaves the rig's import as if it had been killed just before its last rename.
+pub fn with_unfinished_rig(scene: fn()) {
+  with_rig(() => {
+    catalog = catalog_in("run")
+    remove_file(catalog_of_run)
+    write_file("run/overview.catalog.draft", catalog)
+    expect run_command("verify run") == failure(1, no_recording)
+    scene()
+  })
+}
+
+// Leaves the rig as if its replacement had been killed just after it saved the pending catalog.
+pub fn with_pending_rig(scene: fn()) {
+  with_rig(() => {
+    import_as("next", "a 1Hz{many(3)}\n")
+    [some(catalog), some(blocks)] = saved_files("next") else panic("it was imported")
+    write_file("run/overview.blocks.pending", blocks)
+    write_file(catalog_of_run, catalog.replace("recording", "replacing"))
+    expect run_command("verify run") == run_command("verify next")
+    scene()
+  })
+}
+
+// Commands that show what the recording holds.
+pub const state_of_run: List<Text> = ["verify run", "outline run -n 7"]
+
 // For a recording of ramps.
 pub fn expect_intact(folder: Str, samples: Int) {
   line = "channel v is intact: {samples.with_commas()} samples at 100 Hz"
   expect run_command("verify {folder}")
     == CommandResult { stdout: "{line}, from 0 to {samples / 100} s\n" }
+}
+
+// Checks that the folder has just the files of a first import, and the notes.
+pub fn expect_first_import_of(input: Str) {
+  import_as("fresh", input)
+  expect saved_files("run") == saved_files("fresh")
+  expect read_file_bytes("run/notes.txt") == "the mount was loose\n".bytes
+  expect main_host().run_function(() => io.list_names("run"))
+    == ["notes.txt", "overview.blocks", "overview.catalog"]
 }
 
 // Checks that every command refuses the recording without its catalog, and that it can be put back.
