@@ -196,6 +196,9 @@ pub fn copy_files(from: Path, to: Path, names: [Text] = both_files) {
 
 // Commands that are under way
 
+// What befalls an append that has been started.
+pub type Ending = accepted | refused | killed
+
 // Starts a command, and leaves it waiting for more input than this.
 pub fn start_waiting(command: Str, input: Str = "") -> HostProcess {
   process = start_command(command)
