@@ -1,8 +1,7 @@
 // Runs the real main on a simulated machine. The tests here are of the command line, and
 // end_to_end/ has a file for each other subject.
-import file_details
-import server/scenarios { CommandResult, main_host, read_file_bytes, run_command, write_file }
-import ./end_to_end/helpers { already_here, catalog_of_run, failure, files_in_run, many, with_rig }
+import server/scenarios { CommandResult, run_command, write_file }
+import ./end_to_end/helpers { already_here, catalog_in, failure, with_rig }
 
 pub fn with_tool(scene: fn()) { scenarios.run(main, autostart: false, scene) }
 
@@ -19,18 +18,8 @@ test "import reads a file or standard input, and never replaces a recording" wit
     expect run_command("import one in") == CommandResult {}
     expect run_command("import two", input: "a 1Hz 1 2 3\n") == CommandResult {}
     expect run_command("import one", input: "b 1Hz 9\n") == failure(1, already_here)
-    expect read_file_bytes("one/overview.catalog") == read_file_bytes("two/overview.catalog")
+    expect catalog_in("one") == catalog_in("two")
     expect run_command("import three nothing") == failure(2, "\"nothing\": no such file or folder")
-  })
-}
-
-test "a catalog that's read-only isn't replaced" with scenarios {
-  with_rig(() => {
-    main_host().run_function(() => file_details.chmod(catalog_of_run, 0o444))
-    before = files_in_run()
-    expect run_command(each("append run", "import run --replace"), input: "a 1Hz{many(1)}\n")
-      == failure(2, "\"run/overview.catalog\": access is denied")
-    expect files_in_run() == before
   })
 }
 

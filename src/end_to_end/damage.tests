@@ -1,5 +1,8 @@
-// What `verify` finds, and what each command does with a recording that's damaged.
-import server/scenarios { CommandResult, read_file_bytes, remove_file, run_command, write_file }
+// What `verify` finds, and what each command does with files that are damaged, lost or read-only.
+import file_details
+import server/scenarios {
+  CommandResult, main_host, read_file_bytes, remove_file, run_command, write_file,
+}
 import ../main { with_tool }
 import ./helpers {
   catalog_in, catalog_of_run, check_mislaid_catalog, copy_files, failure, files_in_run, flip_byte,
@@ -73,6 +76,16 @@ test "append doesn't build on a block file that was cut short" with scenarios {
     write_file("run/overview.blocks", "")
     expect run_command("append run", input: "vibration 1\n")
       == failure(3, "the block file has been cut short")
+  })
+}
+
+test "a catalog that's read-only isn't replaced" with scenarios {
+  with_rig(() => {
+    main_host().run_function(() => file_details.chmod(catalog_of_run, 0o444))
+    before = files_in_run()
+    expect run_command(each("append run", "import run --replace"), input: "a 1Hz{many(1)}\n")
+      == failure(2, "\"run/overview.catalog\": access is denied")
+    expect files_in_run() == before
   })
 }
 
