@@ -1,6 +1,6 @@
 // Lines up events as the rows of a table.
+import ./cells { Places, Range, TimeCell, fraction_width, places_with }
 import ./digits
-import ./layout { Places, Range, TimeCell, fraction_width, places_with }
 import ./search { Event }
 import ./timing { Rate, Time, nanos_per_second }
 

@@ -1,21 +1,11 @@
 // Lines up an outline's columns as the rows of a table.
+import ./cells { Places, Range, TimeCell, fraction_width, places_with }
 import ./digits
 import ./outline { Column, are_consecutive }
 import ./timing { Columns, Time, nanos_per_second }
 
 const bar_width = 24
 const number_titles: List<Text> = ["samples", "missing", "min", "max", "sum"]
-
-// The least and the greatest of some numbers. One of the two is the longest to write.
-pub data Range { low: Int = Int.max_value(), high: Int = Int.min_value() }
-
-pub fn Range.add(edit self, low: Int, high: Int) {
-  (@low, @high) = (min(@low, low), max(@high, high))
-}
-
-pub fn Range.width(self) -> Int {
-  if @low > @high { 0 } else { max("{@low}".size, "{@high}".size) }
-}
 
 // What every row needs to know about the others, to line up with them.
 pub type Extremes {
@@ -49,18 +39,6 @@ pub fn places_for(columns: Columns) -> Places {
   places
 }
 
-// The nanoseconds that a time's last digit stands for, by its number of decimal places.
-const last_digit_nanos: List<Int> = List.filled_by(10, places => 10.pow(9 - places))
-
-// Returns how many it takes to write this time exactly, as well as those that took `least`.
-pub inline fn places_with(least: Places, time: Time) -> Places {
-  var places = least
-  while time % last_digit_nanos[places] != 0 { places += 1 }
-  places
-}
-
-pub type Places = Int where 0 <= it <= 9
-
 pub type Layout { places: Places, time_width: Int, number_widths: [Int; 5], scale: Range }
 
 pub fn Layout.new(extremes: Extremes, places: Places, last: Time) -> Layout {
@@ -79,11 +57,6 @@ pub fn Layout.new(extremes: Extremes, places: Places, last: Time) -> Layout {
     number_widths,
     scale: Range { low: extremes.mins.low, high: extremes.maxes.high },
   }
-}
-
-// Includes the decimal point.
-pub fn fraction_width(places: Places) -> Int {
-  if places == 0 { 0 } else { 1 + places }
 }
 
 pub fn Layout.heading(self) -> Text {
@@ -121,7 +94,7 @@ pub fn Layout.add_rows(self, columns: [Column], edit out: List<u8>) {
       digits.put(edit row, ends[2], found.min)
       digits.put(edit row, ends[3], found.max)
       digits.put_wide(edit row, ends[4], found.sum)
-      (left, right) = (@scale.bar_position(found.min), @scale.bar_position(found.max))
+      (left, right) = (bar_offset(found.min, @scale), bar_offset(found.max, @scale))
       bar = bars[bar_width - 1 - right + left..][..bar_width]
       row[bar_start + left..][..bar_width].copy_from(bar)
     } else {
@@ -160,32 +133,11 @@ inline fn end_row(edit row: [u8], at: Int, ending: [u8]) -> Int {
 // Any bar, and the blank after it, is a slice of this.
 const bars: List<u8> = concat(["#".repeat(bar_width), " ".repeat(bar_width)])
 
-inline fn Range.bar_position(self, value: Int) -> Int {
-  if @low == @high { return bar_width / 2 }
-  if @high.checked_sub(@low) is some(size) and size < 1 << 27 {
-    return u32(value - @low) * (bar_width - 1) / u32(size)
+inline fn bar_offset(value: Int, scale: Range) -> Int {
+  if scale.low == scale.high { return bar_width / 2 }
+  if scale.high.checked_sub(scale.low) is some(size) and size < 1 << 27 {
+    return u32(value - scale.low) * (bar_width - 1) / u32(size)
   }
 
-  Int((i128(value) - @low) * (bar_width - 1) / (i128(@high) - @low))
-}
-
-// A time's whole seconds, and the characters of its nine decimal places.
-pub data TimeCell { seconds: Int, tenths: u8, rest: u64 }
-
-pub inline fn TimeCell.new(time: Time, places: Places) -> TimeCell {
-  nanos = time % nanos_per_second
-  TimeCell {
-    seconds: time / nanos_per_second,
-    tenths: '0' + u8(nanos / 100_000_000),
-    rest: digits.first_digits(nanos % 100_000_000, max(places - 1, 0)),
-  }
-}
-
-pub inline fn TimeCell.put(self, edit row: [u8], end: Int, places: Places) {
-  point = end - fraction_width(places)
-  _ = digits.put_natural(edit row, point, u64(@seconds))
-  if places == 0 { return }
-  edit fraction = row[point..point + 10]
-  (fraction[0], fraction[1]) = ('.', @tenths)
-  fraction.store_le64(2, @rest)
+  Int((i128(value) - scale.low) * (bar_width - 1) / (i128(scale.high) - scale.low))
 }

@@ -102,15 +102,6 @@ test "the longest row fits" {
   expect table_of(Columns { from, to, count: 1 }, columns) == plain_table(columns)
 }
 
-fn time_cell(time: Time, places: Places) -> Text {
-  var text = [u8(' '); 30]
-  TimeCell(time, places).put(edit text, 20, places)
-  text.trim().utf8_lossy()
-}
-
-expect time_cell(1_500_000_000, 3) == "1.500" and time_cell(2_000_000_000, 0) == "2"
-expect time_cell(2_000_000_000, 1) == "2.0"
-
 test "a bar is always visible, and stays in its frame" (column: Summary, other: Summary) {
   columns = [(0, column), (1, other)].map(((from, summary)) => {
     Column { from, to: from + 1, summary, missing: 0, is_gap: false }

@@ -4,6 +4,7 @@
 // time. If they're too many to keep, they're then found again, so that any number fits in memory.
 import io
 import ./block_file { Reader }
+import ./cells { write_bytes }
 import ./channel { Channel }
 import ./event_table { Extremes, Table }
 import ./ranking { Ranking }
@@ -24,8 +25,6 @@ pub data Listing {
   worst: WorstCount?,  // none lists them all, in order of time
   sizes: Sizes = Sizes {},
 }
-
-const write_bytes = 1 << 15
 
 // The separator goes before the title, unless damage stops it first.
 pub fn Listing.print(self, separator: Str, blocks: Reader) {

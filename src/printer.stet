@@ -1,7 +1,8 @@
 // Joins the parts of an outline into tables, and prints them.
 import io
+import ./cells { Places, write_bytes }
 import ./channel { Channel }
-import ./layout { Extremes, Layout, Places }
+import ./layout { Extremes, Layout }
 import ./outline { Column, are_columns_from, are_consecutive }
 import ./plan { Part, Place }
 import ./timing { Columns }
@@ -99,7 +100,6 @@ pub fn Printer.finish(self, channel_count: Int) {
 }
 
 const rows_at_once = 128
-const write_bytes = 1 << 15
 
 // The text that's waiting to be printed. For proofs, it notes each column that's given a row.
 type Output {
