@@ -10,10 +10,11 @@ import ./channel { DamagedChannel }
 import ./ingest { Pace }
 import ./limits { Limits }
 import ./listing { Listing }
-import ./query { Query }
+import ./query { Query, QueryError }
 import ./recording { Recording, RecordingError }
 import ./report
 import ./request { Request, RequestError }
+import ./selection { SelectionError }
 import ./verify
 
 // Stores instrument channels beside layered summaries, and outlines any stretch of them.
@@ -40,15 +41,15 @@ const damaged: u8 = 3
 type FailedVerify { damaged_blocks: Int }
 
 fn print_outline(saved: Recording, request: Request) {
-  channels = request.channels_in(saved.catalog)
+  channels = request.selection().channels_in(saved.catalog)
   columns = request.columns_for(channels.map(((_, channel)) => channel))
   report.print(saved, channels, columns)
 }
 
 fn print_events(saved: Recording, query: Query, limits: Limits) {
-  request = query.as_outline()
-  channels = request.channels_in(saved.catalog)
-  range = request.columns_for(channels.map(((_, channel)) => channel))
+  chosen = query.selection()
+  channels = chosen.channels_in(saved.catalog)
+  range = chosen.range_for(channels.map(((_, channel)) => channel))
   for i, (name, channel) in channels {
     scope = query.scope(limits, range, channel.rate)
     listing = Listing { name, channel, scope, worst: query.worst }
@@ -167,7 +168,9 @@ fn main_at(pace: Pace) -> u8 {
     return match e {
       BadLine(line) => io.report(refused, "overview: line {line.number}: {line.message}")
       RecordingError(cause) => io.report(exit_code(cause), "overview: {cause.message}")
-      RequestError(cause) => io.report(refused, "overview: {cause}")
+      SelectionError(cause) => io.report(refused, "overview: {cause}")
+      RequestError(cause) => io.report(refused, "overview: {cause.message}")
+      QueryError(cause) => io.report(refused, "overview: {cause.message}")
       DamagedChannel(cause) => io.report(damaged, "overview: {cause}")
       FailedVerify(found) => io.report(damaged, "overview: damaged blocks: {found.damaged_blocks}")
       io.Error(cause) => io.report(io_failed, "overview: {cause}")

@@ -2,9 +2,9 @@
 import cli
 import ./limits { Limits }
 import ./listing { WorstCount }
-import ./request { Request, RequestError }
 import ./search { Scope }
-import ./timing { Columns, Rate, Seconds }
+import ./selection { Selection }
+import ./timing { Rate, Seconds, TimeRange }
 
 pub data Query {
   above: Int?,           // list the samples that are greater than this
@@ -26,19 +26,22 @@ pub Query is cli.Cli {
   channels as "-c --channel NAME"
 }
 
+pub table QueryError | message: LogLine {
+  crossed_limits     | "--below can't be greater than --above"
+}
+
 pub fn Query.limits(self) -> Limits {
   (below, above) = (@below else Limits {}.below, @above else Limits {}.above)
-  if below > above { fail RequestError.crossed_limits }
+  if below > above { fail QueryError.crossed_limits }
   Limits { below, above }
 }
 
-// A search has the channels and the range of an outline with one column.
-pub fn Query.as_outline(self) -> Request {
-  Request { channels: @channels, from: @from, to: @to, columns: 1 }
+pub fn Query.selection(self) -> Selection {
+  Selection { channels: @channels, from: @from, to: @to }
 }
 
 // Puts the query in terms of one channel's ticks.
-pub fn Query.scope(self, limits: Limits, range: Columns, rate: Rate) -> Scope {
+pub fn Query.scope(self, limits: Limits, range: TimeRange, rate: Rate) -> Scope {
   // It has just the ticks whose times are in the range.
   claim every tick: Int {
     (result.start <= tick < result.end)

@@ -110,6 +110,9 @@ pub fn Rate.time_of(self, tick: Tick) -> Time {
   Int(i128(tick) * @nanos() / @samples)
 }
 
+// The times from `from` up to, but not including, `to`.
+pub data TimeRange { from: Time, to: Time } where from < to
+
 // The times from `from` up to `to`, cut into columns whose widths differ by at most a nanosecond.
 pub data Columns { from: Time, to: Time, count: Int } where 1 <= count <= to - from
 
