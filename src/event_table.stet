@@ -7,7 +7,7 @@ import ./timing { Rate, Time, nanos_per_second }
 const titles: List<Text> = ["from", "to", "beyond", "peak", "at"]
 
 // What every row needs to know about the others, to line up with them.
-pub type Extremes {
+pub type EventExtremes {
   rate: Rate,
   places: Places = 0,
   start: Int = 0,
@@ -17,9 +17,9 @@ pub type Extremes {
   peak_tick: Int = 0,
 }
 
-pub fn Extremes.new(rate: Rate) -> Extremes { Extremes { rate } }
+pub fn EventExtremes.new(rate: Rate) -> EventExtremes { EventExtremes { rate } }
 
-pub fn Extremes.add(edit self, event: Event) {
+pub fn EventExtremes.add(edit self, event: Event) {
   (@start, @end) = (max(@start, event.start), max(@end, event.end))
   (@count, @peak_tick) = (max(@count, event.count), max(@peak_tick, event.peak_tick))
   @peaks.add(event.peak, event.peak)
@@ -29,14 +29,14 @@ pub fn Extremes.add(edit self, event: Event) {
   }
 }
 
-fn Extremes.time_width(self, tick: Int) -> Int {
+fn EventExtremes.time_width(self, tick: Int) -> Int {
   "{@rate.time_of(tick) / nanos_per_second}".size + fraction_width(@places)
 }
 
 // `ends` has the place in a row at which each column ends.
 pub type Table { rate: Rate, places: Places, ends: [Int; 5] }
 
-pub fn Table.new(extremes: Extremes) -> Table {
+pub fn Table.new(extremes: EventExtremes) -> Table {
   widths = [
     extremes.time_width(extremes.start),
     extremes.time_width(extremes.end),

@@ -1,7 +1,7 @@
 import ./model { Found, Reading, table_of }
 
 fn text_of(events: [Event], rate: Rate) -> Text {
-  var extremes = Extremes(rate)
+  var extremes = EventExtremes(rate)
   for event in events { extremes.add(event) }
   table = Table(extremes)
   var rows = List<u8>()

@@ -8,7 +8,7 @@ const bar_width = 24
 const number_titles: List<Text> = ["samples", "missing", "min", "max", "sum"]
 
 // What every row needs to know about the others, to line up with them.
-pub type Extremes {
+pub type ColumnExtremes {
   count: Int = 0,
   missing: Int = 0,
   mins: Range = Range {},
@@ -17,9 +17,9 @@ pub type Extremes {
   greatest_sum: i128 = 0,
 }
 
-pub fn Extremes.new() -> Extremes { Extremes {} }
+pub fn ColumnExtremes.new() -> ColumnExtremes { ColumnExtremes {} }
 
-pub fn Extremes.add(edit self, column: Column) {
+pub fn ColumnExtremes.add(edit self, column: Column) {
   @missing = max(@missing, column.missing)
   found = column.summary else return
   @count = max(@count, found.count)
@@ -41,7 +41,7 @@ pub fn places_for(columns: Columns) -> Places {
 
 pub type Layout { places: Places, time_width: Int, number_widths: [Int; 5], scale: Range }
 
-pub fn Layout.new(extremes: Extremes, places: Places, last: Time) -> Layout {
+pub fn Layout.new(extremes: ColumnExtremes, places: Places, last: Time) -> Layout {
   var number_widths: [Int; 5] = [
     "{extremes.count}".size,
     "{extremes.missing}".size,

@@ -61,7 +61,7 @@ fn bar_position(value: Int, scale: Summary) -> Int {
 }
 
 fn table_of(edges: Columns, columns: [Column]) -> Text {
-  var extremes = Extremes()
+  var extremes = ColumnExtremes()
   for column in columns { extremes.add(column) }
   layout = Layout(extremes, places_for(edges), edges.to)
   var text = layout.heading().into_bytes()

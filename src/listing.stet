@@ -6,12 +6,12 @@ import io
 import ./block_file { Reader }
 import ./cells { write_bytes }
 import ./channel { Channel }
-import ./event_table { Extremes, Table }
+import ./event_table { EventExtremes, Table }
 import ./ranking { Ranking }
 import ./search { Event, Scope, Totals, each_event }
 
 // Tests pass smaller sizes.
-pub data Sizes {
+pub data ListingSizes {
   max_kept_events: Int = 1 << 14,
   max_ranked_events: Int = 1 << 17,  // how many of the worst one search can pick
 } where max_ranked_events >= 1
@@ -23,12 +23,12 @@ pub data Listing {
   channel: read Channel,
   scope: Scope,
   worst: WorstCount?,  // none lists them all, in order of time
-  sizes: Sizes = Sizes {},
+  sizes: ListingSizes = ListingSizes {},
 }
 
 // The separator goes before the title, unless damage stops it first.
 pub fn Listing.print(self, separator: Str, blocks: Reader) {
-  var extremes = Extremes(@channel.rate), kept = List<Event>(), row_count = 0
+  var extremes = EventExtremes(@channel.rate), kept = List<Event>(), row_count = 0
   totals = @each_row(blocks, event => {
     extremes.add(event)
     row_count += 1

@@ -14,7 +14,7 @@ fn import_bursts(burst: [Int]) {
   change.begin_import("run").commit(ingest.open("input"))
 }
 
-fn printed(sizes: Sizes, worst: WorstCount? = none) -> Text {
+fn printed(sizes: ListingSizes, worst: WorstCount? = none) -> Text {
   saved = recording.open("run")
   channel = saved.catalog.channels.get("a") else panic("it was imported")
   scope = Scope { start: 0, end: 200_000, limits: Limits { below: -2, above: 1 }, reach: 1 }
@@ -32,7 +32,8 @@ test "however few events are kept or ranked at once, it prints the same" (
   max_ranked_events: Small,
 ) {
   import_bursts(burst)
-  expect printed(Sizes { max_kept_events, max_ranked_events }, worst) == printed(Sizes {}, worst)
+  expect printed(ListingSizes { max_kept_events, max_ranked_events }, worst)
+    == printed(ListingSizes {}, worst)
 }
 
 fn spikes(count: Int) -> List<Int> { List.filled_by(2 * count, i => i % 2 * (5 + i)) }
@@ -40,8 +41,8 @@ fn spikes(count: Int) -> List<Int> { List.filled_by(2 * count, i => i % 2 * (5 +
 test "a tie is neither lost nor repeated where one search's events end and the next one's begin" {
   import_bursts(spikes(4))
   (worst, max_ranked_events) = (each(1..=13), each(1..=6))
-  text = printed(Sizes { max_kept_events: 2, max_ranked_events }, worst)
-  expect text == printed(Sizes {}, worst) and text.lines().size == 2 + min(worst, 12)
+  text = printed(ListingSizes { max_kept_events: 2, max_ranked_events }, worst)
+  expect text == printed(ListingSizes {}, worst) and text.lines().size == 2 + min(worst, 12)
 }
 
 test "damage that's found after many events still comes before any is printed" {
@@ -49,12 +50,12 @@ test "damage that's found after many events still comes before any is printed" {
   var blocks = io.read("run/overview.blocks")
   blocks[blocks.size - 1] ^= 1
   io.save("run/overview.blocks", blocks)
-  expect printed(Sizes { max_kept_events: each(1, 9000) }, each(none, 5)) fails Damage { .. }
+  expect printed(ListingSizes { max_kept_events: each(1, 9000) }, each(none, 5)) fails Damage { .. }
   expect Stdout.out.is_empty()
 }
 
 test "output that's lost fails the search" {
   import_bursts(spikes(each(1, 1000)))
   Stdout.lost = true
-  expect printed(Sizes { max_kept_events: each(1, 9000) }) fails io.Error { .. }
+  expect printed(ListingSizes { max_kept_events: each(1, 9000) }) fails io.Error { .. }
 }

@@ -2,7 +2,7 @@
 import io
 import ./cells { Places, write_bytes }
 import ./channel { Channel }
-import ./layout { Extremes, Layout }
+import ./layout { ColumnExtremes, Layout }
 import ./outline { Column, are_columns_from, are_consecutive }
 import ./plan { Part, Place }
 import ./timing { Columns }
@@ -23,9 +23,9 @@ pub type Printer {
   place: Place,  // where the next part has to start
   columns: Columns,
   places: Places,
-  extremes: Extremes = Extremes(),
+  extremes: ColumnExtremes = ColumnExtremes(),
   kept: List<List<Column>> = [],
-  output: Output = Output {},
+  output: TableText = TableText {},
 }
   // Each channel before this one has had its table, with a row for each column, in order.
   claim @output.tables.size == @place.channel
@@ -63,7 +63,7 @@ pub fn Printer.add(edit self, take worked: Worked, channels: [(Text, Channel)]) 
     }
   }
 
-  claim never uses Layout.add_rows except [Output.add_rows]
+  claim never uses Layout.add_rows except [TableText.add_rows]
 
   Worked { part, found, .. } = take worked
   pass = part.start.pass
@@ -85,7 +85,7 @@ pub fn Printer.add(edit self, take worked: Worked, channels: [(Text, Channel)]) 
   @output.add_parts(@kept, layout)
   @kept.clear()
   if is_last and pass is not :measure {
-    @extremes = Extremes()
+    @extremes = ColumnExtremes()
     @output.end_table(part.start.channel == channels.size - 1)
   }
 
@@ -102,14 +102,14 @@ pub fn Printer.finish(self, channel_count: Int) {
 const rows_at_once = 128
 
 // The text that's waiting to be printed. For proofs, it notes each column that's given a row.
-type Output {
+type TableText {
   text: List<u8> = [],
   failure: io.Error? = none,  // waits for `flush`, so that a Printer is never left partway
   rows: ProofOnly<List<Column>> = proof_only([]),
   tables: ProofOnly<List<List<Column>>> = proof_only([]),
 }
 
-fn Output.add_parts(edit self, parts: [List<Column>], layout: Layout) {
+fn TableText.add_parts(edit self, parts: [List<Column>], layout: Layout) {
   proved require every part in parts { are_consecutive(part) }
   claim @rows == old @rows + parts.flat_map(part => part) and @tables == old @tables
 
@@ -126,7 +126,7 @@ fn Output.add_parts(edit self, parts: [List<Column>], layout: Layout) {
   }
 }
 
-fn Output.add_rows(edit self, rows: [Column], layout: Layout) {
+fn TableText.add_rows(edit self, rows: [Column], layout: Layout) {
   proved require are_consecutive(rows)
   claim @rows == old @rows + rows and @tables == old @tables
   claim Layout.add_rows.calls.size == 1
@@ -137,13 +137,13 @@ fn Output.add_rows(edit self, rows: [Column], layout: Layout) {
   if @text.size >= write_bytes { @write() }
 }
 
-fn Output.end_table(edit self, is_last: Bool) {
+fn TableText.end_table(edit self, is_last: Bool) {
   if not is_last { @text.push('\n') }
   @tables = proof_only(@tables + [@rows])
   @rows = proof_only([])
 }
 
-fn Output.write(edit self) {
+fn TableText.write(edit self) {
   claim @rows == old @rows and @tables == old @tables
 
   if @failure is none {
@@ -153,7 +153,7 @@ fn Output.write(edit self) {
   @text.clear()
 }
 
-fn Output.flush(edit self) {
+fn TableText.flush(edit self) {
   claim @rows == old @rows and @tables == old @tables
 
   @write()

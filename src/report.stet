@@ -15,7 +15,7 @@ import ./timing { Columns }
 import ./track { Shape }
 
 // Tests pass smaller sizes.
-pub data Sizes {
+pub data ReportSizes {
   max_kept_columns: Int = 1 << 14,
   shared_part_columns: Int = 128,  // how many columns a core works out at a time
   min_shared_reads: Int = 1500,    // an outline of fewer blocks isn't worth starting threads for
@@ -25,7 +25,7 @@ pub fn print(
   saved: Recording,
   channels: [(Text, Channel)],
   columns: Columns,
-  sizes: Sizes = Sizes {},
+  sizes: ReportSizes = ReportSizes {},
 ) {
   claim if succeeds { Printer.finish(channel_count: channels.size) returned _ }
   claim never uses files except [work_out, Recording.with_own_reader]

@@ -12,7 +12,7 @@ fn import_two_channels() {
 }
 
 // Returns what's printed, and then the damage if there's any.
-fn printed(count: Int, sizes: Sizes) -> Text {
+fn printed(count: Int, sizes: ReportSizes) -> Text {
   saved = recording.open("run")
   channels = saved.catalog.channels.map((name, channel) => (Text(name), channel))
   before = Stdout.out.size
@@ -45,20 +45,20 @@ test "however an outline is cut into parts and shared out, it prints the same" (
   }
 
   min_shared_reads = if is_shared { 0 } else { 1000 }
-  sizes = Sizes { max_kept_columns, shared_part_columns, min_shared_reads }
-  expect printed(count, sizes) == printed(count, Sizes {})
+  sizes = ReportSizes { max_kept_columns, shared_part_columns, min_shared_reads }
+  expect printed(count, sizes) == printed(count, ReportSizes {})
 }
 
 test "whichever core finds damage, only the channels before it are printed" {
   import_two_channels()
-  intact = printed(9, Sizes {})
+  intact = printed(9, ReportSizes {})
   var blocks = io.read("run/overview.blocks")
   for at in [100, blocks.size - 1] { blocks[at] ^= 1 }
   io.save("run/overview.blocks", blocks)
 
   damage = "channel fast is damaged in layer 1, from 0 to 10.24 s: its block fails its checksum"
   simulate(only: [], () => {
-    expect printed(9, Sizes { shared_part_columns: 2, min_shared_reads: 0 })
+    expect printed(9, ReportSizes { shared_part_columns: 2, min_shared_reads: 0 })
       == intact.cut_text("fast at").0 + damage
   })
 }
@@ -66,5 +66,5 @@ test "whichever core finds damage, only the channels before it are printed" {
 test "output that's lost partway through a table fails the outline" {
   import_two_channels()
   Stdout.lost = true
-  expect printed(each(3, 600), Sizes {}) fails io.Error { .. }
+  expect printed(each(3, 600), ReportSizes {}) fails io.Error { .. }
 }
