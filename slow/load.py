@@ -1,5 +1,8 @@
 #!/usr/bin/env python3
-"""Times the load that TICKET.md describes: PROGRAM=./overview slow/load.py
+"""Times the load in README.md's table of speeds: PROGRAM=./overview slow/load.py
+
+The load is an hour of five channels, with a pause of 30 s in every 20 minutes. It imports the first
+half, appends the rest a minute at a time, verifies it, and zooms in through 100 outlines.
 
 It needs 2 GB in the temporary folder, and prints the median of five runs of each stage.
 """

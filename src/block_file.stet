@@ -6,7 +6,7 @@ import system { Disk }
 import ./packed { Packed }
 import ./span_block
 import ./spans {
-  Block, Link, Run, Span, are_recorded, are_true_of, layer_above, summary_of, summary_of32, tile,
+  Block, Link, Run, Span, are_recorded32, are_true_of, layer_above, summary_of, summary_of32, tile,
 }
 import ./summary { Sample, Summary, summarizes }
 import ./timing { Tick }
@@ -69,7 +69,7 @@ pub fn Writer.add_samples(edit self, start: Tick, values: [i32]) -> Span {
   claim result.start == start and result.end == start + values.size
   claim @has_added(old self, result) and packed.is_block_of(@added_to(old self), start, values)
   claim every samples: List<Sample> {
-    if are_recorded(samples, start, values) { result.is_true_of(samples) }
+    if are_recorded32(samples, start, values) { result.is_true_of(samples) }
   }
 
   (at, found) = (@buffer.size, summary_of32(values) else panic("there are values"))
@@ -291,7 +291,10 @@ fn intact_detail(span: Span, link: Link, window: Window) -> Detail? {
     found = try packed.find(window.bytes, at, at + link.size)
     if found.start != span.start or found.end != span.end { return none }
     summary = found.summary(window.bytes, span.start, span.end)
-    if summary != span.summary or (found.packing is :unsigned64 and summary.min < 0) { return none }
+    if summary != span.summary { return none }
+
+    // An unsigned sample that's too large for an Int wraps around here, but `load` refuses it.
+    if found.packing is :unsigned64 and summary.min < 0 { return none }
     return Detail.samples(found)
   }
 

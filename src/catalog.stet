@@ -3,7 +3,7 @@ import bytes { Bytes }
 import ./block_file { Writer }
 import ./channel { Channel }
 import ./input { Line }
-import ./spans { are_recorded, are_samples_from }
+import ./spans { are_recorded32, are_recorded64 }
 import ./summary { Sample, is_exact }
 import ./timing { Rate }
 import ./track { wrote_truly }
@@ -71,8 +71,8 @@ pub spec fn Timeline.leads_to(self, line: Line, more: [i32], samples: [Sample]) 
   start = @start_of(line)
   line.values.size + more.size == 0
     or (is_exact(none, samples, @end, start)
-      and are_samples_from(samples, start, line.values)
-      and are_recorded(samples, start + line.values.size, more))
+      and are_recorded64(samples, start, line.values)
+      and are_recorded32(samples, start + line.values.size, more))
 }
 
 // Whether the channel agrees with `samples` as far as it goes.

@@ -1,7 +1,7 @@
 // One instrument's samples, on a clock of its own.
 import bytes { Bytes }
 import ./block_file { Damage, Writer }
-import ./spans { are_recorded, are_samples_from, summary_of }
+import ./spans { are_recorded32, are_recorded64, summary_of }
 import ./summary { Sample, is_exact }
 import ./timing { Rate, Tick, Time, time_text }
 import ./track { Track, wrote_truly }
@@ -48,7 +48,9 @@ pub fn Channel.record(edit self, start: Tick, values: [Int], edit out: Writer) {
   claim if succeeds { @track.end() == start + values.size }
   claim succeeds == (old @track.end() <= start and start + values.size <= @rate.last_tick())
   claim every samples: List<Sample> {
-    if succeeds and is_continued_by(old @track, start, values, samples) {
+    if succeeds
+        and resumes_at(old @track, start, samples)
+        and are_recorded64(samples, start, values) {
       @track.is_true_of(samples) and wrote_truly(samples)
     }
   }
@@ -62,7 +64,7 @@ pub fn Channel.record(edit self, start: Tick, values: [Int], edit out: Writer) {
   }
 }
 
-// Like `record`, but faster.
+// Like `record` for 32-bit values, but faster.
 pub fn Channel.record32(edit self, start: Tick, values: [i32], edit out: Writer) {
   require not values.is_empty()
   claim if start < old @track.end() { fails TimeError and self == old self }
@@ -70,9 +72,8 @@ pub fn Channel.record32(edit self, start: Tick, values: [i32], edit out: Writer)
   claim succeeds == (old @track.end() <= start and start + values.size <= @rate.last_tick())
   claim every samples: List<Sample> {
     if succeeds
-        and (old @track).is_true_of(samples)
-        and is_exact(none, samples, old @track.end(), start)
-        and are_recorded(samples, start, values) {
+        and resumes_at(old @track, start, samples)
+        and are_recorded32(samples, start, values) {
       @track.is_true_of(samples) and wrote_truly(samples)
     }
   }
@@ -87,11 +88,9 @@ fn Channel.check_room(self, start: Tick, count: Size) {
   if count > @rate.last_tick() - start { fail TimeError.too_late }
 }
 
-// Whether `samples` has what's in the track, then nothing until `start`, and then the values.
-pub spec fn is_continued_by(before: Track, start: Tick, values: [Int], samples: [Sample]) -> Bool {
-  before.is_true_of(samples)
-    and is_exact(none, samples, before.end(), start)
-    and are_samples_from(samples, start, values)
+// Whether `samples` has what's in the track, and then nothing until `start`.
+pub spec fn resumes_at(before: Track, start: Tick, samples: [Sample]) -> Bool {
+  before.is_true_of(samples) and is_exact(none, samples, before.end(), start)
 }
 
 // Returns the time of the first sample, and the time at which the next would be due.

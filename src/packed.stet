@@ -1,7 +1,7 @@
 // Writes and summarizes blocks of raw samples in the form that they're saved in, which is what
 // `bytes.encode` makes of them. Going by way of a Run would take many times as long.
 import ./limits { Limits }
-import ./spans { Run, are_samples_from, summary_is_exact }
+import ./spans { Run, are_recorded64, summary_is_exact }
 import ./summary { Sample, Summary, combine, is_exact, summarizes }
 import ./timing { Tick }
 import ./wire { extra_bytes, has_number }
@@ -34,7 +34,7 @@ pub spec fn Packed.values(self, buffer: [u8]) -> [Int] {
 }
 
 pub spec fn Packed.is_true_of(self, buffer: [u8], samples: [Sample]) -> Bool {
-  are_samples_from(samples, @start, @values(buffer))
+  are_recorded64(samples, @start, @values(buffer))
 }
 
 spec fn Packing.values_in(self, samples: [u8], count: Int) -> [Int] {

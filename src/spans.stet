@@ -29,13 +29,18 @@ pub spec fn is_recorded(samples: [Sample], tick: Int, value: Int) -> Bool {
   is_exact(Summary { count: 1, min: value, max: value, sum: value }, samples, tick, tick + 1)
 }
 
-// Whether the values are the samples on consecutive ticks from `start`.
-pub spec fn are_samples_from(samples: [Sample], start: Int, values: [Int]) -> Bool {
+// Whether these 64-bit values are the samples on consecutive ticks from `start`.
+pub spec fn are_recorded64(samples: [Sample], start: Int, values: [Int]) -> Bool {
+  every i in 0..values.size { is_recorded(samples, start + i, values[i]) }
+}
+
+// The same for 32-bit values, which are what the fast scanner finds.
+pub spec fn are_recorded32(samples: [Sample], start: Int, values: [i32]) -> Bool {
   every i in 0..values.size { is_recorded(samples, start + i, values[i]) }
 }
 
 pub spec fn Run.is_true_of(self, samples: [Sample]) -> Bool {
-  are_samples_from(samples, @start, @values)
+  are_recorded64(samples, @start, @values)
 }
 
 pub spec fn are_true_of(spans: [Span], samples: [Sample]) -> Bool {
@@ -86,15 +91,10 @@ pub fn Run.summary(self) -> Summary? {
   total
 }
 
-// Whether the values are the samples on consecutive ticks from `start`.
-pub spec fn are_recorded(samples: [Sample], start: Int, values: [i32]) -> Bool {
-  every i in 0..values.size { is_recorded(samples, start + i, values[i]) }
-}
-
 pub fn plain_summary_of32(values: [i32]) -> Summary? {
   claim every value in values { result is some(found) and found.min <= value <= found.max }
   claim every samples: List<Sample>, start: Tick {
-    if are_recorded(samples, start, values) {
+    if are_recorded32(samples, start, values) {
       is_exact(result, samples, start, start + values.size)
     }
   }
@@ -131,14 +131,14 @@ pub proof fn totals_split(samples: [Sample], start: Int, middle: Int, end: Int) 
 
 // The summary of some values is exact for the ticks that they were recorded on.
 pub proof fn summary_is_exact(found: Summary, values: [Int], samples: [Sample], start: Int) {
-  require summarizes(found, values) and are_samples_from(samples, start, values)
+  require summarizes(found, values) and are_recorded64(samples, start, values)
   claim is_exact(found, samples, start, start + values.size)
 
   recorded_totals(values, samples, start)
 }
 
 pub proof fn recorded_totals(values: [Int], samples: [Sample], start: Int) {
-  require are_samples_from(samples, start, values)
+  require are_recorded64(samples, start, values)
 
   spec end = start + values.size
   claim samples.count(sample => sample.is_in(start, end)) == values.size

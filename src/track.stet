@@ -4,7 +4,7 @@
 // Track, which is saved whole. So the end of a batch leaves no trace in the layers.
 import bytes { Bytes }
 import ./block_file { Writer }
-import ./spans { Run, Span, are_recorded, are_true_of, is_recorded, tile }
+import ./spans { Run, Span, are_recorded32, are_true_of, is_recorded, tile }
 import ./summary { Sample, is_exact }
 import ./timing { Tick }
 
@@ -60,7 +60,7 @@ pub fn Track.push(edit self, value: Int, edit out: Writer, shape: Shape = Shape 
 pub fn Track.push_all(edit self, values: [i32], edit out: Writer, shape: Shape = Shape {}) {
   claim @end() == old @end() + values.size
   claim every samples: List<Sample> {
-    if (old self).is_true_of(samples) and are_recorded(samples, old @end(), values) {
+    if (old self).is_true_of(samples) and are_recorded32(samples, old @end(), values) {
       @is_true_of(samples) and wrote_truly(samples)
     }
   }
@@ -69,7 +69,7 @@ pub fn Track.push_all(edit self, values: [i32], edit out: Writer, shape: Shape =
   while done < values.size {
     invariant done <= values.size and @end() == old @end() + done
     invariant every samples: List<Sample> {
-      if (old self).is_true_of(samples) and are_recorded(samples, old @end(), values) {
+      if (old self).is_true_of(samples) and are_recorded32(samples, old @end(), values) {
         @is_true_of(samples) and wrote_truly(samples)
       }
     }
@@ -85,7 +85,7 @@ fn Track.push_part(edit self, values: [i32], edit out: Writer, shape: Shape) {
   proved require not values.is_empty()
   claim @end() == old @end() + values.size
   claim every samples: List<Sample> {
-    if (old self).is_true_of(samples) and are_recorded(samples, old @end(), values) {
+    if (old self).is_true_of(samples) and are_recorded32(samples, old @end(), values) {
       @is_true_of(samples) and wrote_truly(samples)
     }
   }
@@ -122,7 +122,7 @@ pub fn Track.pause_until(edit self, tick: Tick, edit out: Writer, shape: Shape =
 pub spec fn wrote_truly(samples: [Sample]) -> Bool {
   (every Writer.add(_, block, _, _) returned _ { block.is_true_of(samples) })
     and every Writer.add_samples(_, start, values) returned _ {
-      are_recorded(samples, start, values)
+      are_recorded32(samples, start, values)
     }
 }
 
