@@ -37,11 +37,12 @@ These are the ones that neither SPEC.md nor README.md gives.
 ### Damage
 - An outline or a search only notices damage in the blocks that it reads. It then stops, having printed only the channels before the damaged one.
 - An append is refused with exit code 3 if the catalog's last block is damaged, since that's how another recording's catalog looks. Damage elsewhere doesn't stop it.
-- A folder with no catalog is also a damaged recording if it has blocks in `overview.blocks.pending`, or blocks that an import left when it was killed before imports wrote drafts. Remove that file, or give `--replace`, to import there.
+- A folder with no catalog is also a damaged recording if it has blocks in `overview.blocks.pending`, or blocks that an import left when it was killed before imports wrote drafts. Remove the files of blocks, or give `--replace`, to import there.
 
 ### What's left in the folder
 - A refused import that found no recording leaves its folder behind, with an empty block file. Any import that failed or was killed may leave drafts, which the next one to succeed removes.
-- An append and `--replace` both free what a killed change left, even if their input is then refused. That includes hidden files such as `.overview.blocks.1b6221492293e3b2.saving~`, from saves of the recording's own files. But they leave `overview.blocks.pending` unless the catalog points there, or `overview.catalog.staged` shows that it never took effect.
+- An append frees what a killed replacement left. But it keeps `overview.blocks.pending` unless the catalog points there, or `overview.catalog.staged` shows that it never took effect.
+- An append and `--replace` remove the hidden files, such as `.overview.blocks.1b6221492293e3b2.saving~`, that killed saves of the recording's own files left. Both do so even if their input is then refused.
 
 ### Other commands, and links
 - Imports and appends to one recording wait their turn. `outline`, `find` and `verify` never wait, and see the last change that was completed. One that has opened a recording goes on reading it, even if it's replaced.
